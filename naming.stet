@@ -1,0 +1,49 @@
+// Chooses a name for each slot.
+
+import ./alphabet { Alphabet }
+import ./slots { Layout }
+
+// Goes through the alphabet's names, shortest first, and gives each to the busiest slot that's
+// still waiting and doesn't share a scope with a kept name of that spelling.
+pub fn name_slots(
+  ranked: [Size],
+  layouts: [Layout],
+  alphabet: Alphabet,
+  reserved: [Text],
+) -> Map<Size, Text> {
+  keepers = scopes_by_kept_name(layouts)
+  var names = Map<Size, Text>(), unavailable = Set.of(reserved), position: Size = 0
+
+  // The busiest is last, where it's cheap to remove.
+  var waiting = ranked.reversed()
+  while not waiting.is_empty() {
+    name = alphabet.name_at(position)
+    position += 1
+    if not unavailable.add(name) { continue }
+
+    blocked = if keepers.get(name) is some(scopes) { slots_in(layouts, scopes) } else { Set() }
+    if waiting.find_last_where(slot => not blocked.has(slot)) is some(at) {
+      names[waiting.remove(at)] = name
+    }
+  }
+
+  names
+}
+
+fn scopes_by_kept_name(layouts: [Layout]) -> Map<Text, List<Size>> {
+  var keepers = Map<Text, List<Size>>()
+  for at, layout in layouts {
+    for name in layout.kept { keepers.get_or_insert(name, []).push(at) }
+  }
+
+  keepers
+}
+
+fn slots_in(layouts: [Layout], scopes: [Size]) -> Set<Size> {
+  var slots = Set<Size>()
+  for at in scopes {
+    for _, slot in layouts[at].slots { slots.add(slot) }
+  }
+
+  slots
+}

@@ -1,0 +1,68 @@
+// Shows each scope's declarations and uses under their new names, as in "a b: a print".
+fn renamed(scopes: [Scope], letters: Str = "abc", reserved: [Text] = []) -> List<Text> {
+  renaming = shorten(scopes, Alphabet(letters), reserved)
+  var lines = List<Text>()
+  for at, scope in scopes {
+    declares = scope.declares.map(name => renaming.new_name(at, name) else "?")
+    uses = scope.uses.map(name => renaming.new_name(at, name) else "?")
+    lines.push("{declares.join(" ")}: {uses.join(" ")}".trim())
+  }
+
+  lines
+}
+
+test "no scopes need no names" { expect renamed([]).is_empty() }
+
+test "the busiest variables get the shortest names" {
+  scope = Scope { declares: ["idle", "some", "busy"], uses: ["busy", "some", "busy"] }
+  expect renamed([scope], "ab") == ["aa b a: a b a"]
+}
+
+test "an outer variable's name is reused only where that variable isn't needed" {
+  scopes = [
+    Scope { declares: ["rate"] },
+    Scope { parent: 0, declares: ["left"] },
+    Scope { parent: 0, declares: ["between"] },
+    Scope { parent: 2, uses: ["rate"] },
+  ]
+
+  expect renamed(scopes) == ["a:", "a:", "b:", ": a"]
+}
+
+test "many small variables that share a name outrank one that's busier than each" {
+  inner = Scope { parent: 0, declares: ["item"], uses: ["rate", "item"] }
+  expect renamed([Scope { declares: ["rate"] }, inner, inner, inner], "x")
+    == ["xx:", "x: xx x", "x: xx x", "x: xx x"]
+}
+
+test "a name that's declared twice in a scope is one variable" {
+  expect renamed([Scope { declares: ["x", "y", "x"] }]) == ["a b a:"]
+}
+
+test "an undeclared name is kept, and isn't captured from any scope around it" {
+  scopes = [Scope { declares: ["outer"] }, Scope { parent: 0, declares: ["inner"], uses: ["a"] }]
+  expect renamed(scopes) == ["b:", "b: a"]
+}
+
+test "an undeclared name can be given to a variable that's out of its way" {
+  scopes = [
+    Scope { declares: ["x"], uses: ["a"] },
+    Scope { parent: 0, declares: ["y"], uses: ["x"] },
+  ]
+  expect renamed(scopes) == ["b: a", "a: b"]
+}
+
+test "reserved words are skipped, though an undeclared one is kept" {
+  scope = Scope { declares: ["x", "y", "z"], uses: ["b"] }
+  expect renamed([scope], "ab", ["b", "aa", "while"]) == ["a ba ab: b"]
+}
+
+test "a name that a scope doesn't need has no new name there" {
+  scopes = [Scope { declares: ["x"] }, Scope { parent: 0, declares: ["y"] }]
+  renaming = shorten(scopes, Alphabet("ab"), [])
+  expect renaming.new_name(1, "x") is none and renaming.new_name(2, "x") is none
+}
+
+test "a list that isn't a tree is refused" {
+  expect shorten([Scope { parent: 0 }], Alphabet("ab"), []) fails :parent_not_earlier(0)
+}
