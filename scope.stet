@@ -9,14 +9,20 @@ pub data Scope {
   // List a name each time that it's written, since that's how the busiest are found.
   declares: List<Text> = [],
   uses: List<Text> = [],
+  // Those of its declarations that other code refers to by name. They're left alone.
+  exports: List<Text> = [],
+  // Whether it can look names up as it runs, as `eval` does. If so, every variable of this scope
+  // and of those around it is left alone.
+  is_dynamic: Bool = false,
 }
 
-pub type ScopeError = parent_not_earlier(scope: Size)
+pub type ScopeError = parent_not_earlier(scope: Size) | export_not_declared(scope: Size, name: Text)
 
 ScopeError is Shown {
   fn text(self) -> Text {
     match self {
       :parent_not_earlier(scope) => "the parent of scope {scope} has to come before it"
+      :export_not_declared(scope, name) => "scope {scope} exports {name}, but doesn't declare it"
     }
   }
 }
@@ -24,5 +30,24 @@ ScopeError is Shown {
 pub fn check_tree(scopes: [Scope]) fails ScopeError {
   for at, scope in scopes {
     if scope.parent is some(parent) and parent >= at { fail :parent_not_earlier(at) }
+
+    // Ignoring such an export would rename the variable that the caller meant to protect.
+    if scope.stray_export() is some(name) { fail :export_not_declared(at, name) }
   }
+}
+
+fn Scope.stray_export(self) -> Text? {
+  if @exports.is_empty() { return none }
+  declared = Set.of(@declares)
+  @exports.first_where(name => not declared.has(name))
+}
+
+// Says of each scope whether it's dynamic or has a dynamic one somewhere inside it.
+pub fn find_exposed(scopes: [Scope]) -> List<Bool> {
+  var is_exposed = scopes.map(scope => scope.is_dynamic)
+  for at in reverse 0..scopes.size {
+    if is_exposed[at] and scopes[at].parent is some(parent) { is_exposed[parent] = true }
+  }
+
+  is_exposed
 }

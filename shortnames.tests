@@ -66,3 +66,40 @@ test "a name that a scope doesn't need has no new name there" {
 test "a list that isn't a tree is refused" {
   expect shorten([Scope { parent: 0 }], Alphabet("ab"), []) fails :parent_not_earlier(0)
 }
+
+test "an exported name is kept, but not another variable of that name" {
+  scopes = [
+    Scope { declares: ["total", "helper"], exports: ["total"] },
+    Scope { parent: 0, uses: ["total"] },
+    Scope { parent: 0, declares: ["total"] },
+  ]
+
+  expect renamed(scopes) == ["total a:", ": total", "a:"]
+}
+
+test "an inner export doesn't capture an outer variable that's used past it" {
+  scopes = [
+    Scope { declares: ["outer"] },
+    Scope { parent: 0, declares: ["a"], exports: ["a"] },
+    Scope { parent: 1, uses: ["outer"] },
+  ]
+
+  expect renamed(scopes) == ["b:", "a:", ": b"]
+}
+
+test "a dynamic scope keeps what's in it and around it, but not what's inside or beside it" {
+  scopes = [
+    Scope { declares: ["top"] },
+    Scope { parent: 0, declares: ["middle"] },
+    Scope { parent: 1, declares: ["here"], is_dynamic: true },
+    Scope { parent: 2, declares: ["inside"], uses: ["top"] },
+    Scope { parent: 1, declares: ["beside"] },
+  ]
+
+  expect renamed(scopes) == ["top:", "middle:", "here:", "a: top", "a:"]
+}
+
+test "a variable that's hidden from a dynamic scope stays hidden" {
+  scopes = [Scope { declares: ["x"] }, Scope { parent: 0, declares: ["x"], is_dynamic: true }]
+  expect renamed(scopes) == ["x:", "x:"]
+}

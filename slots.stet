@@ -1,7 +1,7 @@
 // Decides which variables share a name. A slot stands for a name that hasn't been chosen yet.
 
 import ./needs { Needs }
-import ./scope { Scope }
+import ./scope { Scope, find_exposed }
 
 // What becomes of each name that a scope needs: it has a slot, or else it's kept as it is.
 pub data Layout { slots: Map<Text, Size> = Map(), kept: Set<Text> = Set() }
@@ -9,6 +9,7 @@ pub data Layout { slots: Map<Text, Size> = Map(), kept: Set<Text> = Set() }
 // Returns the layout of each scope, in the same order. Going from the outside in, and always taking
 // the lowest free slot, uses no more slots than the most crowded scope needs.
 pub fn lay_out(scopes: [Scope], needs: [Needs]) -> List<Layout> {
+  is_exposed = find_exposed(scopes)
   var layouts = List<Layout>()
   for at, scope in scopes {
     var layout = if scope.parent is some(parent) {
@@ -17,6 +18,7 @@ pub fn lay_out(scopes: [Scope], needs: [Needs]) -> List<Layout> {
       inherit(Layout {}, needs[at])
     }
 
+    layout.kept.extend(if is_exposed[at] { scope.declares } else { scope.exports })
     layout.add_variables(busiest_first(needs[at].own))
     layouts.push(layout)
   }
@@ -39,10 +41,12 @@ fn inherit(enclosing: Layout, needs: Needs) -> Layout {
   layout
 }
 
+// Gives a slot to each of these names that isn't kept.
 fn Layout.add_variables(edit self, names: [Text]) {
   taken = Set.of(@slots.values())
   var slot: Size = 0
   for name in names {
+    if @kept.has(name) { continue }
     while taken.has(slot) { slot += 1 }
     @slots[name] = slot
     slot += 1
