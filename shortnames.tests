@@ -103,3 +103,16 @@ test "a variable that's hidden from a dynamic scope stays hidden" {
   scopes = [Scope { declares: ["x"] }, Scope { parent: 0, declares: ["x"], is_dynamic: true }]
   expect renamed(scopes) == ["x:", "x:"]
 }
+
+test "the table tells apart the variables that share a name" {
+  scopes = [
+    Scope { declares: ["rate"] },
+    Scope { parent: 0, declares: ["item"] },
+    Scope { parent: 0 },
+    Scope { parent: 0, declares: ["a"], exports: ["a"] },
+  ]
+
+  originals = shorten(scopes, Alphabet("ab"), []).originals
+  expect List.filled_by(4, at => originals.original_name(at, "a") else "?")
+    == ["rate", "item", "rate", "a"]
+}

@@ -1,0 +1,30 @@
+// Recovers original names, as a debugger or a crash report has to. It needs neither the scopes nor
+// the renaming, so it can be saved by itself as JSON.
+
+import json { Json }
+
+// The variables that one scope declares, from their new names to their original ones. Those that
+// were left alone are here too, since they can hide an outer variable that was renamed.
+pub data Declared { parent: Size?, originals: Map<Text, Text> }
+
+// With its parents out of order, a damaged table could send a lookup round in circles.
+pub type NameTable { scopes: List<Declared> }
+  where every at, scope in scopes { scope.parent is not some(parent) or parent < at }
+
+pub NameTable is Json
+
+pub fn make_table(take scopes: List<Declared>) -> NameTable { NameTable { scopes } }
+
+// Returns the original name of whatever a name refers to in a scope of the renamed program, whether
+// or not that scope uses it. A name that nothing there declares is its own original. Returns none
+// if there's no such scope.
+pub fn NameTable.original_name(self, scope: Size, name: Str) -> Text? {
+  if scope >= @scopes.size { return none }
+  var at = scope
+  loop {
+    decreases at
+
+    if @scopes[at].originals.get(name) is some(original) { return original }
+    at = @scopes[at].parent else return name
+  }
+}
