@@ -16,14 +16,23 @@ pub fn name_slots(
 
   // The busiest is last, where it's cheap to remove.
   var waiting = ranked.reversed()
+
+  // Scopes that hold every waiting slot. Without this, a scope with thousands of short exports
+  // would be searched again for each of them.
+  var crowded = Set<Size>()
   while not waiting.is_empty() {
     name = alphabet.name_at(position)
     position += 1
     if not unavailable.add(name) { continue }
 
-    blocked = if keepers.get(name) is some(scopes) { slots_in(layouts, scopes) } else { Set() }
+    scopes = keepers.get(name) else []
+    if scopes.any(scope => crowded.has(scope)) { continue }
+
+    blocked = slots_in(layouts, scopes)
     if waiting.find_last_where(slot => not blocked.has(slot)) is some(at) {
       names[waiting.remove(at)] = name
+    } else {
+      crowded.extend(scopes.filter(scope => holds_all(layouts[scope], waiting)))
     }
   }
 
@@ -46,4 +55,9 @@ fn slots_in(layouts: [Layout], scopes: [Size]) -> Set<Size> {
   }
 
   slots
+}
+
+fn holds_all(layout: Layout, slots: [Size]) -> Bool {
+  held = Set.of(layout.slots.values())
+  slots.all(slot => held.has(slot))
 }

@@ -1,0 +1,74 @@
+// Renames very wide, very deep and very crowded trees, and checks how many names each one takes.
+
+import shortnames { Alphabet, Scope, shorten }
+
+const letters = "abcdefghijklmnopqrstuvwxyzABCDEFGHIJKLMNOPQRSTUVWXYZ_$"
+
+fn numbered(prefix: Str, count: Size) -> List<Text> { List.filled_by(count, n => "{prefix}{n}") }
+
+// Functions with five locals each, which use two of the top scope's variables and an undeclared
+// one.
+fn bundle(functions: Size) -> List<Scope> {
+  globals = numbered("function_", functions)
+  locals = numbered("local_", 5)
+  var scopes: List<Scope> = [Scope { declares: globals }]
+  for n in 0..functions {
+    uses = locals + locals + [globals[n / 2], globals[n / 3], "print"]
+    scopes.push(Scope { parent: 0, declares: locals, uses })
+  }
+
+  scopes
+}
+
+// Each scope is inside the one before, and uses its variable.
+fn chain(depth: Size) -> List<Scope> {
+  var scopes: List<Scope> = [Scope { declares: ["step_0"] }]
+  for n in 1..depth {
+    scopes.push(Scope { parent: n - 1, declares: ["step_{n}"], uses: ["step_{n - 1}", "print"] })
+  }
+
+  scopes
+}
+
+// The same, but the innermost scope uses all of the variables.
+fn funnel(depth: Size) -> List<Scope> {
+  var scopes = chain(depth)
+  scopes[depth - 1].uses.extend(numbered("step_", depth))
+  scopes
+}
+
+// One scope, whose exports have taken all of the shortest names.
+fn crowd(alphabet: Alphabet, count: Size) -> List<Scope> {
+  exports = List.filled_by(count, n => alphabet.name_at(n))
+  [Scope { declares: exports + numbered("private_", count), exports }]
+}
+
+data WrongNames { shape: Text }
+
+fn check(shape: Str, scopes: [Scope], alphabet: Alphabet, expected_names: Size) {
+  start = Clock.monotonic()
+  renaming = shorten(scopes, alphabet, ["do", "if", "in", "for"])
+  Console.print("{shape}: {Clock.monotonic() - start}")
+
+  var names = Set<Text>()
+  for at, scope in scopes {
+    for name in scope.declares + scope.uses {
+      new_name = renaming.new_name(at, name) else fail WrongNames { shape }
+      names.add(new_name)
+
+      // A lookup of an undeclared name visits every scope around it, which is slow on a chain.
+      if name == "print" and at % 10_000 != 0 { continue }
+      if renaming.originals.original_name(at, new_name) != name { fail WrongNames { shape } }
+    }
+  }
+
+  if names.size != expected_names { fail WrongNames { shape } }
+}
+
+fn main() {
+  alphabet = Alphabet(letters, digits: "0123456789")
+  check("bundle", bundle(200_000), alphabet, 200_000 + 1)
+  check("chain", chain(200_000), alphabet, 2 + 1)
+  check("funnel", funnel(2_000), alphabet, 2_000 + 1)
+  check("crowd", crowd(alphabet, 200_000), alphabet, 2 * 200_000)
+}
