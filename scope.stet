@@ -28,6 +28,8 @@ ScopeError is Shown {
 }
 
 pub fn check_tree(scopes: [Scope]) fails ScopeError {
+  claim succeeds == is_tree(scopes)
+
   for at, scope in scopes {
     if scope.parent is some(parent) and parent >= at { fail :parent_not_earlier(at) }
 
@@ -44,10 +46,34 @@ fn Scope.stray_export(self) -> Text? {
 
 // Says of each scope whether it's dynamic or has a dynamic one somewhere inside it.
 pub fn find_exposed(scopes: [Scope]) -> List<Bool> {
+  proved require is_tree(scopes)
+  claim result.size == scopes.size
+  claim every at, scope in scopes {
+    (if scope.is_dynamic { result[at] })
+      and if result[at] and scope.parent is some(parent) { result[parent] }
+  }
+
   var is_exposed = scopes.map(scope => scope.is_dynamic)
   for at in reverse 0..scopes.size {
+    invariant is_exposed.size == scopes.size
+    invariant every i, scope in scopes {
+      if scope.is_dynamic { is_exposed[i] }
+    }
+
+    invariant every i in at..scopes.size {
+      if is_exposed[i] and scopes[i].parent is some(parent) { is_exposed[parent] }
+    }
+
     if is_exposed[at] and scopes[at].parent is some(parent) { is_exposed[parent] = true }
   }
 
   is_exposed
+}
+
+// Parents come before their children, and a scope exports only what it declares.
+pub spec fn is_tree(scopes: [Scope]) -> Bool {
+  every at, scope in scopes {
+    (if scope.parent is some(parent) { parent < at })
+      and every name in scope.exports { scope.declares.has(name) }
+  }
 }

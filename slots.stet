@@ -1,7 +1,7 @@
 // Decides which variables share a name. A slot stands for a name that hasn't been chosen yet.
 
 import ./needs { Needs }
-import ./scope { Scope, find_exposed }
+import ./scope { Scope, find_exposed, is_tree }
 
 // What becomes of each name that a scope needs: it has a slot, or else it's kept as it is.
 pub data Layout { slots: Map<Text, Size> = Map(), kept: Set<Text> = Set() }
@@ -9,6 +9,8 @@ pub data Layout { slots: Map<Text, Size> = Map(), kept: Set<Text> = Set() }
 // Returns the layout of each scope, in the same order. Going from the outside in, and always taking
 // the lowest free slot, uses no more slots than the most crowded scope needs.
 pub fn lay_out(scopes: [Scope], needs: [Needs]) -> List<Layout> {
+  proved require is_tree(scopes)
+
   is_exposed = find_exposed(scopes)
   var layouts = List<Layout>()
   for at, scope in scopes {
