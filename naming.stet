@@ -11,6 +11,13 @@ pub fn name_slots(
   alphabet: Alphabet,
   reserved: [Text],
 ) -> Map<Size, Text> {
+  claim are_distinct(result)
+  claim every slot: Size {
+    if result.get(slot) is some(name) { not reserved.has(name) }
+  }
+
+  claim every layout in layouts { avoids_kept(result, layout) }
+
   keepers = scopes_by_kept_name(layouts)
   var names = Map<Size, Text>(), unavailable = Set.of(reserved), position: Size = 0
 
@@ -21,6 +28,14 @@ pub fn name_slots(
   // would be searched again for each of them.
   var crowded = Set<Size>()
   while not waiting.is_empty() {
+    invariant are_distinct(names)
+    invariant every word in reserved { unavailable.has(word) }
+    invariant every slot: Size {
+      if names.get(slot) is some(given) { unavailable.has(given) and not reserved.has(given) }
+    }
+
+    invariant every layout in layouts { avoids_kept(names, layout) }
+
     name = alphabet.name_at(position)
     position += 1
     if not unavailable.add(name) { continue }
@@ -40,6 +55,12 @@ pub fn name_slots(
 }
 
 fn scopes_by_kept_name(layouts: [Layout]) -> Map<Text, List<Size>> {
+  claim every at, layout in layouts {
+    every name: Text {
+      if layout.kept.has(name) { result.get(name) is some(scopes) and scopes.has(at) }
+    }
+  }
+
   var keepers = Map<Text, List<Size>>()
   for at, layout in layouts {
     for name in layout.kept { keepers.get_or_insert(name, []).push(at) }
@@ -49,6 +70,12 @@ fn scopes_by_kept_name(layouts: [Layout]) -> Map<Text, List<Size>> {
 }
 
 fn slots_in(layouts: [Layout], scopes: [Size]) -> Set<Size> {
+  claim every at in scopes {
+    at < layouts.size and every name: Text {
+      if layouts[at].slots.get(name) is some(slot) { result.has(slot) }
+    }
+  }
+
   var slots = Set<Size>()
   for at in scopes {
     for _, slot in layouts[at].slots { slots.add(slot) }
@@ -60,4 +87,21 @@ fn slots_in(layouts: [Layout], scopes: [Size]) -> Set<Size> {
 fn holds_all(layout: Layout, slots: [Size]) -> Bool {
   held = Set.of(layout.slots.values())
   slots.all(slot => held.has(slot))
+}
+
+pub spec fn are_distinct(names: Map<Size, Text>) -> Bool {
+  every one: Size {
+    every other: Size {
+      if names.has(one) and names.get(one) == names.get(other) { one == other }
+    }
+  }
+}
+
+// None of a scope's slots is named like something that the scope keeps.
+pub spec fn avoids_kept(names: Map<Size, Text>, layout: Layout) -> Bool {
+  every original: Text {
+    if layout.slots.get(original) is some(slot) and names.get(slot) is some(name) {
+      not layout.kept.has(name)
+    }
+  }
 }

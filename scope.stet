@@ -48,9 +48,8 @@ fn Scope.stray_export(self) -> Text? {
 pub fn find_exposed(scopes: [Scope]) -> List<Bool> {
   proved require is_tree(scopes)
   claim result.size == scopes.size
-  claim every at, scope in scopes {
-    (if scope.is_dynamic { result[at] })
-      and if result[at] and scope.parent is some(parent) { result[parent] }
+  claim every at in 0..scopes.size {
+    if is_around_dynamic(scopes, at) { result[at] }
   }
 
   var is_exposed = scopes.map(scope => scope.is_dynamic)
@@ -67,6 +66,15 @@ pub fn find_exposed(scopes: [Scope]) -> List<Bool> {
     if is_exposed[at] and scopes[at].parent is some(parent) { is_exposed[parent] = true }
   }
 
+  prove marks_exposed(is_exposed, scopes)
+  prove every outer in 0..scopes.size {
+    every inner in 0..scopes.size {
+      if scopes[inner].is_dynamic and is_within(scopes, inner, outer) { is_exposed[outer] }
+    }
+  } by {
+    exposure_spreads(is_exposed, scopes, inner, outer)
+  }
+
   is_exposed
 }
 
@@ -75,5 +83,38 @@ pub spec fn is_tree(scopes: [Scope]) -> Bool {
   every at, scope in scopes {
     (if scope.parent is some(parent) { parent < at })
       and every name in scope.exports { scope.declares.has(name) }
+  }
+}
+
+// Each dynamic scope is marked, and so is the parent of each marked one.
+spec fn marks_exposed(is_exposed: [Bool], scopes: [Scope]) -> Bool {
+  is_exposed.size == scopes.size and every at, scope in scopes {
+    (if scope.is_dynamic { is_exposed[at] })
+      and if is_exposed[at] and scope.parent is some(parent) { parent < at and is_exposed[parent] }
+  }
+}
+
+// Whether one scope is another, or is somewhere inside it.
+pub spec fn is_within(scopes: [Scope], inner: Int, outer: Int) -> Bool {
+  decreases max(inner, 0)
+
+  if not 0 <= inner < scopes.size { return false }
+  if inner == outer { return true }
+  scopes[inner].parent is some(parent) and parent < inner and is_within(scopes, parent, outer)
+}
+
+// Whether a scope is dynamic or has a dynamic one somewhere inside it.
+pub spec fn is_around_dynamic(scopes: [Scope], outer: Int) -> Bool {
+  any inner in 0..scopes.size { scopes[inner].is_dynamic and is_within(scopes, inner, outer) }
+}
+
+proof fn exposure_spreads(is_exposed: [Bool], scopes: [Scope], inner: Int, outer: Int) {
+  require marks_exposed(is_exposed, scopes), 0 <= inner < scopes.size, 0 <= outer < scopes.size
+  require is_exposed[inner], is_within(scopes, inner, outer)
+  claim is_exposed[outer]
+  decreases inner
+
+  if inner != outer and scopes[inner].parent is some(parent) {
+    exposure_spreads(is_exposed, scopes, parent, outer)
   }
 }
