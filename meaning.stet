@@ -1,0 +1,101 @@
+// Says what a name refers to before and after renaming, and proves that a renaming which is
+// consistent scope by scope keeps every meaning. None of this is compiled.
+
+import ./scope { Scope, is_within }
+
+pub spec data Variable { scope: Int, name: Text }
+
+// The variable that a name refers to in a scope, or none if it's undeclared.
+pub spec fn meaning(scopes: [Scope], at: Int, name: Text) -> Variable? {
+  decreases max(at, 0)
+
+  if not 0 <= at < scopes.size { return none }
+  if scopes[at].declares.has(name) { return Variable { scope: at, name } }
+  if scopes[at].parent is some(parent) and parent < at {
+    meaning(scopes, parent, name)
+  } else {
+    none
+  }
+}
+
+// The same, once every declaration has been given its new name.
+pub spec fn meaning_after(
+  scopes: [Scope],
+  new_names: [Map<Text, Text>],
+  at: Int,
+  written: Text,
+) -> Variable? {
+  decreases max(at, 0)
+
+  if not (0 <= at < scopes.size and at < new_names.size) { return none }
+  if scopes[at].declares.find_where(name => new_names[at].get(name) == written) is some(i) {
+    return Variable { scope: at, name: scopes[at].declares[i] }
+  }
+
+  if scopes[at].parent is some(parent) and parent < at {
+    meaning_after(scopes, new_names, parent, written)
+  } else {
+    none
+  }
+}
+
+pub spec fn is_one_to_one(new_names: Map<Text, Text>) -> Bool {
+  every one: Text {
+    every other: Text {
+      if new_names.has(one) and new_names.get(one) == new_names.get(other) { one == other }
+    }
+  }
+}
+
+// A scope's names stay distinct, and each that it doesn't declare is spelled as it is just outside.
+pub spec fn is_consistent(scopes: [Scope], new_names: [Map<Text, Text>], at: Int) -> Bool {
+  require 0 <= at < scopes.size and new_names.size == scopes.size
+
+  is_one_to_one(new_names[at])
+    and (every name in scopes[at].declares { new_names[at].has(name) })
+    and every name: Text {
+      if new_names[at].has(name) and not scopes[at].declares.has(name) {
+        if scopes[at].parent is some(parent) {
+          parent < at and new_names[at].get(name) == new_names[parent].get(name)
+        } else {
+          new_names[at].get(name) == name
+        }
+      }
+    }
+}
+
+pub proof fn meanings_are_kept(scopes: [Scope], new_names: [Map<Text, Text>], at: Int, name: Text) {
+  require 0 <= at < scopes.size and new_names.size == scopes.size
+  require every i in 0..scopes.size { is_consistent(scopes, new_names, i) }
+  claim if new_names[at].get(name) is some(written) {
+    meaning_after(scopes, new_names, at, written) == meaning(scopes, at, name)
+      and if meaning(scopes, at, name) is none { written == name }
+  }
+
+  decreases at
+
+  prove is_consistent(scopes, new_names, at)
+
+  if scopes[at].parent is some(parent) and parent < at {
+    meanings_are_kept(scopes, new_names, parent, name)
+  }
+}
+
+// If nothing in a scope or around it is renamed, any name at all means what it did.
+pub proof fn lookups_are_kept(scopes: [Scope], new_names: [Map<Text, Text>], at: Int, name: Text) {
+  require 0 <= at < scopes.size and new_names.size == scopes.size
+  require every outer in 0..scopes.size {
+    if is_within(scopes, at, outer) {
+      every declared in scopes[outer].declares { new_names[outer].get(declared) == declared }
+    }
+  }
+
+  claim meaning_after(scopes, new_names, at, name) == meaning(scopes, at, name)
+  decreases at
+
+  prove is_within(scopes, at, at)
+
+  if scopes[at].parent is some(parent) and parent < at {
+    lookups_are_kept(scopes, new_names, parent, name)
+  }
+}
