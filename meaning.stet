@@ -1,6 +1,7 @@
 // Says what a name refers to before and after renaming, and proves that a renaming which is
 // consistent scope by scope keeps every meaning. None of this is compiled.
 
+import ./name_table { Declared, original_in }
 import ./scope { Scope, is_within }
 
 pub spec data Variable { scope: Int, name: Text }
@@ -97,5 +98,41 @@ pub proof fn lookups_are_kept(scopes: [Scope], new_names: [Map<Text, Text>], at:
 
   if scopes[at].parent is some(parent) and parent < at {
     lookups_are_kept(scopes, new_names, parent, name)
+  }
+}
+
+// A table's entry has the new name of each of the scope's declarations, and nothing else.
+pub spec fn inverts(entry: Declared, scope: Scope, new_names: Map<Text, Text>) -> Bool {
+  entry.parent == scope.parent
+    and (every name in scope.declares {
+      new_names.get(name) is some(written) and entry.originals.has(written)
+    })
+    and every written: Text {
+      if entry.originals.get(written) is some(name) {
+        scope.declares.has(name) and new_names.get(name) == written
+      }
+    }
+}
+
+pub proof fn originals_are_found(
+  scopes: [Scope],
+  new_names: [Map<Text, Text>],
+  entries: [Declared],
+  at: Int,
+  written: Text,
+) {
+  require 0 <= at < scopes.size and new_names.size == scopes.size and entries.size == scopes.size
+  require every i in 0..scopes.size {
+    is_one_to_one(new_names[i]) and inverts(entries[i], scopes[i], new_names[i])
+  }
+
+  claim original_in(entries, at, written)
+    == (meaning_after(scopes, new_names, at, written)?.name else written)
+  decreases at
+
+  prove is_one_to_one(new_names[at]) and inverts(entries[at], scopes[at], new_names[at])
+
+  if scopes[at].parent is some(parent) and parent < at {
+    originals_are_found(scopes, new_names, entries, parent, written)
   }
 }

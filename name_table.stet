@@ -13,18 +13,44 @@ pub type NameTable { scopes: List<Declared> }
 
 pub NameTable is Json
 
-pub fn make_table(take scopes: List<Declared>) -> NameTable { NameTable { scopes } }
+pub fn make_table(take scopes: List<Declared>) -> NameTable {
+  claim identical(result.declared(), old scopes)
+
+  NameTable { scopes }
+}
 
 // Returns the original name of whatever a name refers to in a scope of the renamed program, whether
 // or not that scope uses it. A name that nothing there declares is its own original. Returns none
 // if there's no such scope.
 pub fn NameTable.original_name(self, scope: Size, name: Str) -> Text? {
+  claim if scope < @declared().size {
+    result == original_in(@declared(), scope, name)
+  } else {
+    result is none
+  }
+
   if scope >= @scopes.size { return none }
   var at = scope
   loop {
+    invariant at < @scopes.size
+      and original_in(@scopes, at, name) == original_in(@scopes, scope, name)
     decreases at
 
     if @scopes[at].originals.get(name) is some(original) { return original }
     at = @scopes[at].parent else return name
+  }
+}
+
+internal spec fn NameTable.declared(self) -> [Declared] { @scopes }
+
+pub spec fn original_in(scopes: [Declared], at: Int, name: Text) -> Text {
+  decreases max(at, 0)
+
+  if not 0 <= at < scopes.size { return name }
+  if scopes[at].originals.get(name) is some(original) { return original }
+  if scopes[at].parent is some(parent) and parent < at {
+    original_in(scopes, parent, name)
+  } else {
+    name
   }
 }

@@ -5,9 +5,10 @@ pub module
 
 import ./alphabet as spelling
 import ./meaning {
-  is_consistent, is_one_to_one, lookups_are_kept, meaning, meaning_after, meanings_are_kept,
+  inverts, is_consistent, is_one_to_one, lookups_are_kept, meaning, meaning_after,
+  meanings_are_kept, originals_are_found,
 }
-import ./name_table { Declared, make_table }
+import ./name_table { Declared, make_table, original_in }
 import ./naming { are_distinct, avoids_kept, name_slots }
 import ./needs { find_needs }
 import ./scope as tree
@@ -67,6 +68,16 @@ pub fn shorten(scopes: [Scope], alphabet: Alphabet, reserved: [Text]) -> Renamin
     }
   }
 
+  // In any scope, the table gives the original name of whatever a name now refers to.
+  claim if succeeds {
+    every at in 0..scopes.size {
+      every written: Text {
+        result.originals.original_name(at, written)
+          == (meaning_after(scopes, result.new_names, at, written)?.name else written)
+      }
+    }
+  }
+
   tree.check_tree(scopes)
   needs = find_needs(scopes)
   layouts = lay_out(scopes, needs)
@@ -99,6 +110,15 @@ pub fn shorten(scopes: [Scope], alphabet: Alphabet, reserved: [Text]) -> Renamin
   }
 
   declared = List.filled_by(scopes.size, at => declared_in(scopes[at], new_names[at]))
+  prove every at in 0..scopes.size {
+    every written: Text {
+      original_in(declared, at, written)
+        == (meaning_after(scopes, new_names, at, written)?.name else written)
+    }
+  } by {
+    originals_are_found(scopes, new_names, declared, at, written)
+  }
+
   Renaming { new_names, originals: make_table(declared) }
 }
 
@@ -112,6 +132,8 @@ fn new_names_in(layout: Layout, slot_names: Map<Size, Text>) -> Map<Text, Text> 
 }
 
 fn declared_in(scope: Scope, new_names: Map<Text, Text>) -> Declared {
+  claim inverts(result, scope, new_names)
+
   var originals = Map<Text, Text>()
   for name in scope.declares { originals[new_names[name]] = name }
   Declared { parent: scope.parent, originals }
