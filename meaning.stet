@@ -75,8 +75,6 @@ pub proof fn meanings_are_kept(scopes: [Scope], new_names: [Map<Text, Text>], at
 
   decreases at
 
-  prove is_consistent(scopes, new_names, at)
-
   if scopes[at].parent is some(parent) and parent < at {
     meanings_are_kept(scopes, new_names, parent, name)
   }
@@ -93,8 +91,6 @@ pub proof fn lookups_are_kept(scopes: [Scope], new_names: [Map<Text, Text>], at:
 
   claim meaning_after(scopes, new_names, at, name) == meaning(scopes, at, name)
   decreases at
-
-  prove is_within(scopes, at, at)
 
   if scopes[at].parent is some(parent) and parent < at {
     lookups_are_kept(scopes, new_names, parent, name)
@@ -129,8 +125,6 @@ pub proof fn originals_are_found(
   claim original_in(entries, at, written)
     == (meaning_after(scopes, new_names, at, written)?.name else written)
   decreases at
-
-  prove is_one_to_one(new_names[at]) and inverts(entries[at], scopes[at], new_names[at])
 
   if scopes[at].parent is some(parent) and parent < at {
     originals_are_found(scopes, new_names, entries, parent, written)

@@ -19,7 +19,6 @@ pub fn find_needs(scopes: [Scope]) -> List<Needs> {
 
   // Children come after their parents, so a scope is complete by the time that it's reached.
   for at in reverse 0..scopes.size {
-    invariant needs.size == scopes.size
     invariant every i, scope in scopes { needs[i].covers(scope) }
     invariant every i in at..scopes.size {
       if scopes[i].parent is some(parent) { needs[parent].serves(needs[i]) }

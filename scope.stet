@@ -54,7 +54,6 @@ pub fn find_exposed(scopes: [Scope]) -> List<Bool> {
 
   var is_exposed = scopes.map(scope => scope.is_dynamic)
   for at in reverse 0..scopes.size {
-    invariant is_exposed.size == scopes.size
     invariant every i, scope in scopes {
       if scope.is_dynamic { is_exposed[i] }
     }

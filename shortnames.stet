@@ -170,6 +170,4 @@ proof fn layout_is_consistent(
   require are_distinct(slot_names) and avoids_kept(slot_names, layouts[at])
   require every i in 0..scopes.size { spells(new_names[i], layouts[i], slot_names) }
   claim is_consistent(scopes, new_names, at)
-
-  prove is_one_to_one(new_names[at])
 }
