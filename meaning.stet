@@ -2,7 +2,9 @@
 // consistent scope by scope keeps every meaning. None of this is compiled.
 
 import ./name_table { Declared, original_in }
+import ./naming { are_distinct, avoids_kept }
 import ./scope { Scope, is_within }
+import ./slots { Layout, is_laid_out }
 
 pub spec data Variable { scope: Int, name: Text }
 
@@ -40,7 +42,7 @@ pub spec fn meaning_after(
   }
 }
 
-pub spec fn is_one_to_one(new_names: Map<Text, Text>) -> Bool {
+spec fn is_one_to_one(new_names: Map<Text, Text>) -> Bool {
   every one: Text {
     every other: Text {
       if new_names.has(one) and new_names.get(one) == new_names.get(other) { one == other }
@@ -49,7 +51,7 @@ pub spec fn is_one_to_one(new_names: Map<Text, Text>) -> Bool {
 }
 
 // A scope's names stay distinct, and each that it doesn't declare is spelled as it is just outside.
-pub spec fn is_consistent(scopes: [Scope], new_names: [Map<Text, Text>], at: Int) -> Bool {
+spec fn is_consistent(scopes: [Scope], new_names: [Map<Text, Text>], at: Int) -> Bool {
   require 0 <= at < scopes.size and new_names.size == scopes.size
 
   is_one_to_one(new_names[at])
@@ -65,7 +67,7 @@ pub spec fn is_consistent(scopes: [Scope], new_names: [Map<Text, Text>], at: Int
     }
 }
 
-pub proof fn meanings_are_kept(scopes: [Scope], new_names: [Map<Text, Text>], at: Int, name: Text) {
+proof fn meanings_are_kept(scopes: [Scope], new_names: [Map<Text, Text>], at: Int, name: Text) {
   require 0 <= at < scopes.size and new_names.size == scopes.size
   require every i in 0..scopes.size { is_consistent(scopes, new_names, i) }
   claim if new_names[at].get(name) is some(written) {
@@ -81,7 +83,7 @@ pub proof fn meanings_are_kept(scopes: [Scope], new_names: [Map<Text, Text>], at
 }
 
 // If nothing in a scope or around it is renamed, any name at all means what it did.
-pub proof fn lookups_are_kept(scopes: [Scope], new_names: [Map<Text, Text>], at: Int, name: Text) {
+proof fn lookups_are_kept(scopes: [Scope], new_names: [Map<Text, Text>], at: Int, name: Text) {
   require 0 <= at < scopes.size and new_names.size == scopes.size
   require every outer in 0..scopes.size {
     if is_within(scopes, at, outer) {
@@ -110,7 +112,7 @@ pub spec fn inverts(entry: Declared, scope: Scope, new_names: Map<Text, Text>) -
     }
 }
 
-pub proof fn originals_are_found(
+proof fn originals_are_found(
   scopes: [Scope],
   new_names: [Map<Text, Text>],
   entries: [Declared],
@@ -128,5 +130,73 @@ pub proof fn originals_are_found(
 
   if scopes[at].parent is some(parent) and parent < at {
     originals_are_found(scopes, new_names, entries, parent, written)
+  }
+}
+
+// Each name with a slot has that slot's name, and each kept one has its own.
+pub spec fn spells(
+  new_names: Map<Text, Text>,
+  layout: Layout,
+  slot_names: Map<Size, Text>,
+) -> Bool {
+  every name: Text {
+    new_names.has(name) == layout.has(name)
+      and if layout.slots.get(name) is some(slot) {
+        new_names.get(name) == slot_names.get(slot)
+      } else {
+        not layout.kept.has(name) or new_names.get(name) == name
+      }
+  }
+}
+
+// Joins what each stage claims into the facts that `shorten` needs.
+pub proof fn renaming_is_safe(
+  scopes: [Scope],
+  layouts: [Layout],
+  slot_names: Map<Size, Text>,
+  new_names: [Map<Text, Text>],
+  entries: [Declared],
+) {
+  require layouts.size == scopes.size, new_names.size == scopes.size, entries.size == scopes.size
+  require are_distinct(slot_names)
+  require every at in 0..scopes.size {
+    is_laid_out(scopes, layouts, at)
+      and avoids_kept(slot_names, layouts[at])
+      and spells(new_names[at], layouts[at], slot_names)
+      and inverts(entries[at], scopes[at], new_names[at])
+  }
+
+  claim every at in 0..scopes.size { is_consistent(scopes, new_names, at) } by {
+    prove is_one_to_one(new_names[at])
+  }
+
+  claim every at in 0..scopes.size {
+    every name: Text {
+      if new_names[at].get(name) is some(written) {
+        meaning_after(scopes, new_names, at, written) == meaning(scopes, at, name)
+          and if meaning(scopes, at, name) is none { written == name }
+      }
+    }
+  } by {
+    meanings_are_kept(scopes, new_names, at, name)
+  }
+
+  claim every at in 0..scopes.size {
+    every name: Text {
+      if scopes[at].is_dynamic {
+        meaning_after(scopes, new_names, at, name) == meaning(scopes, at, name)
+      }
+    }
+  } by {
+    lookups_are_kept(scopes, new_names, at, name)
+  }
+
+  claim every at in 0..scopes.size {
+    every written: Text {
+      original_in(entries, at, written)
+        == (meaning_after(scopes, new_names, at, written)?.name else written)
+    }
+  } by {
+    originals_are_found(scopes, new_names, entries, at, written)
   }
 }

@@ -4,15 +4,12 @@
 pub module
 
 import ./alphabet as spelling
-import ./meaning {
-  inverts, is_consistent, is_one_to_one, lookups_are_kept, meaning, meaning_after,
-  meanings_are_kept, originals_are_found,
-}
-import ./name_table { Declared, make_table, original_in }
-import ./naming { are_distinct, avoids_kept, name_slots }
+import ./meaning { inverts, meaning, meaning_after, renaming_is_safe, spells }
+import ./name_table { Declared, make_table }
+import ./naming { name_slots }
 import ./needs { find_needs }
 import ./scope as tree
-import ./slots { Layout, is_laid_out, lay_out, rank_slots }
+import ./slots { Layout, lay_out, rank_slots }
 
 pub type Alphabet = spelling.Alphabet
 pub type NameTable = name_table.NameTable
@@ -83,42 +80,8 @@ pub fn shorten(scopes: [Scope], alphabet: Alphabet, reserved: [Text]) -> Renamin
   layouts = lay_out(scopes, needs)
   slot_names = name_slots(rank_slots(layouts, needs), layouts, alphabet, reserved)
   new_names = layouts.map(layout => new_names_in(layout, slot_names))
-  prove every at in 0..scopes.size { spells(new_names[at], layouts[at], slot_names) }
-  prove every at in 0..scopes.size { is_consistent(scopes, new_names, at) } by {
-    layout_is_consistent(scopes, layouts, slot_names, new_names, at)
-  }
-
-  prove every at in 0..scopes.size {
-    every name: Text {
-      if new_names[at].get(name) is some(written) {
-        meaning_after(scopes, new_names, at, written) == meaning(scopes, at, name)
-          and if meaning(scopes, at, name) is none { written == name }
-      }
-    }
-  } by {
-    meanings_are_kept(scopes, new_names, at, name)
-  }
-
-  prove every at in 0..scopes.size {
-    every name: Text {
-      if scopes[at].is_dynamic {
-        meaning_after(scopes, new_names, at, name) == meaning(scopes, at, name)
-      }
-    }
-  } by {
-    lookups_are_kept(scopes, new_names, at, name)
-  }
-
   declared = List.filled_by(scopes.size, at => declared_in(scopes[at], new_names[at]))
-  prove every at in 0..scopes.size {
-    every written: Text {
-      original_in(declared, at, written)
-        == (meaning_after(scopes, new_names, at, written)?.name else written)
-    }
-  } by {
-    originals_are_found(scopes, new_names, declared, at, written)
-  }
-
+  proof renaming_is_safe(scopes, layouts, slot_names, new_names, declared)
   Renaming { new_names, originals: make_table(declared) }
 }
 
@@ -144,30 +107,4 @@ fn declared_in(scope: Scope, new_names: Map<Text, Text>) -> Declared {
 // spelling is sure to be safe there.
 pub fn Renaming.new_name(self, scope: Size, name: Str) -> Str? {
   try (try @new_names.get(scope)).get(name)
-}
-
-// Each name with a slot has that slot's name, and each kept one has its own.
-spec fn spells(new_names: Map<Text, Text>, layout: Layout, slot_names: Map<Size, Text>) -> Bool {
-  every name: Text {
-    new_names.has(name) == layout.has(name)
-      and if layout.slots.get(name) is some(slot) {
-        new_names.get(name) == slot_names.get(slot)
-      } else {
-        not layout.kept.has(name) or new_names.get(name) == name
-      }
-  }
-}
-
-proof fn layout_is_consistent(
-  scopes: [Scope],
-  layouts: [Layout],
-  slot_names: Map<Size, Text>,
-  new_names: [Map<Text, Text>],
-  at: Int,
-) {
-  require 0 <= at < scopes.size and layouts.size == scopes.size and new_names.size == scopes.size
-  require is_laid_out(scopes, layouts, at)
-  require are_distinct(slot_names) and avoids_kept(slot_names, layouts[at])
-  require every i in 0..scopes.size { spells(new_names[i], layouts[i], slot_names) }
-  claim is_consistent(scopes, new_names, at)
 }
