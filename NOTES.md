@@ -18,3 +18,10 @@
 
 ## Other rules
 - The same input always gives the same names.
+- Reserved words only limit generated names. An exported, undeclared or dynamically visible name is
+  kept even if it's one.
+- A variable can get a longer name than it had, if busier ones have taken the short names.
+- Variables that share a name avoid together any kept name that one of them would clash with.
+- A character that's repeated in an alphabet counts once, and earlier characters are used first.
+- Names are compared exactly. For a language that ignores case, fold the names and the reserved
+  words first, and give an alphabet of one case.
