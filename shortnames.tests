@@ -116,3 +116,91 @@ test "the table tells apart the variables that share a name" {
   expect List.filled_by(4, at => originals.original_name(at, "a") else "?")
     == ["rate", "item", "rate", "a"]
 }
+
+const a_to_z = "abcdefghijklmnopqrstuvwxyz"
+
+// Puts scopes side by side in an empty outermost one, so the first of them is scope 1.
+fn side_by_side(scopes: [Scope]) -> List<Scope> {
+  [Scope {}] + scopes.map(scope => Scope { ..scope, parent: 0 })
+}
+
+// How many characters there are in the new name of each of a scope's declarations.
+fn lengths(renaming: Renaming, scopes: [Scope], at: Size) -> List<Int> {
+  scopes[at].declares.map(name => (renaming.new_name(at, name) else panic("no name")).char_count())
+}
+
+test "each variable avoids only the kept names that are in its own way" {
+  scopes = side_by_side([
+    Scope { declares: ["left"], uses: ["left", "a"] },
+    Scope { declares: ["right"], uses: ["right", "b"] },
+  ])
+
+  expect renamed(scopes, "ab") == [":", "b: b a", "a: a b"]
+  originals = shorten(scopes, Alphabet("ab"), []).originals
+  expect originals.original_name(1, "b") == "left" and originals.original_name(1, "a") == "a"
+}
+
+test "a busy variable doesn't pay for the undeclared names of other scopes" {
+  scopes = side_by_side([
+    Scope { declares: ["busy", "idle"], uses: List.filled(9, "busy") },
+    Scope { declares: ["p"], uses: ["a"] },
+    Scope { declares: ["q"], uses: ["b"] },
+  ])
+
+  expect lengths(shorten(scopes, Alphabet("ab"), []), scopes, 1) == [1, 1]
+  expect renamed(scopes, "ab")[2..] == ["b: a", "a: b"]
+}
+
+test "locals get one letter though every letter is some formula's input" {
+  inputs = a_to_z.chars.map(letter => "{letter}")
+  scopes = side_by_side(inputs.map(input => Scope {
+    declares: ["subtotal"],
+    uses: ["subtotal", "subtotal", input],
+  }))
+
+  renaming = shorten(scopes, Alphabet(a_to_z), [])
+  for i, input in inputs {
+    expect lengths(renaming, scopes, i + 1) == [1]
+    expect renaming.new_name(i + 1, "subtotal") != input
+  }
+}
+
+test "a scope that exports every letter lengthens only its own variables" {
+  exports = a_to_z.chars.map(letter => "{letter}")
+  scopes = side_by_side(
+    List.filled(500, Scope { declares: ["index", "total"] })
+      + [Scope { declares: exports + ["first", "second"], exports }]
+  )
+
+  renaming = shorten(scopes, Alphabet(a_to_z), [])
+  for at in 1..=500 { expect lengths(renaming, scopes, at) == [1, 1] }
+  expect lengths(renaming, scopes, 501)[26..] == [2, 2]
+}
+
+test "a reserved word isn't used even when it's the only short name left" {
+  scopes = side_by_side([
+    Scope { declares: ["left"], uses: ["a", "b"] },
+    Scope { declares: ["right"], uses: ["a"] },
+  ])
+
+  renaming = shorten(scopes, Alphabet("abc"), ["c"])
+  expect lengths(renaming, scopes, 1) == [2] and renaming.new_name(2, "right") == "b"
+}
+
+test "a variable avoids the kept names of every scope that it passes through" {
+  scopes = [
+    Scope { declares: ["rate"] },
+    Scope { parent: 0, declares: ["a"], exports: ["a"] },
+    Scope { parent: 1, uses: ["rate"] },
+    Scope { parent: 0, declares: ["other"], uses: ["b"] },
+  ]
+
+  renaming = shorten(scopes, Alphabet("ab"), [])
+  expect lengths(renaming, scopes, 0) == [2] and renaming.new_name(3, "other") == "a"
+}
+
+test "a variable doesn't share a long name when a short one is free, even with nothing kept" {
+  inner = Scope { parent: 0, declares: ["item"], uses: ["rate", "item"] }
+  scopes = [Scope { declares: ["rate"] }, inner, inner, inner, Scope { declares: ["alone"] }]
+  expect renamed(scopes, "x") == ["xx:", "x: xx x", "x: xx x", "x: xx x", "x:"]
+}
