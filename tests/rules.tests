@@ -7,24 +7,37 @@ import shortnames { Alphabet, Renaming, Scope, shorten }
 // Most of these are also names that get generated, so that clashes are common.
 const words: List<Text> = ["a", "b", "aa", "ba", "a1", "x", "y", "total"]
 
-// All that "ab" and "1" can spell in one or two characters. These trees never need a longer name
-// than three.
+// Names that no alphabet here can spell, so that keeping one is never in anything's way.
+const distant_words: List<Text> = ["p", "q", "r", "s", "t", "x", "y", "total"]
+
+// Letters and digits. With one letter every name has its own length, and 名 is longer than "aa" in
+// bytes but not in characters.
+const alphabets: List<(Text, Text)> = [("ab", "1"), ("a", ""), ("a名", "")]
+
+// All that "ab" and "1" can spell in one or two characters.
 const short_spellings: List<Text> = ["a", "b", "aa", "ab", "a1", "ba", "bb", "b1"]
 
 data Variable { scope: Size, name: Text }
 
-data Case { scopes: List<Scope>, reserved: List<Text>, renaming: Renaming, after: List<Scope> }
-
-fn some_words(edit rng: random.Rng, limit: Size) -> List<Text> {
-  List.filled_by(rng.below(limit + 1), _ => words[rng.below(words.size)])
+data Case {
+  scopes: List<Scope>,
+  letters: Text,
+  digits: Text,
+  reserved: List<Text>,
+  renaming: Renaming,
+  after: List<Scope>,
 }
 
-fn random_scope(edit rng: random.Rng, at: Size) -> Scope {
-  declares = some_words(edit rng, 5)
+fn some_words(edit rng: random.Rng, choices: [Text], limit: Size) -> List<Text> {
+  List.filled_by(rng.below(limit + 1), _ => choices[rng.below(choices.size)])
+}
+
+fn random_scope(edit rng: random.Rng, choices: [Text], at: Size) -> Scope {
+  declares = some_words(edit rng, choices, 5)
   Scope {
     parent: if at == 0 or rng.below(12) == 0 { none } else { max(rng.below(at), rng.below(at)) },
     declares,
-    uses: some_words(edit rng, 5),
+    uses: some_words(edit rng, choices, 5),
     exports: declares.filter(_ => rng.below(8) == 0),
     is_dynamic: rng.below(15) == 0,
   }
@@ -33,11 +46,15 @@ fn random_scope(edit rng: random.Rng, at: Size) -> Scope {
 fn random_cases(seed: u64) -> List<Case> {
   var rng = random.new(seed), cases = List<Case>()
   for size in 1..=10 {
-    scopes = List.filled_by(size, at => random_scope(edit rng, at))
-    reserved = some_words(edit rng, 2)
-    renaming = shorten(scopes, Alphabet("ab", "1"), reserved)
-    after = List.filled_by(size, at => rewritten(scopes[at], at, renaming))
-    cases.push(Case { scopes, reserved, renaming, after })
+    for (letters, digits) in alphabets {
+      for choices in [words, distant_words] {
+        scopes = List.filled_by(size, at => random_scope(edit rng, choices, at))
+        reserved = some_words(edit rng, words, 2)
+        renaming = shorten(scopes, Alphabet(letters, digits), reserved)
+        after = List.filled_by(size, at => rewritten(scopes[at], at, renaming))
+        cases.push(Case { scopes, letters, digits, reserved, renaming, after })
+      }
+    }
   }
 
   cases
@@ -98,8 +115,8 @@ fn Case.mentions(self) -> List<Mention> {
   mentions
 }
 
-// The renamed tree, with two generated names exchanged.
-fn Case.with_exchanged(self, one: Str, other: Str) -> List<Scope> {
+// The renamed tree, with each renamed variable under the name that `choose` gives it.
+fn Case.with_names(self, choose: fn(Variable, Str) -> Text) -> List<Scope> {
   var scopes = copy @after
   for at, scope in @scopes {
     for i, name in scope.declares + scope.uses {
@@ -107,11 +124,30 @@ fn Case.with_exchanged(self, one: Str, other: Str) -> List<Scope> {
       if not may_rename(@scopes, home, name) { continue }
       count = scope.declares.size
       edit written = if i < count { scopes[at].declares[i] } else { scopes[at].uses[i - count] }
-      if written == one { written = other } else if written == other { written = one }
+      written = choose(Variable { scope: home, name }, written)
     }
   }
 
   scopes
+}
+
+fn Case.with_exchanged(self, one: Str, other: Str) -> List<Scope> {
+  @with_names((_, name) => if name == one { other } else if name == other { one } else { name })
+}
+
+fn Case.with_one_renamed(self, chosen: Variable, new_name: Str) -> List<Scope> {
+  @with_names((variable, name) => if variable == chosen { new_name } else { name })
+}
+
+// Every name that's spelled from the alphabet, isn't reserved and has fewer characters than this.
+fn Case.names_shorter_than(self, name: Str) -> List<Text> {
+  var names = List<Text>(), longest = @letters.chars.map(letter => "{letter}")
+  for _ in 1..name.char_count() {
+    names.extend(longest)
+    longest = longest.flat_map(start => (@letters + @digits).chars.map(next => "{start}{next}"))
+  }
+
+  names.filter(shorter => not @reserved.has(shorter))
 }
 
 test "every name means the same variable after renaming" (seed: u64) {
@@ -146,7 +182,8 @@ test "all other variables get a name from the alphabet that isn't reserved" (see
   for case in random_cases(seed) {
     for mention in case.mentions() {
       name = mention.new_name
-      expect name[0] is 'a' | 'b' and name.bytes.all(byte => byte is 'a' | 'b' | '1')
+      expect case.letters.chars.has(name.char_list()[0])
+      expect name.chars.all(char => (case.letters + case.digits).chars.has(char))
       expect not case.reserved.has(name)
     }
   }
@@ -184,12 +221,20 @@ test "a busier name is longer only if the shorter one would be confused" (seed: 
   for case in random_cases(seed) {
     written = case.mentions().map(mention => mention.new_name)
     for long in Set.of(written) {
-      for short in short_spellings {
-        is_better = short.size < long.size
-          and written.count(name => name == short) < written.count(name => name == long)
-        if is_better and not case.reserved.has(short) {
+      for short in case.names_shorter_than(long) {
+        if written.count(name => name == short) < written.count(name => name == long) {
           expect not means_the_same(case.scopes, case.with_exchanged(short, long))
         }
+      }
+    }
+  }
+}
+
+test "no variable could, by itself, safely take a shorter name" (seed: u64) {
+  for case in random_cases(seed) {
+    for variable, name in Map.of(case.mentions(), each => (each.variable, each.new_name)) {
+      for shorter in case.names_shorter_than(name) {
+        expect not means_the_same(case.scopes, case.with_one_renamed(variable, shorter))
       }
     }
   }
