@@ -2,9 +2,9 @@
 // consistent scope by scope keeps every meaning. None of this is compiled.
 
 import ./name_table { Declared, original_in }
-import ./naming { are_distinct, avoids_kept }
+import ./naming { is_unambiguous }
 import ./scope { Scope, is_within }
-import ./slots { Layout, is_laid_out }
+import ./layout { Layout, is_laid_out }
 
 pub spec data Variable { scope: Int, name: Text }
 
@@ -133,16 +133,12 @@ proof fn originals_are_found(
   }
 }
 
-// Each name with a slot has that slot's name, and each kept one has its own.
-pub spec fn spells(
-  new_names: Map<Text, Text>,
-  layout: Layout,
-  slot_names: Map<Size, Text>,
-) -> Bool {
+// Each name with an id has the name that was chosen for it, and each kept one has its own.
+pub spec fn spells(new_names: Map<Text, Text>, layout: Layout, chosen: [Text]) -> Bool {
   every name: Text {
     new_names.has(name) == layout.has(name)
-      and if layout.slots.get(name) is some(slot) {
-        new_names.get(name) == slot_names.get(slot)
+      and if layout.ids.get(name) is some(id) {
+        new_names.get(name) == chosen.get(id)
       } else {
         not layout.kept.has(name) or new_names.get(name) == name
       }
@@ -153,16 +149,15 @@ pub spec fn spells(
 pub proof fn renaming_is_safe(
   scopes: [Scope],
   layouts: [Layout],
-  slot_names: Map<Size, Text>,
+  chosen: [Text],
   new_names: [Map<Text, Text>],
   entries: [Declared],
 ) {
   require layouts.size == scopes.size, new_names.size == scopes.size, entries.size == scopes.size
-  require are_distinct(slot_names)
   require every at in 0..scopes.size {
     is_laid_out(scopes, layouts, at)
-      and avoids_kept(slot_names, layouts[at])
-      and spells(new_names[at], layouts[at], slot_names)
+      and is_unambiguous(chosen, layouts[at])
+      and spells(new_names[at], layouts[at], chosen)
       and inverts(entries[at], scopes[at], new_names[at])
   }
 

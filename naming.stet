@@ -1,57 +1,32 @@
-// Chooses a name for each slot.
+// Chooses a name for each variable.
 
 import ./alphabet { Alphabet }
-import ./slots { Layout }
+import ./board { Board }
+import ./layout { Extent, Layout }
+import ./ranking { promote_busier, rank_slots }
 
-// Goes through the alphabet's names, shortest first, and gives each to the busiest slot that's
-// still waiting and doesn't share a scope with a kept name of that spelling.
-pub fn name_slots(
-  ranked: [Size],
+// Returns the new name of each variable, by its id.
+//
+// Placing the variables leaves none with a longer name than it needs, but can leave a busy name
+// behind an idle one. Exchanging those can free a shorter name for some variable, so the two take
+// turns until there's nothing to exchange. That ends, since each round makes the output shorter.
+pub fn choose_names(
   layouts: [Layout],
+  extents: [Extent],
   alphabet: Alphabet,
   reserved: [Text],
-) -> Map<Size, Text> {
-  claim are_distinct(result)
-  claim every slot: Size {
-    if result.get(slot) is some(name) { not reserved.has(name) }
-  }
-
-  claim every layout in layouts { avoids_kept(result, layout) }
-
+) -> List<Text> {
   keepers = scopes_by_kept_name(layouts)
-  var names = Map<Size, Text>(), unavailable = Set.of(reserved), position: Size = 0
+  most_crowded = layouts.map(layout => layout.ids.size).max() else 0
+  names = list_names(alphabet, reserved, keepers, most_crowded)
+  kept = mark_kept(names, keepers, layouts.size)
 
-  // The busiest is last, where it's cheap to remove.
-  var waiting = ranked.reversed()
-
-  // Scopes that hold every waiting slot. Without this, a scope with thousands of short exports
-  // would be searched again for each of them.
-  var crowded = Set<Size>()
-  while not waiting.is_empty() {
-    invariant are_distinct(names)
-    invariant every word in reserved { unavailable.has(word) }
-    invariant every slot: Size {
-      if names.get(slot) is some(given) { unavailable.has(given) and not reserved.has(given) }
-    }
-
-    invariant every layout in layouts { avoids_kept(names, layout) }
-
-    name = alphabet.name_at(position)
-    position += 1
-    if not unavailable.add(name) { continue }
-
-    scopes = keepers.get(name) else []
-    if scopes.any(scope => crowded.has(scope)) { continue }
-
-    blocked = slots_in(layouts, scopes)
-    if waiting.find_last_where(slot => not blocked.has(slot)) is some(at) {
-      names[waiting.remove(at)] = name
-    } else {
-      crowded.extend(scopes.filter(scope => holds_all(layouts[scope], waiting)))
-    }
+  var proposed = rank_slots(layouts, extents)
+  loop {
+    ranks = place(proposed, extents, copy kept)
+    proposed =
+      promote_busier(ranks, extents, names, copy kept) else return ranks.map(rank => names[rank])
   }
-
-  names
 }
 
 fn scopes_by_kept_name(layouts: [Layout]) -> Map<Text, List<Size>> {
@@ -69,39 +44,60 @@ fn scopes_by_kept_name(layouts: [Layout]) -> Map<Text, List<Size>> {
   keepers
 }
 
-fn slots_in(layouts: [Layout], scopes: [Size]) -> Set<Size> {
-  claim every at in scopes {
-    at < layouts.size and every name: Text {
-      if layouts[at].slots.get(name) is some(slot) { result.has(slot) }
-    }
+// Lists the alphabet's names that aren't reserved, shortest first, until there's one for each slot
+// that no scope keeps. No variable has to look further than its slot's.
+fn list_names(
+  alphabet: Alphabet,
+  reserved: [Text],
+  keepers: Map<Text, List<Size>>,
+  slot_count: Size,
+) -> List<Text> {
+  var names = List<Text>(), unavailable = Set.of(reserved), position: Size = 0, unkept = 0
+  while unkept < slot_count {
+    name = alphabet.name_at(position)
+    position += 1
+    if not unavailable.add(name) { continue }
+    if not keepers.has(name) { unkept += 1 }
+    names.push(name)
   }
 
-  var slots = Set<Size>()
-  for at in scopes {
-    for _, slot in layouts[at].slots { slots.add(slot) }
+  names
+}
+
+fn mark_kept(names: [Text], keepers: Map<Text, List<Size>>, scope_count: Size) -> Board {
+  var board = Board(scope_count)
+  for rank, name in names {
+    for scope in keepers.get(name) else [] { board.add(scope, rank) }
   }
 
-  slots
+  board
 }
 
-fn holds_all(layout: Layout, slots: [Size]) -> Bool {
-  held = Set.of(layout.slots.values())
-  slots.all(slot => held.has(slot))
-}
+// Gives each variable the first rank that's free in all of its scopes. They choose in the order of
+// their proposed ranks, so if those are safe, none ends up with a later one.
+fn place(proposed: [Size], extents: [Extent], take board: Board) -> List<Size> {
+  var order: List<Size> = List.filled_by(extents.size, id => id)
+  order.sort_by_int(id => proposed[id])
 
-pub spec fn are_distinct(names: Map<Size, Text>) -> Bool {
-  every one: Size {
-    every other: Size {
-      if names.has(one) and names.get(one) == names.get(other) { one == other }
-    }
+  var ranks = List.filled(extents.size, Size(0))
+  for id in order {
+    rank = board.first_free(extents[id].scopes)
+    for scope in extents[id].scopes { board.add(scope, rank) }
+    ranks[id] = rank
   }
+
+  ranks
 }
 
-// None of a scope's slots is named like something that the scope keeps.
-pub spec fn avoids_kept(names: Map<Size, Text>, layout: Layout) -> Bool {
-  every original: Text {
-    if layout.slots.get(original) is some(slot) and names.get(slot) is some(name) {
-      not layout.kept.has(name)
+// No two of a scope's variables have the same name, and none is named like something that it keeps.
+pub spec fn is_unambiguous(chosen: [Text], layout: Layout) -> Bool {
+  every one: Text {
+    if layout.ids.get(one) is some(id) {
+      id < chosen.size and not layout.kept.has(chosen[id]) and every other: Text {
+        if layout.ids.get(other) is some(other_id) and chosen.get(other_id) == chosen[id] {
+          other_id == id
+        }
+      }
     }
   }
 }

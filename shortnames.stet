@@ -4,12 +4,12 @@
 pub module
 
 import ./alphabet as spelling
+import ./layout { Layout, find_extents, lay_out }
 import ./meaning { inverts, meaning, meaning_after, renaming_is_safe, spells }
 import ./name_table { Declared, make_table }
-import ./naming { name_slots }
+import ./naming { choose_names }
 import ./needs { find_needs }
 import ./scope as tree
-import ./slots { Layout, lay_out, rank_slots }
 
 pub type Alphabet = spelling.Alphabet
 pub type NameTable = name_table.NameTable
@@ -78,19 +78,19 @@ pub fn shorten(scopes: [Scope], alphabet: Alphabet, reserved: [Text]) -> Renamin
   tree.check_tree(scopes)
   needs = find_needs(scopes)
   layouts = lay_out(scopes, needs)
-  slot_names = name_slots(rank_slots(layouts, needs), layouts, alphabet, reserved)
-  new_names = layouts.map(layout => new_names_in(layout, slot_names))
+  chosen = choose_names(layouts, find_extents(layouts, needs), alphabet, reserved)
+  new_names = layouts.map(layout => new_names_in(layout, chosen))
   declared = List.filled_by(scopes.size, at => declared_in(scopes[at], new_names[at]))
-  proof renaming_is_safe(scopes, layouts, slot_names, new_names, declared)
+  proof renaming_is_safe(scopes, layouts, chosen, new_names, declared)
   Renaming { new_names, originals: make_table(declared) }
 }
 
-fn new_names_in(layout: Layout, slot_names: Map<Size, Text>) -> Map<Text, Text> {
-  claim spells(result, layout, slot_names)
+fn new_names_in(layout: Layout, chosen: [Text]) -> Map<Text, Text> {
+  claim spells(result, layout, chosen)
 
   var new_names = Map<Text, Text>()
   for name in layout.kept { new_names[name] = name }
-  for name, slot in layout.slots { new_names[name] = slot_names[slot] }
+  for name, id in layout.ids { new_names[name] = chosen[id] }
   new_names
 }
 

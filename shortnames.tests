@@ -204,3 +204,12 @@ test "a variable doesn't share a long name when a short one is free, even with n
   scopes = [Scope { declares: ["rate"] }, inner, inner, inner, Scope { declares: ["alone"] }]
   expect renamed(scopes, "x") == ["xx:", "x: xx x", "x: xx x", "x: xx x", "x:"]
 }
+
+test "a scope's busiest variables get its short names, though another scope can't use any" {
+  scopes = side_by_side([
+    Scope { declares: ["idle", "some", "busy"], uses: ["busy", "some", "busy"] },
+    Scope { declares: ["p"], uses: ["a", "b"] },
+  ])
+
+  expect renamed(scopes, "ab")[1..] == ["aa b a: a b a", "aa: a b"]
+}

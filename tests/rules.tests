@@ -115,6 +115,21 @@ fn Case.mentions(self) -> List<Mention> {
   mentions
 }
 
+fn Case.kept_names(self) -> Set<Text> {
+  var names = Set<Text>()
+  for at, scope in @scopes {
+    for name in scope.declares + scope.uses {
+      if resolve(@scopes, at, name) is some((home, _)) and may_rename(@scopes, home, name) {
+        continue
+      }
+
+      names.add(name)
+    }
+  }
+
+  names
+}
+
 // The renamed tree, with each renamed variable under the name that `choose` gives it.
 fn Case.with_names(self, choose: fn(Variable, Str) -> Text) -> List<Scope> {
   var scopes = copy @after
@@ -201,7 +216,9 @@ test "the table gives the original of any name at any place" (seed: u64) {
   }
 }
 
-test "there are only as many names as the most crowded scope needs" (seed: u64) {
+test "there are more names than the most crowded scope needs only where kept ones get in the way" (
+  seed: u64,
+) {
   for case in random_cases(seed) {
     mentions = case.mentions()
     var most = 0
@@ -213,7 +230,9 @@ test "there are only as many names as the most crowded scope needs" (seed: u64) 
       most = max(most, Set.of(needed.map(mention => mention.variable)).size)
     }
 
-    expect Set.of(mentions.map(mention => mention.new_name)).size == most
+    // If no new name is also a kept one, this says that there are exactly that many.
+    new_names = Set.of(mentions.map(mention => mention.new_name))
+    expect new_names.difference(case.kept_names()).size <= most <= new_names.size
   }
 }
 

@@ -1,20 +1,21 @@
-// Decides which variables share a name. A slot stands for a name that hasn't been chosen yet.
+// Decides which names are kept, and numbers the variables that are to be renamed.
 
 import ./needs { Needs, are_needs_of }
 import ./scope { Scope, find_exposed, is_around_dynamic, is_tree }
 
-// What becomes of each name that a scope needs: it has a slot, or else it's kept as it is.
-pub data Layout { slots: Map<Text, Size> = Map(), kept: Set<Text> = Set() }
+// What becomes of each name that a scope needs: it's a variable with an id, or else it's kept as it
+// is.
+pub data Layout { ids: Map<Text, Size> = Map(), kept: Set<Text> = Set() }
 
-// Returns the layout of each scope, in the same order. Going from the outside in, and always taking
-// the lowest free slot, uses no more slots than the most crowded scope needs.
+// Returns the layout of each scope, in the same order. Ids count up from 0, in the order that the
+// layouts list them.
 pub fn lay_out(scopes: [Scope], needs: [Needs]) -> List<Layout> {
   proved require is_tree(scopes) and are_needs_of(needs, scopes)
   claim result.size == scopes.size
   claim every at in 0..scopes.size { is_laid_out(scopes, result, at) }
 
   is_exposed = find_exposed(scopes)
-  var layouts = List<Layout>()
+  var layouts = List<Layout>(), next_id: Size = 0
   for at, scope in scopes {
     invariant layouts.size == at
     invariant every i in 0..at { layouts[i].is_sound() and layouts[i].covers(needs[i]) }
@@ -27,64 +28,37 @@ pub fn lay_out(scopes: [Scope], needs: [Needs]) -> List<Layout> {
     }
 
     layout.kept.extend(if is_exposed[at] { scope.declares } else { scope.exports })
-    layout.add_variables(busiest_first(needs[at].own))
+    layout.add_variables(busiest_first(needs[at].own), edit next_id)
     layouts.push(layout)
   }
 
   layouts
 }
 
-// An outer name that has no slot in the enclosing scope is kept. That includes every undeclared
+// An outer name that has no id in the enclosing scope is kept. That includes every undeclared
 // one.
 fn inherit(enclosing: Layout, needs: Needs) -> Layout {
   proved require enclosing.is_sound()
   claim result.is_sound()
   claim every name: Text { result.has(name) == needs.outer.has(name) }
   claim every name: Text {
-    if result.has(name) { result.slots.get(name) == enclosing.slots.get(name) }
+    if result.has(name) { result.ids.get(name) == enclosing.ids.get(name) }
   }
 
   var layout = Layout {}
   for name, _ in needs.outer {
-    if enclosing.slots.get(name) is some(slot) {
-      layout.slots[name] = slot
-    } else {
-      layout.kept.add(name)
-    }
+    if enclosing.ids.get(name) is some(id) { layout.ids[name] = id } else { layout.kept.add(name) }
   }
 
   layout
 }
 
-// Gives a slot to each of these names that isn't kept.
-fn Layout.add_variables(edit self, names: [Text]) {
-  proved require @is_sound()
-  claim @is_sound() and identical(@kept, old @kept)
-  claim every name: Text { @has(name) == ((old self).has(name) or names.has(name)) }
-  claim every name: Text {
-    names.has(name) or @slots.get(name) == (old @slots).get(name)
-  }
-
-  taken = Set.of(@slots.values())
-  var slot: Size = 0
-  for at, name in names {
-    invariant @is_sound() and identical(@kept, old @kept)
-    invariant every other: Text {
-      if @slots.get(other) is some(held) { held < slot or taken.has(held) }
-    }
-
-    invariant every other: Text {
-      @has(other) == ((old self).has(other) or names[..at].has(other))
-    }
-
-    invariant every other: Text {
-      names.has(other) or @slots.get(other) == (old @slots).get(other)
-    }
-
+// Gives the next id to each of these names that isn't kept.
+fn Layout.add_variables(edit self, names: [Text], edit next_id: Size) {
+  for name in names {
     if @kept.has(name) { continue }
-    while taken.has(slot) { slot += 1 }
-    @slots[name] = slot
-    slot += 1
+    @ids[name] = next_id
+    next_id += 1
   }
 }
 
@@ -97,25 +71,33 @@ fn busiest_first(counts: Map<Text, Int>) -> List<Text> {
   names
 }
 
-// Returns every slot that's in use, starting with the one whose variables are written most often.
-pub fn rank_slots(layouts: [Layout], needs: [Needs]) -> List<Size> {
-  var totals = Map<Size, Int>()
+// How often a variable is written, and the scopes that need it.
+pub data Extent { count: Int, scopes: List<Size> }
+
+// Returns the extent of each variable, by its id.
+pub fn find_extents(layouts: [Layout], needs: [Needs]) -> List<Extent> {
+  var extents = List<Extent>()
   for at, layout in layouts {
-    for name, count in needs[at].own {
-      if layout.slots.get(name) is some(slot) { totals.get_or_insert(slot, 0) += count }
+    for name, id in layout.ids {
+      // An id first turns up in the scope that declares it.
+      if id == extents.size {
+        extents.push(Extent { count: needs[at].own[name], scopes: [] })
+      }
+
+      extents[id].scopes.push(at)
     }
   }
 
-  totals.keys().sorted_by(slot => (-totals[slot], slot))
+  extents
 }
 
-pub spec fn Layout.has(self, name: Str) -> Bool { @slots.has(name) or @kept.has(name) }
+pub spec fn Layout.has(self, name: Str) -> Bool { @ids.has(name) or @kept.has(name) }
 
-// No name is both kept and in a slot, and no two share a slot.
+// No name both is kept and has an id, and no two share an id.
 pub spec fn Layout.is_sound(self) -> Bool {
-  (every name: Text { not (@slots.has(name) and @kept.has(name)) }) and every one: Text {
+  (every name: Text { not (@ids.has(name) and @kept.has(name)) }) and every one: Text {
     every other: Text {
-      if @slots.has(one) and @slots.get(one) == @slots.get(other) { one == other }
+      if @ids.has(one) and @ids.get(one) == @ids.get(other) { one == other }
     }
   }
 }
@@ -143,7 +125,7 @@ pub spec fn is_laid_out(scopes: [Scope], layouts: [Layout], at: Int) -> Bool {
         if scope.parent is some(parent) {
           parent < at
             and layouts[parent].has(name)
-            and layouts[parent].slots.get(name) == layout.slots.get(name)
+            and layouts[parent].ids.get(name) == layout.ids.get(name)
         } else {
           layout.kept.has(name)
         }
