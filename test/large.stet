@@ -43,6 +43,42 @@ fn crowd(alphabet: Alphabet, count: Size) -> List<Scope> {
   [Scope { declares: exports + numbered("private_", count), exports }]
 }
 
+// Formulas with one to three locals, which each read three undeclared letters.
+fn formulas(count: Size) -> List<Scope> {
+  var scopes: List<Scope> = [Scope {}]
+  for n in 0..count {
+    locals = numbered("local_", 1 + n % 3)
+    inputs = List.filled_by(3, i => "{Char(letters[(n + 7 * i) % 26])}")
+    scopes.push(Scope { parent: 0, declares: locals, uses: locals + locals + inputs })
+  }
+
+  scopes
+}
+
+// The outermost scope's variables are all used in each of its children, which take turns exporting
+// the shortest names. One more child has variables of its own, and nothing in their way.
+fn turns(alphabet: Alphabet, count: Size, children: Size) -> List<Scope> {
+  globals = numbered("global_", count)
+  var scopes: List<Scope> = [Scope { declares: globals }]
+  for child in 0..children {
+    exports = List.filled_by(count / children, n => alphabet.name_at(n * children + child))
+    scopes.push(Scope { parent: 0, declares: exports, exports, uses: globals })
+  }
+
+  scopes + [Scope { parent: 0, declares: numbered("local_", count) }]
+}
+
+// One variable is used in many scopes, which each export a different short name, longest first.
+fn fan(alphabet: Alphabet, count: Size) -> List<Scope> {
+  var scopes: List<Scope> = [Scope { declares: ["config"] }]
+  for n in reverse 0..count {
+    exports: List<Text> = [alphabet.name_at(n)]
+    scopes.push(Scope { parent: 0, declares: exports, exports, uses: ["config"] })
+  }
+
+  scopes
+}
+
 data WrongNames { shape: Text }
 
 fn check(shape: Str, scopes: [Scope], alphabet: Alphabet, expected_names: Size) {
@@ -71,4 +107,9 @@ fn main() {
   check("chain", chain(200_000), alphabet, 2 + 1)
   check("funnel", funnel(2_000), alphabet, 2_000 + 1)
   check("crowd", crowd(alphabet, 200_000), alphabet, 2 * 200_000)
+  check("turns", turns(alphabet, 200_000, 2), alphabet, 2 * 200_000)
+  check("fan", fan(alphabet, 200_000), alphabet, 200_000 + 1)
+
+  // The inputs are all 26 letters, so any local with a longer name would add to the count.
+  check("formulas", formulas(200_000), Alphabet(letters[..26]), 26)
 }
