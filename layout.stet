@@ -19,6 +19,7 @@ pub fn lay_out(scopes: [Scope], needs: [Needs]) -> List<Layout> {
   for at, scope in scopes {
     invariant layouts.size == at
     invariant every i in 0..at { layouts[i].is_sound() and layouts[i].covers(needs[i]) }
+    invariant every i in 0..at { layouts[i].is_below(next_id) }
     invariant every i in 0..at { is_laid_out(scopes, layouts, i) }
 
     var layout = if scope.parent is some(parent) {
@@ -55,7 +56,21 @@ fn inherit(enclosing: Layout, needs: Needs) -> Layout {
 
 // Gives the next id to each of these names that isn't kept.
 fn Layout.add_variables(edit self, names: [Text], edit next_id: Size) {
-  for name in names {
+  proved require @is_sound() and @is_below(next_id)
+  claim @is_sound() and identical(@kept, old @kept)
+  claim @is_below(next_id) and next_id >= old next_id
+  claim every name: Text { @has(name) == ((old self).has(name) or names.has(name)) }
+  claim every name: Text { names.has(name) or @ids.get(name) == (old @ids).get(name) }
+
+  for at, name in names {
+    invariant @is_sound() and identical(@kept, old @kept)
+    invariant @is_below(next_id) and next_id >= old next_id
+    invariant every other: Text {
+      @has(other) == ((old self).has(other) or names[..at].has(other))
+    }
+
+    invariant every other: Text { names.has(other) or @ids.get(other) == (old @ids).get(other) }
+
     if @kept.has(name) { continue }
     @ids[name] = next_id
     next_id += 1
@@ -76,9 +91,20 @@ pub data Extent { count: Int, scopes: List<Size> }
 
 // Returns the extent of each variable, by its id.
 pub fn find_extents(layouts: [Layout], needs: [Needs]) -> List<Extent> {
+  claim every at, layout in layouts { is_listed(result, at, layout) }
+
   var extents = List<Extent>()
   for at, layout in layouts {
+    invariant every i in 0..at { is_listed(extents, i, layouts[i]) }
+
     for name, id in layout.ids {
+      invariant every i in 0..at { is_listed(extents, i, layouts[i]) }
+      invariant every other: Text {
+        if layout.ids.get(other) is some(done) and not _rest.has(other) {
+          done < extents.size and extents[done].scopes.has(at)
+        }
+      }
+
       // An id first turns up in the scope that declares it.
       if id == extents.size {
         extents.push(Extent { count: needs[at].own[name], scopes: [] })
@@ -91,6 +117,13 @@ pub fn find_extents(layouts: [Layout], needs: [Needs]) -> List<Extent> {
   extents
 }
 
+// A scope is in the extent of each of its variables.
+pub spec fn is_listed(extents: [Extent], at: Size, layout: Layout) -> Bool {
+  every name: Text {
+    if layout.ids.get(name) is some(id) { id < extents.size and extents[id].scopes.has(at) }
+  }
+}
+
 pub spec fn Layout.has(self, name: Str) -> Bool { @ids.has(name) or @kept.has(name) }
 
 // No name both is kept and has an id, and no two share an id.
@@ -99,6 +132,12 @@ pub spec fn Layout.is_sound(self) -> Bool {
     every other: Text {
       if @ids.has(one) and @ids.get(one) == @ids.get(other) { one == other }
     }
+  }
+}
+
+spec fn Layout.is_below(self, limit: Int) -> Bool {
+  every name: Text {
+    if @ids.get(name) is some(id) { id < limit }
   }
 }
 
