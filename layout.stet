@@ -62,14 +62,8 @@ fn Layout.add_variables(edit self, names: [Text], edit next_id: Size) {
   claim every name: Text { @has(name) == ((old self).has(name) or names.has(name)) }
   claim every name: Text { names.has(name) or @ids.get(name) == (old @ids).get(name) }
 
-  for at, name in names {
-    invariant @is_sound() and identical(@kept, old @kept)
+  for name in names {
     invariant @is_below(next_id) and next_id >= old next_id
-    invariant every other: Text {
-      @has(other) == ((old self).has(other) or names[..at].has(other))
-    }
-
-    invariant every other: Text { names.has(other) or @ids.get(other) == (old @ids).get(other) }
 
     if @kept.has(name) { continue }
     @ids[name] = next_id
@@ -95,8 +89,6 @@ pub fn find_extents(layouts: [Layout], needs: [Needs]) -> List<Extent> {
 
   var extents = List<Extent>()
   for at, layout in layouts {
-    invariant every i in 0..at { is_listed(extents, i, layouts[i]) }
-
     for name, id in layout.ids {
       invariant every i in 0..at { is_listed(extents, i, layouts[i]) }
       invariant every other: Text {

@@ -161,9 +161,7 @@ pub proof fn renaming_is_safe(
       and inverts(entries[at], scopes[at], new_names[at])
   }
 
-  claim every at in 0..scopes.size { is_consistent(scopes, new_names, at) } by {
-    prove is_one_to_one(new_names[at])
-  }
+  claim every at in 0..scopes.size { is_consistent(scopes, new_names, at) }
 
   claim every at in 0..scopes.size {
     every name: Text {

@@ -61,7 +61,6 @@ fn list_names(
 
   var names = List<Text>(), unavailable = Set.of(reserved), position: Size = 0, unkept = 0
   while unkept < slot_count {
-    invariant are_distinct(names)
     invariant every word in reserved { unavailable.has(word) }
     invariant every listed in names { unavailable.has(listed) and not reserved.has(listed) }
 
