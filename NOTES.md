@@ -1,7 +1,9 @@
 # Notes
 
 ## Open questions
-None.
+- **When does a kept name "get in the way"?** Here it's whenever it makes a variable pass over a
+  name. With the letters `ab`, a local beside an undeclared `a` gets `b`, and an unrelated one gets
+  `a`, though both could have been `b`. The output is no longer for it.
 
 ## Rules that must always hold
 1. Every use means the same variable after renaming as before, and no two variables are merged.

@@ -61,10 +61,17 @@ For every call of `shorten` that returns:
 ## What's only tested
 These are tried on generated trees, against a plain model (tests/rules.tests):
 - All other variables get names that are spelled from the alphabet.
-- There are no more new names than the most crowded scope needs.
-- A name is longer than a less busy one only if exchanging the two would confuse something. The ranking is of names, so the output isn't always the smallest possible.
+- No renamed variable could, by itself, safely take a shorter name.
+- A name is longer than a less busy one only if exchanging the two would confuse something.
+- There are more new names than the most crowded scope needs only where kept names get in the way. There's at most one more for each new name that's also kept somewhere.
+
+The output isn't always the smallest possible, since changing several names at once could still shorten it.
 
 That `shorten` ends without a panic is tested too, and so is saving a table as JSON. A table's parents are checked as it's read.
 
 ## Speed
-Time and memory grow with the number of names that each scope needs, added up over all scopes. A million variables in 200,000 functions take about a second, and 200,000 nested scopes take less (test/large.stet). The costly shape is many names that each pass through many scopes: 2,000 nested variables that are all used at the bottom take 0.7 s, and twice as many take four times as long. `new_name` is one lookup, and `original_name` is one for each scope that it looks in.
+Time and memory grow with the number of names that each scope needs, added up over all scopes. A million variables in 200,000 functions take about 0.6 s, and 200,000 small formulas or nested scopes take less (test/large.stet). The costly shape is many names that each pass through many scopes: 2,000 nested variables that are all used at the bottom take 0.4 s, and twice as many take four times as long.
+
+Names are chosen in rounds, until none needs exchanging. Large random trees took one or two. With an alphabet of a single character they took up to a dozen, and about twice the time.
+
+`new_name` is one lookup, and `original_name` is one for each scope that it looks in.
