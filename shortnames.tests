@@ -213,3 +213,45 @@ test "a scope's busiest variables get its short names, though another scope can'
 
   expect renamed(scopes, "ab")[1..] == ["aa b a: a b a", "aa: a b"]
 }
+
+// The new names of `rate` and `item`, if each child declares `item` and uses the two this often.
+fn rate_and_item(children: Size, rate_uses: Size, item_uses: Size) -> (Text?, Text?) {
+  uses = List<Text>.filled(rate_uses, "rate") + List<Text>.filled(item_uses, "item")
+  child = Scope { parent: 0, declares: ["item"], uses }
+  scopes = [Scope { declares: ["rate"] }] + List.filled(children, child)
+  renaming = shorten(scopes, Alphabet("x"), [])
+  (renaming.new_name(0, "rate"), renaming.new_name(1, "item"))
+}
+
+test "every use counts, however many there are" {
+  expect rate_and_item(1, 150, 300) == ("xx", "x")
+  expect rate_and_item(1, 70_000, 70_001) == ("xx", "x")
+}
+
+test "every use from an inner scope counts" {
+  expect rate_and_item(1, 60, 30) == ("x", "xx")
+  expect rate_and_item(1, 70_001, 70_000) == ("x", "xx")
+}
+
+test "every variable that shares a name counts" {
+  expect rate_and_item(each(30, 40, 3_000), 1, 1) == ("xx", "x")
+}
+
+test "names are exchanged however many busier ones come first" {
+  // At first, `alone` shares rate's slot and makes it the busier. But it can't have rate's name.
+  busier: Size = each(0, 60, 300)
+  globals = List.filled_by(busier, n => "global_{n}")
+  common = globals.flat_map(name => List<Text>.filled(9, name))
+  (short, long) = ("x".repeat(busier + 1), "x".repeat(busier + 2))
+  inner = Scope { parent: 0, declares: ["item"], uses: common + ["rate", "item"] }
+  beside = Scope {
+    parent: 0,
+    declares: ["alone", short, long],
+    uses: common + List<Text>.filled(9, "alone"),
+    exports: [short, long],
+  }
+
+  scopes = [Scope { declares: globals + ["rate"] }, inner, inner, inner, beside]
+  renaming = shorten(scopes, Alphabet("x"), [])
+  expect renaming.new_name(1, "item") == short and renaming.new_name(1, "rate") == long
+}
