@@ -19,8 +19,10 @@ pub type ScopeError = tree.ScopeError
 
 pub type Renaming { new_names: List<Map<Text, Text>>, pub readonly originals: NameTable }
 
-// Chooses new names from the alphabet, leaving out the reserved words.
-pub fn shorten(scopes: [Scope], alphabet: Alphabet, reserved: [Text]) -> Renaming fails ScopeError {
+// Chooses new names from the alphabet, leaving out the reserved words. It can't read a clock or a
+// random number, so the same input always gives the same names.
+pub fn shorten(scopes: [Scope], alphabet: Alphabet, reserved: [Text]) -> Renaming fails ScopeError
+    uses nothing {
   claim succeeds == tree.is_tree(scopes)
 
   // Every declaration and use has a new name, which refers to the variable that the old one did.

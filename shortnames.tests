@@ -255,3 +255,16 @@ test "names are exchanged however many busier ones come first" {
   renaming = shorten(scopes, Alphabet("x"), [])
   expect renaming.new_name(1, "item") == short and renaming.new_name(1, "rate") == long
 }
+
+// These names are written out so that every run, on any machine, has to agree on them.
+test "equally busy variables get the same names on every run" {
+  locals: List<Text> = ["one", "two", "three", "four", "five", "six", "seven", "eight"]
+  scopes = [
+    Scope { declares: locals },
+    Scope { parent: 0, declares: locals.reversed(), uses: ["b", "e"] },
+    Scope { parent: 0, declares: ["left", "right"], uses: ["six", "two"] },
+  ]
+
+  expect renamed(scopes, "abcde")
+    == ["d a aa ba ca c da ea:", "a c d aa ba ca da ea: b e", "b d: c a"]
+}

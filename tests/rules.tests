@@ -1,6 +1,7 @@
 // Tries the rules in NOTES.md on generated trees, against a slow model that's written from the
 // spec's words and shares no code with the package.
 
+import json
 import random
 import shortnames { Alphabet, Renaming, Scope, shorten }
 
@@ -256,5 +257,15 @@ test "no variable could, by itself, safely take a shorter name" (seed: u64) {
         expect not means_the_same(case.scopes, case.with_one_renamed(variable, shorter))
       }
     }
+  }
+}
+
+test "the same input gives the same names and the same table, whatever was renamed before" (
+  seed: u64,
+) {
+  for _, case in reverse random_cases(seed) {
+    again = shorten(case.scopes, Alphabet(case.letters, case.digits), case.reserved)
+    for at, scope in case.scopes { expect rewritten(scope, at, again) == case.after[at] }
+    expect json.encode(again.originals) == json.encode(case.renaming.originals)
   }
 }
