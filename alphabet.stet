@@ -1,6 +1,9 @@
 // The characters that new names are made of, and the order in which those names are tried.
 
+part proofs/alphabet
+
 pub type Alphabet { first: List<Char>, later: List<Char> } where first.size > 0 and later.size > 0
+  claim @first.all_distinct(char => char) and @later.all_distinct(char => char)
 
 pub data NoLetters {}
 
@@ -11,23 +14,58 @@ NoLetters is Shown {
 // A name starts with one of the letters, and goes on with letters or digits. Earlier characters are
 // used first, and one that's repeated counts once.
 pub fn Alphabet.new(letters: Str, digits: Str = "") -> Alphabet fails NoLetters {
-  first = distinct_chars(letters)
+  claim succeeds == (letters != "")
+  claim if succeeds {
+    every char: Char {
+      result.first.has(char) == letters.char_list().has(char)
+        and result.later.has(char) == (letters.char_list() + digits.char_list()).has(char)
+    }
+  }
+
+  first = distinct(letters.char_list())
   if first.is_empty() { fail NoLetters {} }
-  Alphabet { first, later: distinct_chars(letters + digits) }
+  Alphabet { first, later: distinct(first + digits.char_list()) }
 }
 
-fn distinct_chars(text: Str) -> List<Char> { Set.of(text.char_list()).keys() }
+fn distinct(chars: [Char]) -> List<Char> {
+  claim result.all_distinct(char => char)
+  claim every char: Char { result.has(char) == chars.has(char) }
+  claim result.is_empty() == chars.is_empty()
+
+  Set.of(chars).keys()
+}
 
 // Numbers all the names that the alphabet can spell, from 0, with the shorter ones first.
 pub fn Alphabet.name_at(self, position: Size) -> Text {
+  claim @can_spell(result) and @position_of(result) == position
+
   var name = "", rest = position / @first.size
   name.push_char(@first[position % @first.size])
+  proof utf8_one(code(@first[position % @first.size]))
   while rest > 0 {
+    invariant rest >= 0
+    invariant utf8_chars(name) + ending_at(@later, rest) == @spelling_at(position)
     decreases rest
 
+    proof utf8_push(name, code(@later[(rest - 1) % @later.size]))
     name.push_char(@later[(rest - 1) % @later.size])
     rest = (rest - 1) / @later.size
   }
 
+  proof spelling_is_found(self, position)
   name
 }
+
+// Whether a name starts with one of the letters, and goes on with letters or digits.
+pub spec fn Alphabet.can_spell(self, name: Text) -> Bool {
+  chars = utf8_chars(name)
+  chars.size > 0
+    and is_among(chars[0], @first)
+    and every char in chars[1..] { is_among(char, @later) }
+}
+
+spec fn is_among(point: Int, chars: [Char]) -> Bool {
+  chars.find_where(char => code(char) == point) is not none
+}
+
+spec fn code(char: Char) -> Int { Int(u32(char)) }
