@@ -137,8 +137,8 @@ spec fn Layout.covers(self, needs: Needs) -> Bool {
   every name: Text { @has(name) == needs.has(name) }
 }
 
-// A scope's layout has all that's written in it, keeps what has to be kept, and agrees with the
-// enclosing scope's on each name that it doesn't declare.
+// A scope's layout has all that's written in it, keeps just what has to be kept, and agrees with
+// the enclosing scope's on each name that it doesn't declare.
 pub spec fn is_laid_out(scopes: [Scope], layouts: [Layout], at: Int) -> Bool {
   require 0 <= at < layouts.size <= scopes.size
 
@@ -148,8 +148,8 @@ pub spec fn is_laid_out(scopes: [Scope], layouts: [Layout], at: Int) -> Bool {
     and (every name in scope.declares { layout.has(name) })
     and (every name in scope.uses { layout.has(name) })
     and (every name in scope.exports { layout.kept.has(name) })
-    and (if is_around_dynamic(scopes, at) {
-      every name in scope.declares { layout.kept.has(name) }
+    and (every name in scope.declares {
+      layout.kept.has(name) == (scope.exports.has(name) or is_around_dynamic(scopes, at))
     })
     and every name: Text {
       if layout.has(name) and not scope.declares.has(name) {

@@ -3,7 +3,7 @@
 
 import ./name_table { Declared, original_in }
 import ./naming { is_unambiguous }
-import ./scope { Scope, is_within }
+import ./scope { Scope, is_around_dynamic, is_within }
 import ./layout { Layout, is_laid_out }
 
 pub spec data Variable { scope: Int, name: Text }
@@ -39,6 +39,25 @@ pub spec fn meaning_after(
     meaning_after(scopes, new_names, parent, written)
   } else {
     none
+  }
+}
+
+// Whether a name refers to a variable that isn't exported, and has no dynamic scope in its own.
+pub spec fn is_renamable(scopes: [Scope], at: Int, name: Text) -> Bool {
+  meaning(scopes, at, name) is some(variable)
+    and scopes.get(variable.scope) is some(home)
+    and not home.exports.has(name)
+    and not is_around_dynamic(scopes, variable.scope)
+}
+
+proof fn ids_are_renamable(scopes: [Scope], layouts: [Layout], at: Int, name: Text) {
+  require 0 <= at < scopes.size and layouts.size == scopes.size
+  require every i in 0..scopes.size { is_laid_out(scopes, layouts, i) }
+  claim if layouts[at].has(name) { layouts[at].ids.has(name) == is_renamable(scopes, at, name) }
+  decreases at
+
+  if scopes[at].parent is some(parent) and parent < at {
+    ids_are_renamable(scopes, layouts, parent, name)
   }
 }
 
@@ -162,6 +181,14 @@ pub proof fn renaming_is_safe(
   }
 
   claim every at in 0..scopes.size { is_consistent(scopes, new_names, at) }
+
+  claim every at in 0..scopes.size {
+    every name: Text {
+      if layouts[at].has(name) { layouts[at].ids.has(name) == is_renamable(scopes, at, name) }
+    }
+  } by {
+    ids_are_renamable(scopes, layouts, at, name)
+  }
 
   claim every at in 0..scopes.size {
     every name: Text {

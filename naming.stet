@@ -18,7 +18,7 @@ pub fn choose_names(
 ) -> List<Text> {
   proved require every at, layout in layouts { is_listed(extents, at, layout) }
   claim every layout in layouts { is_unambiguous(result, layout) }
-  claim every name in result { not reserved.has(name) }
+  claim every name in result { alphabet.can_spell(name) and not reserved.has(name) }
 
   keepers = scopes_by_kept_name(layouts)
   most_crowded = layouts.map(layout => layout.ids.size).max() else 0
@@ -57,12 +57,13 @@ fn list_names(
   slot_count: Size,
 ) -> List<Text> {
   claim are_distinct(result)
-  claim every name in result { not reserved.has(name) }
+  claim every name in result { alphabet.can_spell(name) and not reserved.has(name) }
 
   var names = List<Text>(), unavailable = Set.of(reserved), position: Size = 0, unkept = 0
   while unkept < slot_count {
     invariant every word in reserved { unavailable.has(word) }
     invariant every listed in names { unavailable.has(listed) and not reserved.has(listed) }
+    invariant every listed in names { alphabet.can_spell(listed) }
 
     name = alphabet.name_at(position)
     position += 1

@@ -48,9 +48,7 @@ fn Scope.stray_export(self) -> Text? {
 pub fn find_exposed(scopes: [Scope]) -> List<Bool> {
   proved require is_tree(scopes)
   claim result.size == scopes.size
-  claim every at in 0..scopes.size {
-    if is_around_dynamic(scopes, at) { result[at] }
-  }
+  claim every at in 0..scopes.size { result[at] == is_around_dynamic(scopes, at) }
 
   var is_exposed = scopes.map(scope => scope.is_dynamic)
   for at in reverse 0..scopes.size {
@@ -62,7 +60,19 @@ pub fn find_exposed(scopes: [Scope]) -> List<Bool> {
       if is_exposed[i] and scopes[i].parent is some(parent) { is_exposed[parent] }
     }
 
-    if is_exposed[at] and scopes[at].parent is some(parent) { is_exposed[parent] = true }
+    invariant is_exposed.size == scopes.size and every i in 0..scopes.size {
+      if is_exposed[i] { is_around_dynamic(scopes, i) }
+    }
+
+    if is_exposed[at] and scopes[at].parent is some(parent) {
+      prove every inner in 0..scopes.size {
+        if is_within(scopes, inner, at) { is_within(scopes, inner, parent) }
+      } by {
+        is_within_parent(scopes, inner, at, parent)
+      }
+
+      is_exposed[parent] = true
+    }
   }
 
   prove marks_exposed(is_exposed, scopes)
@@ -115,5 +125,15 @@ proof fn exposure_spreads(is_exposed: [Bool], scopes: [Scope], inner: Int, outer
 
   if inner != outer and scopes[inner].parent is some(parent) {
     exposure_spreads(is_exposed, scopes, parent, outer)
+  }
+}
+
+proof fn is_within_parent(scopes: [Scope], inner: Int, at: Int, parent: Int) {
+  require 0 <= parent < at < scopes.size, scopes[at].parent == parent, is_within(scopes, inner, at)
+  claim is_within(scopes, inner, parent)
+  decreases max(inner, 0)
+
+  if inner != at and scopes[inner].parent is some(next) {
+    is_within_parent(scopes, next, at, parent)
   }
 }

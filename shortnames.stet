@@ -5,7 +5,7 @@ pub module
 
 import ./alphabet as spelling
 import ./layout { Layout, find_extents, lay_out }
-import ./meaning { inverts, meaning, meaning_after, renaming_is_safe, spells }
+import ./meaning { inverts, is_renamable, meaning, meaning_after, renaming_is_safe, spells }
 import ./name_table { Declared, make_table }
 import ./naming { choose_names }
 import ./needs { find_needs }
@@ -51,6 +51,22 @@ pub fn shorten(scopes: [Scope], alphabet: Alphabet, reserved: [Text]) -> Renamin
       every name: Text {
         if scope.is_dynamic {
           meaning_after(scopes, result.new_names, at, name) == meaning(scopes, at, name)
+        }
+      }
+    }
+  }
+
+  // Each variable that may be renamed gets a name from the alphabet that isn't reserved, even if it
+  // had a reserved one. Nothing else is renamed.
+  claim if succeeds {
+    every at in 0..scopes.size {
+      every name: Text {
+        if result.new_name(at, name) is some(written) {
+          if is_renamable(scopes, at, name) {
+            alphabet.can_spell(written) and not reserved.has(written)
+          } else {
+            written == name
+          }
         }
       }
     }

@@ -268,3 +268,7 @@ test "equally busy variables get the same names on every run" {
   expect renamed(scopes, "abcde")
     == ["d a aa ba ca c da ea:", "a c d aa ba ca da ea: b e", "b d: c a"]
 }
+
+test "a variable that's named like a reserved word is renamed too" {
+  expect renamed([Scope { declares: ["a", "if"], uses: ["a"] }], "abc", ["a", "if"]) == ["b c: b"]
+}
