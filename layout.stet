@@ -5,21 +5,29 @@ import ./scope { Scope, find_exposed, is_around_dynamic, is_tree }
 
 // What becomes of each name that a scope needs: it's a variable with an id, or else it's kept as it
 // is.
-pub data Layout { ids: Map<Text, Size> = Map(), kept: Set<Text> = Set() }
+pub data Layout {
+  ids: Map<Text, Size> = Map(),
+  kept: Set<Text> = Set(),
+  // Its own variables have the ids in first_id..end_id, and those from outside have lower ones.
+  first_id: Size = 0,
+  end_id: Size = 0,
+}
 
-// Returns the layout of each scope, in the same order. Ids count up from 0, in the order that the
-// layouts list them.
+// Returns the layout of each scope, in the same order. Ids count up from 0.
 pub fn lay_out(scopes: [Scope], needs: [Needs]) -> List<Layout> {
   proved require is_tree(scopes) and are_needs_of(needs, scopes)
   claim result.size == scopes.size
   claim every at in 0..scopes.size { is_laid_out(scopes, result, at) }
+  claim every at, layout in result { layout.covers(needs[at]) and layout.numbers(needs[at]) }
+  claim are_numbered(result)
 
   is_exposed = find_exposed(scopes)
   var layouts = List<Layout>(), next_id: Size = 0
   for at, scope in scopes {
     invariant layouts.size == at
     invariant every i in 0..at { layouts[i].is_sound() and layouts[i].covers(needs[i]) }
-    invariant every i in 0..at { layouts[i].is_below(next_id) }
+    invariant every i in 0..at { layouts[i].numbers(needs[i]) }
+    invariant are_numbered(layouts) and next_id == id_count(layouts)
     invariant every i in 0..at { is_laid_out(scopes, layouts, i) }
 
     var layout = if scope.parent is some(parent) {
@@ -29,7 +37,8 @@ pub fn lay_out(scopes: [Scope], needs: [Needs]) -> List<Layout> {
     }
 
     layout.kept.extend(if is_exposed[at] { scope.declares } else { scope.exports })
-    layout.add_variables(busiest_first(needs[at].own), edit next_id)
+    layout.add_variables(busiest_first(needs[at].own), next_id)
+    next_id = layout.end_id
     layouts.push(layout)
   }
 
@@ -55,25 +64,35 @@ fn inherit(enclosing: Layout, needs: Needs) -> Layout {
 }
 
 // Gives the next id to each of these names that isn't kept.
-fn Layout.add_variables(edit self, names: [Text], edit next_id: Size) {
-  proved require @is_sound() and @is_below(next_id)
+fn Layout.add_variables(edit self, names: [Text], first_id: Size) {
+  proved require @is_sound() and @is_below(first_id)
+  proved require names.all_distinct(name => name) and every name in names { not @ids.has(name) }
   claim @is_sound() and identical(@kept, old @kept)
-  claim @is_below(next_id) and next_id >= old next_id
+  claim @first_id == first_id and @is_numbered()
   claim every name: Text { @has(name) == ((old self).has(name) or names.has(name)) }
   claim every name: Text { names.has(name) or @ids.get(name) == (old @ids).get(name) }
+  claim every name in names {
+    if @ids.get(name) is some(id) { id >= first_id }
+  }
 
-  for name in names {
-    invariant @is_below(next_id) and next_id >= old next_id
+  (@first_id, @end_id) = (first_id, first_id)
+  for at, name in names {
+    invariant @first_id == first_id and @is_numbered()
+    invariant every i in at..names.size { not @ids.has(names[i]) }
+    invariant every done in names {
+      if @ids.get(done) is some(id) { id >= first_id }
+    }
 
     if @kept.has(name) { continue }
-    @ids[name] = next_id
-    next_id += 1
+    @ids[name] = @end_id
+    @end_id += 1
   }
 }
 
 // This order gathers the busy variables of different scopes in the same few slots.
 fn busiest_first(counts: Map<Text, Int>) -> List<Text> {
   claim every name: Text { result.has(name) == counts.has(name) }
+  claim result.all_distinct(name => name)
 
   var names = counts.keys()
   names.sort_by_int(name => -counts[name])
@@ -81,32 +100,102 @@ fn busiest_first(counts: Map<Text, Int>) -> List<Text> {
 }
 
 // How often a variable is written, and the scopes that need it.
-pub data Extent { count: Int, scopes: List<Size> }
+pub data Extent { count: Int = 0, scopes: List<Size> = [] }
 
 // Returns the extent of each variable, by its id.
 pub fn find_extents(layouts: [Layout], needs: [Needs]) -> List<Extent> {
-  claim every at, layout in layouts { is_listed(result, at, layout) }
+  proved require are_numbered(layouts) and needs.size == layouts.size
+  proved require every at, layout in layouts {
+    layout.is_sound() and layout.numbers(needs[at]) and needs[at].has_no_zeros()
+  }
+
+  claim are_extents_of(result, layouts)
+  claim every at, layout in layouts { is_counted(result, layout, needs[at]) }
 
   var extents = List<Extent>()
   for at, layout in layouts {
+    invariant extents.size == id_count(layouts[..at])
+    invariant every extent in extents { extent.count >= 0 }
+    invariant every i in 0..at {
+      is_listed(extents, i, layouts[i]) and is_counted(extents, layouts[i], needs[i])
+    }
+
+    invariant lists_no_others(extents, layouts)
+
+    extents.grow_to(layout.end_id, Extent {})
     for name, id in layout.ids {
-      invariant every i in 0..at { is_listed(extents, i, layouts[i]) }
+      invariant extents.size == layout.end_id
+      invariant every extent in extents { extent.count >= 0 }
+      invariant every i in 0..at {
+        is_listed(extents, i, layouts[i]) and is_counted(extents, layouts[i], needs[i])
+      }
+
+      invariant lists_no_others(extents, layouts)
       invariant every other: Text {
         if layout.ids.get(other) is some(done) and not _rest.has(other) {
-          done < extents.size and extents[done].scopes.has(at)
+          extents[done].scopes.has(at)
+            and if done >= layout.first_id { extents[done].count == needs[at].count(other) }
         }
       }
 
-      // An id first turns up in the scope that declares it.
-      if id == extents.size {
-        extents.push(Extent { count: needs[at].own[name], scopes: [] })
-      }
-
+      if id >= layout.first_id { extents[id].count = needs[at].own[name] }
       extents[id].scopes.push(at)
     }
   }
 
   extents
+}
+
+// Each variable has an extent, which lists just the scopes that need it.
+pub spec fn are_extents_of(extents: [Extent], layouts: [Layout]) -> Bool {
+  extents.size == id_count(layouts)
+    and (every extent in extents { extent.count >= 0 })
+    and (every at, layout in layouts { is_listed(extents, at, layout) })
+    and lists_no_others(extents, layouts)
+}
+
+spec fn lists_no_others(extents: [Extent], layouts: [Layout]) -> Bool {
+  every id, extent in extents {
+    every scope in extent.scopes { scope < layouts.size and layouts[scope].has_id(id) }
+  }
+}
+
+// Each of a scope's own variables has the count that it has there.
+pub spec fn is_counted(extents: [Extent], layout: Layout, needs: Needs) -> Bool {
+  every name: Text {
+    if layout.ids.get(name) is some(id) and id >= layout.first_id {
+      id < extents.size and extents[id].count == needs.count(name)
+    }
+  }
+}
+
+pub spec fn id_count(layouts: [Layout]) -> Int { layouts.last()?.end_id else 0 }
+
+// Each scope's ids follow on from those of the one before.
+pub spec fn are_numbered(layouts: [Layout]) -> Bool {
+  every at, layout in layouts {
+    layout.is_numbered()
+      and layout.first_id == (if at == 0 { 0 } else { layouts[at - 1].end_id })
+      and every earlier in 0..at { layouts[earlier].end_id <= layout.first_id }
+  }
+}
+
+// It has a variable for each id from its first to its end, and none beyond.
+pub spec fn Layout.is_numbered(self) -> Bool {
+  @is_below(@end_id)
+    and @end_id - @first_id == @ids.entry_list().count(entry => entry.value >= @first_id)
+    and every id in @first_id..@end_id { @has_id(id) }
+}
+
+// Its own ids are those of the names that the scope declares.
+pub spec fn Layout.numbers(self, needs: Needs) -> Bool {
+  every name: Text {
+    if @ids.get(name) is some(id) { (id >= @first_id) == needs.own.has(name) }
+  }
+}
+
+pub spec fn Layout.has_id(self, id: Int) -> Bool {
+  any name: Text { @ids.get(name) is some(found) and found == id }
 }
 
 // A scope is in the extent of each of its variables.
@@ -133,7 +222,7 @@ spec fn Layout.is_below(self, limit: Int) -> Bool {
   }
 }
 
-spec fn Layout.covers(self, needs: Needs) -> Bool {
+pub spec fn Layout.covers(self, needs: Needs) -> Bool {
   every name: Text { @has(name) == needs.has(name) }
 }
 

@@ -1,6 +1,6 @@
 // Finds the names that each scope has to tell apart, and how often each is written.
 
-import ./scope { Scope, is_tree }
+import ./scope { Scope, is_tree, times_in, times_inside, times_written }
 
 // Each count covers the scope and the scopes inside it.
 pub data Needs {
@@ -13,7 +13,7 @@ pub data Needs {
 // Returns the needs of each scope, in the same order.
 pub fn find_needs(scopes: [Scope]) -> List<Needs> {
   proved require is_tree(scopes)
-  claim are_needs_of(result, scopes)
+  claim are_needs_of(result, scopes) and are_counts_of(result, scopes)
 
   var needs = scopes.map(scope => direct_needs(scope))
 
@@ -22,6 +22,13 @@ pub fn find_needs(scopes: [Scope]) -> List<Needs> {
     invariant every i, scope in scopes { needs[i].covers(scope) }
     invariant every i in at..scopes.size {
       if scopes[i].parent is some(parent) { needs[parent].serves(needs[i]) }
+    }
+
+    invariant every i, scope in scopes {
+      needs[i].has_no_zeros() and every name: Text {
+        needs[i].count(name)
+          == times_in(scope, name) + times_inside(scopes, i, name, from: max(at, i + 1))
+      }
     }
 
     if scopes[at].parent is some(parent) {
@@ -33,22 +40,54 @@ pub fn find_needs(scopes: [Scope]) -> List<Needs> {
 }
 
 fn direct_needs(scope: Scope) -> Needs {
-  claim result.covers(scope)
+  claim result.covers(scope) and result.has_no_zeros()
+  claim every name: Text { result.count(name) == times_in(scope, name) }
 
   var needs = Needs { own: Map(), outer: Map() }
-  for name in scope.declares { needs.own.increment(name) }
-  for name in scope.uses { needs.add_uses(name, 1) }
+  for at, name in scope.declares {
+    invariant needs.has_no_zeros() and needs.outer.is_empty()
+    invariant every other: Text { needs.count(other) == scope.declares[..at].count_of(other) }
+
+    needs.own.increment(name)
+  }
+
+  for at, name in scope.uses {
+    invariant needs.has_no_zeros()
+    invariant every other: Text {
+      needs.count(other) == scope.declares.count_of(other) + scope.uses[..at].count_of(other)
+    }
+
+    needs.add_uses(name, 1)
+  }
+
   needs
 }
 
 fn Needs.add_inner(edit self, inner: Needs) {
-  claim @serves(inner) and @grew_from(old self)
+  proved require @has_no_zeros() and inner.has_no_zeros()
+  claim @serves(inner) and @grew_from(old self) and @has_no_zeros()
+  claim every name: Text {
+    @count(name) == (old self).count(name) + (inner.outer.get(name) else 0)
+  }
 
-  for name, count in inner.outer { @add_uses(name, count) }
+  for name, count in inner.outer {
+    invariant @has_no_zeros()
+    invariant every other: Text {
+      @count(other)
+        == (old self).count(other)
+          + if _rest.has(other) { 0 } else { inner.outer.get(other) else 0 }
+    }
+
+    @add_uses(name, count)
+  }
 }
 
 fn Needs.add_uses(edit self, name: Str, count: Int) {
-  claim @has(name) and @grew_from(old self)
+  proved require @has_no_zeros() and count > 0
+  claim @has(name) and @grew_from(old self) and @has_no_zeros()
+  claim every other: Text {
+    @count(other) == (old self).count(other) + if other == name { count } else { 0 }
+  }
 
   if edit @own.get(name) is some(total) {
     total += count
@@ -62,6 +101,22 @@ pub spec fn are_needs_of(needs: [Needs], scopes: [Scope]) -> Bool {
   needs.size == scopes.size and every at, scope in scopes {
     needs[at].covers(scope)
       and if scope.parent is some(parent) { parent < at and needs[parent].serves(needs[at]) }
+  }
+}
+
+// Each scope needs just the names that are written for it, and knows how often.
+pub spec fn are_counts_of(needs: [Needs], scopes: [Scope]) -> Bool {
+  every at, each in needs {
+    each.has_no_zeros() and every name: Text { each.count(name) == times_written(scopes, at, name) }
+  }
+}
+
+pub spec fn Needs.count(self, name: Str) -> Int { @own.get(name) else @outer.get(name) else 0 }
+
+pub spec fn Needs.has_no_zeros(self) -> Bool {
+  every name: Text {
+    (if @own.get(name) is some(count) { count > 0 })
+      and if @outer.get(name) is some(count) { count > 0 }
   }
 }
 

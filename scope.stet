@@ -95,6 +95,33 @@ pub spec fn is_tree(scopes: [Scope]) -> Bool {
   }
 }
 
+// How often a name is written with the meaning that it has in a scope, there or anywhere inside. A
+// scope *needs* a name if that's once or more.
+pub spec fn times_written(scopes: [Scope], at: Int, name: Text) -> Int {
+  require 0 <= at < scopes.size
+  decreases (scopes.size - at, 1)
+
+  times_in(scopes[at], name) + times_inside(scopes, at, name, from: at + 1)
+}
+
+pub spec fn times_in(scope: Scope, name: Text) -> Int {
+  scope.declares.count_of(name) + scope.uses.count_of(name)
+}
+
+// Adds up a scope's children from some position on, apart from those that declare the name again.
+pub spec fn times_inside(scopes: [Scope], at: Int, name: Text, from: Int) -> Int {
+  require from >= 0
+  decreases (max(scopes.size - from + 1, 0), 0)
+
+  child = scopes.get(from) else return 0
+  later = times_inside(scopes, at, name, from + 1)
+  if child.parent == at and not child.declares.has(name) {
+    times_written(scopes, from, name) + later
+  } else {
+    later
+  }
+}
+
 // Each dynamic scope is marked, and so is the parent of each marked one.
 spec fn marks_exposed(is_exposed: [Bool], scopes: [Scope]) -> Bool {
   is_exposed.size == scopes.size and every at, scope in scopes {

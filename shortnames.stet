@@ -35,6 +35,15 @@ pub fn shorten(scopes: [Scope], alphabet: Alphabet, reserved: [Text]) -> Renamin
     }
   }
 
+  // There's a new name for just those names that a scope needs.
+  claim if succeeds {
+    every at in 0..scopes.size {
+      every name: Text {
+        (result.new_name(at, name) is not none) == (tree.times_written(scopes, at, name) > 0)
+      }
+    }
+  }
+
   // Exported and undeclared names are left alone.
   claim if succeeds {
     every at, scope in scopes {
