@@ -1,6 +1,8 @@
 // Tracks which names are taken in each scope, and finds the first that's free in several at once.
 // A name is known here by its rank: its position in a list of names, shortest first.
 
+part proofs/board
+
 // A scope that lists more ranks than this is crowded, so a search jumps over them without reading
 // them all.
 const roomy_limit = 64
@@ -14,9 +16,14 @@ pub type Board {
   seen_in: List<Int> = [],
   searches: Int = 0,
 }
+  claim @searches >= 0 and every search in @seen_in { search <= @searches }
+  claim every taken in @scopes { taken.is_below(@seen_in.size) }
+  claim every crowded, runs in @known { is_true_of(runs, @scopes, crowded) }
 
 // Every rank below the floor is taken. Most scopes fill up from there, and so have few others.
 type Taken { floor: Size = 0, others: Ranks = :roomy([]) }
+  claim if @others is :crowded(runs) { runs.has_no_gaps() }
+
 type Ranks = roomy(List<Size>) | crowded(Runs)
 
 // Maps a taken rank to a later rank, where all of those in between are taken too.
@@ -24,47 +31,76 @@ type Runs { ends: Map<Size, Size> = Map() }
   claim every rank, end in @ends { rank < end }
 
 pub fn Board.new(scope_count: Size) -> Board {
+  claim result.scope_count() == scope_count
+  claim every scope: Size {
+    every rank: Size { not result.holds(scope, rank) }
+  }
+
   Board { scopes: List.filled(scope_count, Taken {}) }
 }
 
 // Adds an empty scope, and returns its position.
 pub fn Board.add_scope(edit self) -> Size {
+  claim result == (old self).scope_count() and @scope_count() == result + 1
+  claim @holds_same_as(old self)
+
   @scopes.push(Taken {})
   @scopes.size - 1
 }
 
-pub fn Board.has(self, scope: Size, rank: Size) -> Bool { @scopes[scope].has(rank) }
+pub fn Board.has(self, scope: Size, rank: Size) -> Bool {
+  proved require scope < @scope_count()
+  claim result == @holds(scope, rank)
+
+  @scopes[scope].has(rank)
+}
 
 pub fn Board.add(edit self, scope: Size, rank: Size) {
-  claim @holds(scope, rank) and @grew_from(old self)
+  proved require scope < @scope_count()
+  claim @has_added(old self, [scope], rank)
 
   @seen_in.grow_to(rank + 1, 0)
   @scopes[scope].add(rank)
 }
 
+pub fn Board.add_to_all(edit self, scopes: [Size], rank: Size) {
+  proved require every scope in scopes { scope < @scope_count() }
+  claim @has_added(old self, scopes, rank)
+
+  for at, scope in scopes {
+    invariant @has_added(old self, scopes[..at], rank)
+
+    @add(scope, rank)
+  }
+}
+
 // Takes the first rank that's free in all of these scopes, and returns it.
 pub fn Board.take_first_free(edit self, scopes: [Size]) -> Size {
-  claim every scope in scopes {
-    not (old self).holds(scope, result) and @holds(scope, result)
-  }
-
-  claim @grew_from(old self)
+  proved require every scope in scopes { scope < @scope_count() }
+  claim (old self).is_first_free(scopes, 0, result) and @has_added(old self, scopes, result)
 
   rank = @first_free(scopes)
-  for scope in scopes { @add(scope, rank) }
+  @add_to_all(scopes, rank)
   rank
 }
 
 // Returns the first rank, from this one on, that isn't taken in any of these scopes.
 pub fn Board.first_free(edit self, scopes: [Size], from: Size = 0) -> Size {
-  claim every scope in scopes { not (old self).holds(scope, result) }
-  claim @grew_from(old self)
+  proved require every scope in scopes { scope < @scope_count() }
+  claim (old self).is_first_free(scopes, from, result)
+  claim @holds_same_as(old self) and @scope_count() == (old self).scope_count()
 
   @searches += 1
   var rank = from, crowded = List<Size>()
   for at, scope in scopes {
-    invariant identical(@scopes, old @scopes)
+    invariant identical(@scopes, old @scopes) and identical(@known, old @known)
+    invariant @seen_in.size == old @seen_in.size and @searches == old @searches + 1
     invariant every done in scopes[..at] { @is_read(done, rank, crowded) }
+    invariant every listed in crowded { scopes.has(listed) }
+    invariant rank >= from and are_taken(old @scopes, scopes, from, rank)
+    invariant every seen, search in @seen_in {
+      search <= @searches and if search == @searches { is_taken(old @scopes, scopes, seen) }
+    }
 
     rank = max(rank, @scopes[scope].floor)
     match @scopes[scope].others {
@@ -73,9 +109,14 @@ pub fn Board.first_free(edit self, scopes: [Size], from: Size = 0) -> Size {
     }
   }
 
+  spec seen_in = @seen_in
   loop {
-    invariant @grew_from(old self)
+    invariant are_alike(@scopes, old @scopes)
+      and identical(@seen_in, seen_in)
+      and @searches == old @searches + 1
     invariant every scope in scopes { @is_read(scope, rank, crowded) }
+    invariant rank >= from and are_taken(old @scopes, scopes, from, rank)
+    decreases max(@seen_in.size - rank, 0)
 
     if not crowded.is_empty() { rank = @skip_crowded(crowded, rank) }
     if @seen_in.get(rank) != @searches { return rank }
@@ -84,23 +125,26 @@ pub fn Board.first_free(edit self, scopes: [Size], from: Size = 0) -> Size {
 }
 
 fn Board.skip_crowded(edit self, crowded: [Size], from: Size) -> Size {
-  claim result >= from and are_alike(@scopes, old @scopes)
+  proved require every scope in crowded { scope < @scopes.size }
+  claim are_alike(@scopes, old @scopes)
   claim identical(@seen_in, old @seen_in) and @searches == old @searches
-  claim every scope in crowded {
-    scope < @scopes.size and not @scopes[scope].has_run_at(result)
-  }
+  claim result >= from and are_taken(old @scopes, crowded, from, result)
+  claim every scope in crowded { not @scopes[scope].has_run_at(result) }
 
   edit known = @known.get_or_insert(crowded, Runs {})
   var rank = from
   loop {
-    invariant rank >= from and are_alike(@scopes, old @scopes)
+    invariant are_alike(@scopes, old @scopes) and is_true_of(known, old @scopes, crowded)
+    invariant rank >= from and are_taken(old @scopes, crowded, from, rank)
+    decreases Size.largest() - rank
 
     start = known.skip(rank)
     rank = start
     for at, scope in crowded {
-      invariant rank >= start and are_alike(@scopes, old @scopes)
+      invariant are_alike(@scopes, old @scopes)
+      invariant rank >= start and are_taken(old @scopes, crowded, from, rank)
       invariant if rank == start {
-        every done in crowded[..at] { done < @scopes.size and not @scopes[done].has_run_at(rank) }
+        every done in crowded[..at] { not @scopes[done].has_run_at(rank) }
       }
 
       if edit @scopes[scope].others is :crowded(runs) { rank = runs.skip(rank) }
@@ -114,6 +158,8 @@ fn Board.skip_crowded(edit self, crowded: [Size], from: Size) -> Size {
 }
 
 fn Taken.has(self, rank: Size) -> Bool {
+  claim result == @holds(rank)
+
   rank < @floor or match @others {
     :roomy(ranks) => ranks.has(rank)
     :crowded(runs) => runs.ends.has(rank)
@@ -121,13 +167,17 @@ fn Taken.has(self, rank: Size) -> Bool {
 }
 
 fn Taken.add(edit self, rank: Size) {
-  claim @has(rank) and every other: Size {
-    if (old self).has(other) { @has(other) }
-  }
+  claim every other: Size { @holds(other) == (other == rank or (old self).holds(other)) }
 
   if rank == @floor {
     @floor += 1
-    while @has(@floor) { @floor += 1 }
+    while @has(@floor) {
+      invariant every other: Size { @holds(other) == (other == rank or (old self).holds(other)) }
+      decreases Size.largest() - @floor
+
+      @floor += 1
+    }
+
     return
   }
 
@@ -145,51 +195,62 @@ fn Taken.add(edit self, rank: Size) {
 // Returns the first rank, from this one on, that isn't taken. It joins the runs that it passes.
 fn Runs.skip(edit self, from: Size) -> Size {
   claim result >= from and not @ends.has(result)
-  claim every rank: Size { @ends.has(rank) == (old @ends).has(rank) }
+  claim every rank in from..result { (old self).covers(rank) }
+  claim @is_joined_from(old self)
 
   var free = from
-  while @ends.get(free) is some(end) { free = end }
+  while @ends.get(free) is some(end) {
+    invariant free >= from and every passed in from..free { @covers(passed) }
+    invariant @end_of(free) == @end_of(from)
+    decreases Size.largest() - free
+
+    free = end
+  }
 
   var rank = from
-  while rank < free { rank = replace(edit @ends[rank], free) }
+  while rank < free {
+    invariant rank >= from and (old self).end_of(rank) == free
+    invariant @is_joined_from(old self)
+    invariant every later: Size {
+      if later >= rank { @ends.get(later) == (old @ends).get(later) }
+    }
+
+    decreases free - rank
+
+    rank = replace(edit @ends[rank], free)
+  }
+
   free
 }
 
+pub spec fn Board.scope_count(self) -> Int { @scopes.size }
+
 pub spec fn Board.holds(self, scope: Size, rank: Size) -> Bool {
-  scope < @scopes.size and @scopes[scope].has(rank)
+  scope < @scopes.size and @scopes[scope].holds(rank)
 }
 
-// Nothing that was taken has become free.
-pub spec fn Board.grew_from(self, before: Board) -> Bool {
+// Whether a rank is taken in one or another of these scopes.
+pub spec fn Board.blocks(self, scopes: [Size], rank: Size) -> Bool {
+  any scope in scopes { @holds(scope, rank) }
+}
+
+pub spec fn Board.is_first_free(self, scopes: [Size], from: Size, rank: Size) -> Bool {
+  rank >= from and not @blocks(scopes, rank) and every earlier: Size {
+    if from <= earlier < rank { @blocks(scopes, earlier) }
+  }
+}
+
+pub spec fn Board.holds_same_as(self, before: Board) -> Bool {
   every scope: Size {
+    every rank: Size { @holds(scope, rank) == before.holds(scope, rank) }
+  }
+}
+
+// One rank has been taken in these scopes, and nothing else has changed.
+pub spec fn Board.has_added(self, before: Board, scopes: [Size], added: Size) -> Bool {
+  @scope_count() == before.scope_count() and every scope: Size {
     every rank: Size {
-      if before.holds(scope, rank) { @holds(scope, rank) }
+      @holds(scope, rank) == (before.holds(scope, rank) or (rank == added and scopes.has(scope)))
     }
-  }
-}
-
-// The current search has passed the scope's floor, and has either seen its other ranks or listed it
-// as crowded.
-spec fn Board.is_read(self, scope: Size, rank: Size, crowded: [Size]) -> Bool {
-  scope < @scopes.size and @scopes[scope].floor <= rank and match @scopes[scope].others {
-    :roomy(ranks) => every taken in ranks { @seen_in.get(taken) == @searches }
-    :crowded(_) => crowded.has(scope)
-  }
-}
-
-spec fn Taken.has_run_at(self, rank: Size) -> Bool {
-  @others is :crowded(runs) and runs.ends.has(rank)
-}
-
-// They differ only in how their runs are joined.
-spec fn are_alike(scopes: [Taken], before: [Taken]) -> Bool {
-  scopes.size == before.size and every at, taken in scopes {
-    taken.floor == before[at].floor
-      and (if before[at].others is :crowded(_) {
-        taken.others is :crowded(_)
-          and every rank: Size { taken.has_run_at(rank) == before[at].has_run_at(rank) }
-      } else {
-        identical(taken.others, before[at].others)
-      })
   }
 }

@@ -2,7 +2,8 @@
 
 import ./alphabet { Alphabet }
 import ./board { Board }
-import ./layout { Extent, Layout, is_listed }
+import ./layout { Extent, Layout, are_extents_of }
+import ./placement { place }
 import ./ranking { promote_busier, rank_slots }
 
 // Returns the new name of each variable, by its id.
@@ -16,7 +17,7 @@ pub fn choose_names(
   alphabet: Alphabet,
   reserved: [Text],
 ) -> List<Text> {
-  proved require every at, layout in layouts { is_listed(extents, at, layout) }
+  proved require are_extents_of(extents, layouts)
   claim every layout in layouts { is_unambiguous(result, layout) }
   claim every name in result { alphabet.can_spell(name) and not reserved.has(name) }
 
@@ -34,15 +35,22 @@ pub fn choose_names(
 }
 
 fn scopes_by_kept_name(layouts: [Layout]) -> Map<Text, List<Size>> {
-  claim every at, layout in layouts {
-    every name: Text {
-      if layout.kept.has(name) { result.get(name) is some(scopes) and scopes.has(at) }
-    }
-  }
+  claim are_keepers(result, layouts)
 
   var keepers = Map<Text, List<Size>>()
   for at, layout in layouts {
-    for name in layout.kept { keepers.get_or_insert(name, []).push(at) }
+    for name in layout.kept {
+      invariant every other: Text {
+        every scope: Size {
+          is_keeper(keepers, other, scope)
+            == (scope <= at
+              and layouts[scope].kept.has(other)
+              and (scope < at or not _rest.has(other)))
+        }
+      }
+
+      keepers.get_or_insert(name, []).push(at)
+    }
   }
 
   keepers
@@ -76,52 +84,45 @@ fn list_names(
 }
 
 fn mark_kept(names: [Text], keepers: Map<Text, List<Size>>, scope_count: Size) -> Board {
-  claim every rank, name in names {
-    if keepers.get(name) is some(scopes) {
-      every scope in scopes { result.holds(scope, rank) }
+  proved require every name: Text {
+    every scope: Size {
+      if is_keeper(keepers, name, scope) { scope < scope_count }
+    }
+  }
+
+  claim result.scope_count() == scope_count
+  claim every scope: Size {
+    every rank: Size {
+      result.holds(scope, rank) == (rank < names.size and is_keeper(keepers, names[rank], scope))
     }
   }
 
   var board = Board(scope_count)
   for rank, name in names {
-    for scope in keepers.get(name) else [] { board.add(scope, rank) }
+    invariant board.scope_count() == scope_count
+    invariant every scope: Size {
+      every done: Size {
+        board.holds(scope, done) == (done < rank and is_keeper(keepers, names[done], scope))
+      }
+    }
+
+    scopes = keepers.get(name) else continue
+    board.add_to_all(scopes, rank)
   }
 
   board
 }
 
-// Gives each variable the first rank that's free in all of its scopes. They choose in the order of
-// their proposed ranks, so if those are safe, none ends up with a later one.
-fn place(proposed: [Size], extents: [Extent], take board: Board) -> List<Size> {
-  claim result.size == extents.size
-  claim every id in 0..extents.size {
-    every scope in extents[id].scopes { not (old board).holds(scope, result[id]) }
-  }
+spec fn is_keeper(keepers: Map<Text, List<Size>>, name: Text, scope: Size) -> Bool {
+  keepers.get(name) is some(scopes) and scopes.has(scope)
+}
 
-  claim every one in 0..extents.size {
-    every other in 0..extents.size { are_apart(result, extents, one, other) }
-  }
-
-  var order: List<Size> = List.filled_by(extents.size, id => id)
-  order.sort_by_int(id => proposed[id])
-
-  var ranks = List.filled(extents.size, Size(0))
-  for at, id in order {
-    invariant ranks.size == extents.size and board.grew_from(old board)
-    invariant every done in order[..at] {
-      done < extents.size and every scope in extents[done].scopes {
-        board.holds(scope, ranks[done]) and not (old board).holds(scope, ranks[done])
-      }
+spec fn are_keepers(keepers: Map<Text, List<Size>>, layouts: [Layout]) -> Bool {
+  every name: Text {
+    every scope: Size {
+      is_keeper(keepers, name, scope) == (scope < layouts.size and layouts[scope].kept.has(name))
     }
-
-    invariant every one in order[..at] {
-      every other in order[..at] { are_apart(ranks, extents, one, other) }
-    }
-
-    ranks[id] = board.take_first_free(extents[id].scopes)
   }
-
-  ranks
 }
 
 spec fn are_distinct(names: [Text]) -> Bool {
@@ -130,15 +131,6 @@ spec fn are_distinct(names: [Text]) -> Bool {
       if names[one] == names[other] { one == other }
     }
   }
-}
-
-// Two variables have different ranks if any scope needs them both.
-spec fn are_apart(ranks: [Size], extents: [Extent], one: Size, other: Size) -> Bool {
-  require one < ranks.size, other < ranks.size, ranks.size == extents.size
-
-  one == other
-    or ranks[one] != ranks[other]
-    or every scope in extents[one].scopes { not extents[other].scopes.has(scope) }
 }
 
 // No two of a scope's variables have the same name, and none is named like something that it keeps.

@@ -3,12 +3,15 @@
 
 import ./board { Board }
 import ./layout { Extent, Layout }
+import ./placement { lies_on }
 
 // The variables that share a rank, and how often they're written in all.
 data Group { rank: Size, ids: List<Size> = [], total: Int = 0 }
 
 // Makes a first proposal, which ignores kept names: the busiest slot gets the first rank.
 pub fn rank_slots(layouts: [Layout], extents: [Extent]) -> List<Size> {
+  claim result.size == extents.size
+
   var groups = busiest_groups(find_slots(layouts), extents)
   for rank in 0..groups.size { groups[rank].rank = rank }
   ranks_by_id(groups, extents.size)
@@ -44,6 +47,9 @@ pub fn promote_busier(
   names: [Text],
   take kept: Board,
 ) -> List<Size>? {
+  proved require lies_on(extents, kept)
+  claim if result is some(promoted) { promoted.size == extents.size }
+
   lengths = names.map(name => name.char_count())
   var groups = busiest_groups(ranks, extents), holders = List.filled(groups.size, Size(0))
   for at, group in groups { holders[group.rank] = at }
@@ -52,6 +58,8 @@ pub fn promote_busier(
   settled = kept.add_scope()
   var has_changed = false
   for busy in 0..groups.size {
+    invariant lies_on(extents, kept) and settled < kept.scope_count()
+
     long = groups[busy].rank
     var scopes: List<Size> = [settled]
     for id in groups[busy].ids { scopes.extend(extents[id].scopes) }
@@ -77,6 +85,8 @@ pub fn promote_busier(
 }
 
 fn Group.can_take(self, rank: Size, extents: [Extent], kept: Board) -> Bool {
+  proved require lies_on(extents, kept)
+
   @ids.all(id => extents[id].scopes.all(scope => not kept.has(scope, rank)))
 }
 
