@@ -99,8 +99,10 @@ fn busiest_first(counts: Map<Text, Int>) -> List<Text> {
   names
 }
 
+pub type Count = Int where it >= 0
+
 // How often a variable is written, and the scopes that need it.
-pub data Extent { count: Int = 0, scopes: List<Size> = [] }
+pub data Extent { count: Count = 0, scopes: List<Size> = [] }
 
 // Returns the extent of each variable, by its id.
 pub fn find_extents(layouts: [Layout], needs: [Needs]) -> List<Extent> {
@@ -115,7 +117,6 @@ pub fn find_extents(layouts: [Layout], needs: [Needs]) -> List<Extent> {
   var extents = List<Extent>()
   for at, layout in layouts {
     invariant extents.size == id_count(layouts[..at])
-    invariant every extent in extents { extent.count >= 0 }
     invariant every i in 0..at {
       is_listed(extents, i, layouts[i]) and is_counted(extents, layouts[i], needs[i])
     }
@@ -125,7 +126,6 @@ pub fn find_extents(layouts: [Layout], needs: [Needs]) -> List<Extent> {
     extents.grow_to(layout.end_id, Extent {})
     for name, id in layout.ids {
       invariant extents.size == layout.end_id
-      invariant every extent in extents { extent.count >= 0 }
       invariant every i in 0..at {
         is_listed(extents, i, layouts[i]) and is_counted(extents, layouts[i], needs[i])
       }
@@ -149,7 +149,6 @@ pub fn find_extents(layouts: [Layout], needs: [Needs]) -> List<Extent> {
 // Each variable has an extent, which lists just the scopes that need it.
 pub spec fn are_extents_of(extents: [Extent], layouts: [Layout]) -> Bool {
   extents.size == id_count(layouts)
-    and (every extent in extents { extent.count >= 0 })
     and (every at, layout in layouts { is_listed(extents, at, layout) })
     and lists_no_others(extents, layouts)
 }

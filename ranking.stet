@@ -1,12 +1,14 @@
 // Proposes a rank for each variable, so that the names that are written most are the shortest. A
 // proposal only decides who chooses first, so no mistake here can change what a name means.
 
+part proofs/ranking
+
 import ./board { Board }
-import ./layout { Extent, Layout }
-import ./placement { lies_on }
+import ./layout { Count, Extent, Layout }
+import ./placement { is_safe, lies_on }
 
 // The variables that share a rank, and how often they're written in all.
-data Group { rank: Size, ids: List<Size> = [], total: Int = 0 }
+data Group { rank: Size, ids: List<Size> = [], total: Count = 0 }
 
 // Makes a first proposal, which ignores kept names: the busiest slot gets the first rank.
 pub fn rank_slots(layouts: [Layout], extents: [Extent]) -> List<Size> {
@@ -47,45 +49,134 @@ pub fn promote_busier(
   names: [Text],
   take kept: Board,
 ) -> List<Size>? {
-  proved require lies_on(extents, kept)
-  claim if result is some(promoted) { promoted.size == extents.size }
+  proved require lies_on(extents, kept) and is_safe(ranks, extents, kept)
+  proved require are_shortest_first(names) and are_below(ranks, names.size)
+  claim if result is some(promoted) {
+    is_safe(promoted, extents, old kept)
+      and are_below(promoted, names.size)
+      and weight(promoted, extents) < weight(ranks, extents)
+  } else {
+    is_ranked(ranks, extents, names, old kept)
+  }
 
   lengths = names.map(name => name.char_count())
-  var groups = busiest_groups(ranks, extents), holders = List.filled(groups.size, Size(0))
-  for at, group in groups { holders[group.rank] = at }
+  var groups = busiest_groups(ranks, extents), holders = find_holders(groups)
+  spec at_first = groups
+  spec var current = ranks
 
   // An extra scope has the ranks of the groups that have had their turn, so searches skip those.
   settled = kept.add_scope()
   var has_changed = false
   for busy in 0..groups.size {
-    invariant lies_on(extents, kept) and settled < kept.scope_count()
+    invariant groups.size == at_first.size
+      and every at, group in groups { group.total == at_first[at].total }
+    invariant are_groups_of(groups, current, extents) and are_holders(holders, groups)
+    invariant is_safe(current, extents, old kept)
+    invariant kept.scope_count() == settled + 1 and blocks_alike(extents, kept, old kept)
+    invariant every rank: Size {
+      kept.holds(settled, rank) == (rank < holders.size and holders[rank] < busy)
+    }
+
+    invariant if has_changed {
+      weight(current, extents) < weight(ranks, extents)
+    } else {
+      current == ranks and identical(groups, at_first)
+    }
+
+    invariant has_changed or every done in 0..busy {
+      is_stuck(ranks, extents, names, old kept, at_first[done].rank)
+    }
 
     long = groups[busy].rank
-    var scopes: List<Size> = [settled]
-    for id in groups[busy].ids { scopes.extend(extents[id].scopes) }
-
-    var short = kept.first_free(scopes)
-    while lengths[short] < lengths[long] {
+    found = groups[busy].find_exchange(groups, holders, extents, lengths, settled, edit kept)
+    if found is some(short) {
       idle = holders[short]
-      if groups[idle].can_take(long, extents, kept) {
-        groups[busy].rank = short
-        groups[idle].rank = long
-        holders.swap(short, long)
-        has_changed = true
-        break
-      }
-
-      short = kept.first_free(scopes, from: short + 1)
+      prove can_move(current, extents, old kept, short, long)
+        and can_move(current, extents, old kept, long, short)
+      proof exchange_is_lighter(current, extents, short, long)
+      proof exchange_is_safe(current, extents, old kept, short, long)
+      spec current = exchanged(current, short, long)
+      groups[busy].rank = short
+      groups[idle].rank = long
+      holders.swap(short, long)
+      has_changed = true
+    } else {
+      proof group_is_stuck(groups, holders, current, extents, names, old kept, busy)
     }
 
     kept.add(settled, groups[busy].rank)
   }
 
-  if has_changed { ranks_by_id(groups, extents.size) } else { none }
+  if not has_changed { return none }
+  promoted = ranks_by_id(groups, extents.size)
+  prove every id, rank in current { groups[holders[rank]].ids.has(id) and promoted[id] == rank }
+  prove identical(promoted, current)
+  promoted
+}
+
+// Returns the first rank with a shorter name that isn't settled, and whose group can change places
+// with this one.
+fn Group.find_exchange(
+  self,
+  groups: [Group],
+  holders: [Size],
+  extents: [Extent],
+  lengths: [Int],
+  settled: Size,
+  edit kept: Board,
+) -> Size? {
+  proved require lies_on(extents, kept) and settled < kept.scope_count()
+  proved require are_holders(holders, groups) and @rank < holders.size <= lengths.size
+  proved require every group in groups { are_below(group.ids, extents.size) }
+  proved require every j in 0..lengths.size {
+    every i in 0..j { lengths[i] <= lengths[j] }
+  }
+
+  proved require @fits(@rank, extents, kept) and not kept.holds(settled, @rank)
+  claim kept.holds_same_as(old kept) and kept.scope_count() == (old kept).scope_count()
+  claim if result is some(short) {
+    short < @rank and @may_exchange(groups[holders[short]], extents, settled, old kept)
+  } else {
+    every short in 0..@rank {
+      lengths[short] == lengths[@rank]
+        or not @may_exchange(groups[holders[short]], extents, settled, old kept)
+    }
+  }
+
+  var scopes: List<Size> = [settled]
+  for at, id in @ids {
+    invariant every scope: Size {
+      scopes.has(scope)
+        == (scope == settled or any i in 0..at { extents[@ids[i]].scopes.has(scope) })
+    }
+
+    scopes.extend(extents[id].scopes)
+  }
+
+  prove every rank: Size {
+    kept.blocks(scopes, rank) == (kept.holds(settled, rank) or not @fits(rank, extents, kept))
+  }
+
+  var short = kept.first_free(scopes)
+  while lengths[short] < lengths[@rank] {
+    invariant kept.holds_same_as(old kept) and kept.scope_count() == (old kept).scope_count()
+    invariant short <= @rank and not (old kept).blocks(scopes, short)
+    invariant every passed in 0..short {
+      not @may_exchange(groups[holders[passed]], extents, settled, old kept)
+    }
+
+    decreases @rank - short
+
+    if groups[holders[short]].can_take(@rank, extents, kept) { return short }
+    short = kept.first_free(scopes, from: short + 1)
+  }
+
+  none
 }
 
 fn Group.can_take(self, rank: Size, extents: [Extent], kept: Board) -> Bool {
-  proved require lies_on(extents, kept)
+  proved require lies_on(extents, kept) and are_below(@ids, extents.size)
+  claim result == @fits(rank, extents, kept)
 
   @ids.all(id => extents[id].scopes.all(scope => not kept.has(scope, rank)))
 }
@@ -93,22 +184,132 @@ fn Group.can_take(self, rank: Size, extents: [Extent], kept: Board) -> Bool {
 // Returns a group for every rank up to the last that's in use. Equally busy ones stay in order of
 // rank, or they'd exchange names forever.
 fn busiest_groups(ranks: [Size], extents: [Extent]) -> List<Group> {
+  proved require ranks.size == extents.size
+  claim are_groups_of(result, ranks, extents) and are_busiest_first(result)
+  claim every rank in 0..result.size {
+    any group in result { group.rank == rank }
+  }
+
+  claim result.is_empty() or ranks.has(result.size - 1)
+
   var groups = List<Group>()
   for id, rank in ranks {
-    while groups.size <= rank { groups.push(Group { rank: groups.size }) }
+    invariant every at, group in groups { group.rank == at and group.is_of(ranks[..id], extents) }
+    invariant are_below(ranks[..id], groups.size)
+      and (groups.is_empty() or ranks.has(groups.size - 1))
+
+    while groups.size <= rank {
+      invariant every at, group in groups { group.rank == at and group.is_of(ranks[..id], extents) }
+      invariant are_below(ranks[..id], groups.size)
+        and (groups.size <= rank + 1 or ranks.has(groups.size - 1))
+
+      groups.push(Group { rank: groups.size })
+    }
+
     groups[rank].ids.push(id)
     groups[rank].total += extents[id].count
   }
 
+  spec by_rank = groups
   groups.sort_by_int(group => -group.total)
+  proof ties_stay_in_order(groups, by_rank)
   groups
 }
 
+// Returns the position of the group that has each rank.
+fn find_holders(groups: [Group]) -> List<Size> {
+  proved require groups.all_distinct(group => group.rank)
+    and every group in groups { group.rank < groups.size }
+  proved require every rank in 0..groups.size {
+    any group in groups { group.rank == rank }
+  }
+
+  claim are_holders(result, groups)
+
+  var holders = List.filled(groups.size, Size(0))
+  for at, group in groups {
+    invariant every done in 0..at { holders[groups[done].rank] == done }
+
+    holders[group.rank] = at
+  }
+
+  holders
+}
+
 fn ranks_by_id(groups: [Group], variable_count: Size) -> List<Size> {
+  proved require every group in groups { are_below(group.ids, variable_count) }
+  claim result.size == variable_count
+  claim every id, rank in result {
+    if any group in groups { group.ids.has(id) } {
+      any group in groups { group.ids.has(id) and group.rank == rank }
+    }
+  }
+
   var ranks = List.filled(variable_count, Size(0))
-  for group in groups {
+  for at, group in groups {
     for id in group.ids { ranks[id] = group.rank }
   }
 
   ranks
+}
+
+// How often the variables of one rank are written in all.
+pub spec fn total_at(ranks: [Size], extents: [Extent], rank: Int) -> Int {
+  require ranks.size <= extents.size
+
+  last = ranks.last() else return 0
+  total_at(ranks[..ranks.size - 1], extents, rank)
+    + if last == rank { extents[ranks.size - 1].count } else { 0 }
+}
+
+// Adds up the rank of every name that's written. Each round lowers this, so the rounds end.
+pub spec fn weight(ranks: [Size], extents: [Extent]) -> Int {
+  require ranks.size <= extents.size
+
+  last = ranks.last() else return 0
+  weight(ranks[..ranks.size - 1], extents) + last * extents[ranks.size - 1].count
+}
+
+// No group could exchange its name for the shorter one of a less busy group.
+pub spec fn is_ranked(ranks: [Size], extents: [Extent], names: [Text], kept: Board) -> Bool {
+  require ranks.size == extents.size, are_below(ranks, names.size)
+
+  every long in ranks { is_stuck(ranks, extents, names, kept, long) }
+}
+
+pub spec fn is_stuck(
+  ranks: [Size],
+  extents: [Extent],
+  names: [Text],
+  kept: Board,
+  long: Size,
+) -> Bool {
+  require ranks.size == extents.size, long < names.size
+
+  every short in 0..long {
+    if names[short].char_count() < names[long].char_count()
+        and total_at(ranks, extents, short) < total_at(ranks, extents, long) {
+      not (can_move(ranks, extents, kept, short, long)
+        and can_move(ranks, extents, kept, long, short))
+    }
+  }
+}
+
+// No kept name stops the variables of one rank from taking another.
+pub spec fn can_move(ranks: [Size], extents: [Extent], kept: Board, from: Size, to: Size) -> Bool {
+  require ranks.size == extents.size
+
+  every id, rank in ranks {
+    if rank == from { not kept.blocks(extents[id].scopes, to) }
+  }
+}
+
+pub spec fn are_shortest_first(names: [Text]) -> Bool {
+  every j in 0..names.size {
+    every i in 0..j { names[i].char_count() <= names[j].char_count() }
+  }
+}
+
+pub spec fn are_below(numbers: [Size], limit: Int) -> Bool {
+  every number in numbers { number < limit }
 }

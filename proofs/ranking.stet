@@ -1,0 +1,136 @@
+// Says what groups stand for, and proves that exchanging two ranks is safe and makes progress.
+
+part of ranking
+
+// It has just the variables with its rank, and knows their total.
+spec fn Group.is_of(self, ranks: [Size], extents: [Extent]) -> Bool {
+  require ranks.size <= extents.size
+
+  @total == total_at(ranks, extents, @rank)
+    and every id: Size { @ids.has(id) == (ranks.get(id) == @rank) }
+}
+
+spec fn are_groups_of(groups: [Group], ranks: [Size], extents: [Extent]) -> Bool {
+  ranks.size == extents.size
+    and are_below(ranks, groups.size)
+    and groups.all_distinct(group => group.rank)
+    and every group in groups { group.rank < groups.size and group.is_of(ranks, extents) }
+}
+
+spec fn are_busiest_first(groups: [Group]) -> Bool {
+  every j in 0..groups.size {
+    every i in 0..j {
+      groups[i].total > groups[j].total
+        or (groups[i].total == groups[j].total and groups[i].rank < groups[j].rank)
+    }
+  }
+}
+
+spec fn are_holders(holders: [Size], groups: [Group]) -> Bool {
+  holders.size == groups.size
+    and (every rank, at in holders { at < groups.size and groups[at].rank == rank })
+    and every at, group in groups { holders.get(group.rank) == at }
+}
+
+spec fn Group.fits(self, rank: Size, extents: [Extent], kept: Board) -> Bool {
+  every id in @ids {
+    id < extents.size and not kept.blocks(extents[id].scopes, rank)
+  }
+}
+
+spec fn Group.may_exchange(
+  self,
+  other: Group,
+  extents: [Extent],
+  settled: Size,
+  kept: Board,
+) -> Bool {
+  not kept.holds(settled, other.rank)
+    and @fits(other.rank, extents, kept)
+    and other.fits(@rank, extents, kept)
+}
+
+spec fn blocks_alike(extents: [Extent], one: Board, other: Board) -> Bool {
+  every extent in extents {
+    every rank: Size {
+      one.blocks(extent.scopes, rank) == other.blocks(extent.scopes, rank)
+    }
+  }
+}
+
+spec fn swapped(rank: Size, one: Size, other: Size) -> Size {
+  if rank == one { other } else if rank == other { one } else { rank }
+}
+
+spec fn exchanged(ranks: [Size], one: Size, other: Size) -> [Size] {
+  ranks.map(rank => swapped(rank, one, other))
+}
+
+proof fn exchange_is_lighter(ranks: [Size], extents: [Extent], short: Size, long: Size) {
+  require ranks.size <= extents.size, short < long
+
+  spec after = exchanged(ranks, short, long)
+  claim every rank: Size {
+    total_at(after, extents, swapped(rank, short, long)) == total_at(ranks, extents, rank)
+  }
+
+  claim weight(after, extents)
+    == weight(ranks, extents)
+      - (long - short) * (total_at(ranks, extents, long) - total_at(ranks, extents, short))
+
+  decreases ranks.size
+
+  if ranks.size > 0 {
+    exchange_is_lighter(ranks[..ranks.size - 1], extents, short, long)
+    prove after[..ranks.size - 1] == exchanged(ranks[..ranks.size - 1], short, long)
+  }
+}
+
+proof fn exchange_is_safe(ranks: [Size], extents: [Extent], kept: Board, short: Size, long: Size) {
+  require is_safe(ranks, extents, kept)
+  require can_move(ranks, extents, kept, short, long), can_move(ranks, extents, kept, long, short)
+  claim is_safe(exchanged(ranks, short, long), extents, kept)
+}
+
+proof fn ties_stay_in_order(groups: [Group], by_rank: [Group]) {
+  require every at, group in by_rank { group.rank == at }
+  require every j in 0..groups.size {
+    every i in 0..j { groups[i].total >= groups[j].total }
+  }
+
+  require keeps_ties(groups, by_rank, (a, b) => -a.total < -b.total)
+  claim are_busiest_first(groups)
+}
+
+// A group that can't exchange with any that comes after it can't with any that's less busy.
+proof fn group_is_stuck(
+  groups: [Group],
+  holders: [Size],
+  ranks: [Size],
+  extents: [Extent],
+  names: [Text],
+  kept: Board,
+  busy: Size,
+) {
+  require are_groups_of(groups, ranks, extents),
+    are_holders(holders, groups),
+    busy < groups.size <= names.size
+  require every earlier in 0..busy { groups[earlier].total >= groups[busy].total }
+
+  spec long = groups[busy].rank
+
+  require every short in 0..long {
+    names[short].char_count() == names[long].char_count()
+      or holders[short] < busy
+      or not (groups[busy].fits(short, extents, kept)
+        and groups[holders[short]].fits(long, extents, kept))
+  }
+
+  claim is_stuck(ranks, extents, names, kept, long)
+
+  prove every group in groups {
+    every rank: Size {
+      if can_move(ranks, extents, kept, group.rank, rank) { group.fits(rank, extents, kept) }
+    }
+  }
+}
