@@ -19,7 +19,7 @@ pub fn lay_out(scopes: [Scope], needs: [Needs]) -> List<Layout> {
   claim result.size == scopes.size
   claim every at in 0..scopes.size { is_laid_out(scopes, result, at) }
   claim every at, layout in result { layout.covers(needs[at]) and layout.numbers(needs[at]) }
-  claim are_numbered(result)
+  claim are_numbered(result) and are_nested(result)
 
   is_exposed = find_exposed(scopes)
   var layouts = List<Layout>(), next_id: Size = 0
@@ -42,6 +42,7 @@ pub fn lay_out(scopes: [Scope], needs: [Needs]) -> List<Layout> {
     layouts.push(layout)
   }
 
+  proof layouts_are_nested(scopes, needs, layouts)
   layouts
 }
 
@@ -177,6 +178,46 @@ pub spec fn are_numbered(layouts: [Layout]) -> Bool {
       and layout.first_id == (if at == 0 { 0 } else { layouts[at - 1].end_id })
       and every earlier in 0..at { layouts[earlier].end_id <= layout.first_id }
   }
+}
+
+// All the variables that a scope has from outside are together in some earlier scope.
+pub spec fn are_nested(layouts: [Layout]) -> Bool {
+  every at, layout in layouts {
+    layout.is_within(Layout {}) or any parent in 0..at { layout.is_within(layouts[parent]) }
+  }
+}
+
+pub spec fn Layout.is_within(self, enclosing: Layout) -> Bool {
+  every id in 0..@first_id {
+    if @has_id(id) { enclosing.has_id(id) }
+  }
+}
+
+proof fn layouts_are_nested(scopes: [Scope], needs: [Needs], layouts: [Layout]) {
+  require are_needs_of(needs, scopes), layouts.size == scopes.size
+  require every at, layout in layouts {
+    is_laid_out(scopes, layouts, at) and layout.numbers(needs[at])
+  }
+
+  claim are_nested(layouts)
+
+  prove every at, layout in layouts {
+    if scopes[at].parent is some(parent) {
+      layout.is_within(layouts[parent])
+    } else {
+      layout.is_within(Layout {})
+    }
+  }
+}
+
+// How many renamed variables the most crowded scope needs.
+pub fn most_variables(layouts: [Layout]) -> Size {
+  claim every layout in layouts { layout.ids.size <= result }
+  claim result == 0 or any layout in layouts { layout.ids.size == result }
+
+  var most: Size = 0
+  for layout in layouts { most = max(most, layout.ids.size) }
+  most
 }
 
 // It has a variable for each id from its first to its end, and none beyond.

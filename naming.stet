@@ -1,34 +1,45 @@
 // Chooses a name for each variable.
 
-import ./alphabet { Alphabet }
+part proofs/naming
+
+import ./alphabet { Alphabet, names_are_ordered }
 import ./board { Board }
-import ./layout { Extent, Layout, are_extents_of }
-import ./placement { place }
-import ./ranking { promote_busier, rank_slots }
+import ./layout { Extent, Layout, are_extents_of, are_nested, are_numbered, most_variables }
+import ./placement { is_safe, place }
+import ./ranking {
+  are_below, are_shortest_first, lower_is_lighter, promote_busier, rank_slots, weight,
+}
 
 // Returns the new name of each variable, by its id.
 //
 // Placing the variables leaves none with a longer name than it needs, but can leave a busy name
 // behind an idle one. Exchanging those can free a shorter name for some variable, so the two take
-// turns until there's nothing to exchange. That ends, since each round makes the output shorter.
+// turns until there's nothing to exchange. That ends, since each round lowers the ranks' weight.
 pub fn choose_names(
   layouts: [Layout],
   extents: [Extent],
   alphabet: Alphabet,
   reserved: [Text],
 ) -> List<Text> {
-  proved require are_extents_of(extents, layouts)
+  proved require are_numbered(layouts) and are_nested(layouts) and are_extents_of(extents, layouts)
+  claim result.size == extents.size
   claim every layout in layouts { is_unambiguous(result, layout) }
   claim every name in result { alphabet.can_spell(name) and not reserved.has(name) }
 
   keepers = scopes_by_kept_name(layouts)
-  most_crowded = layouts.map(layout => layout.ids.size).max() else 0
-  names = list_names(alphabet, reserved, keepers, most_crowded)
+  (names, unkept) = list_names(alphabet, reserved, keepers, most_variables(layouts))
   kept = mark_kept(names, keepers, layouts.size)
 
-  var proposed = rank_slots(layouts, extents)
+  // No scope keeps any of these names, so the first proposal is safe.
+  slots = rank_slots(layouts, extents)
+  var proposed = slots.map(slot => unkept[slot])
+  prove is_safe(proposed, extents, kept)
   loop {
+    invariant is_safe(proposed, extents, kept) and are_below(proposed, names.size)
+    decreases weight(proposed, extents)
+
     ranks = place(proposed, extents, copy kept)
+    proof lower_is_lighter(ranks, proposed, extents)
     proposed =
       promote_busier(ranks, extents, names, copy kept) else return ranks.map(rank => names[rank])
   }
@@ -57,30 +68,37 @@ fn scopes_by_kept_name(layouts: [Layout]) -> Map<Text, List<Size>> {
 }
 
 // Lists the alphabet's names that aren't reserved, shortest first, until there's one for each slot
-// that no scope keeps. No variable has to look further than its slot's.
+// that no scope keeps. It also returns the ranks of those. No variable has to look any further.
 fn list_names(
   alphabet: Alphabet,
   reserved: [Text],
   keepers: Map<Text, List<Size>>,
   slot_count: Size,
-) -> List<Text> {
-  claim are_distinct(result)
-  claim every name in result { alphabet.can_spell(name) and not reserved.has(name) }
+) -> (List<Text>, List<Size>) {
+  claim are_first_names(result.0, alphabet, reserved)
+  claim result.1.size == slot_count and are_unkept(result.1, result.0, keepers)
 
-  var names = List<Text>(), unavailable = Set.of(reserved), position: Size = 0, unkept = 0
-  while unkept < slot_count {
-    invariant every word in reserved { unavailable.has(word) }
-    invariant every listed in names { unavailable.has(listed) and not reserved.has(listed) }
-    invariant every listed in names { alphabet.can_spell(listed) }
+  words = Set.of(reserved)
+  spec in_the_way = reserved + keepers.keys()
+  var names = List<Text>(), unkept = List<Size>(), position: Size = 0
+  while unkept.size < slot_count {
+    invariant unkept.size <= slot_count and are_unkept(unkept, names, keepers)
+    invariant are_names_before(names, alphabet, reserved, position)
+    decreases (
+      slot_count - unkept.size,
+      in_the_way.count(word => alphabet.position_of(word) >= position),
+    )
 
     name = alphabet.name_at(position)
+    proof next_name_follows(names, alphabet, reserved, position, name)
+    proof passing_makes_progress(in_the_way, alphabet, position)
     position += 1
-    if not unavailable.add(name) { continue }
-    if not keepers.has(name) { unkept += 1 }
+    if words.has(name) { continue }
+    if not keepers.has(name) { unkept.push(names.size) }
     names.push(name)
   }
 
-  names
+  (names, unkept)
 }
 
 fn mark_kept(names: [Text], keepers: Map<Text, List<Size>>, scope_count: Size) -> Board {
@@ -111,26 +129,6 @@ fn mark_kept(names: [Text], keepers: Map<Text, List<Size>>, scope_count: Size) -
   }
 
   board
-}
-
-spec fn is_keeper(keepers: Map<Text, List<Size>>, name: Text, scope: Size) -> Bool {
-  keepers.get(name) is some(scopes) and scopes.has(scope)
-}
-
-spec fn are_keepers(keepers: Map<Text, List<Size>>, layouts: [Layout]) -> Bool {
-  every name: Text {
-    every scope: Size {
-      is_keeper(keepers, name, scope) == (scope < layouts.size and layouts[scope].kept.has(name))
-    }
-  }
-}
-
-spec fn are_distinct(names: [Text]) -> Bool {
-  every one in 0..names.size {
-    every other in 0..names.size {
-      if names[one] == names[other] { one == other }
-    }
-  }
 }
 
 // No two of a scope's variables have the same name, and none is named like something that it keeps.

@@ -4,7 +4,7 @@
 part proofs/ranking
 
 import ./board { Board }
-import ./layout { Count, Extent, Layout }
+import ./layout { Count, Extent, Layout, are_nested, are_numbered, id_count, most_variables }
 import ./placement { is_safe, lies_on }
 
 // The variables that share a rank, and how often they're written in all.
@@ -12,29 +12,83 @@ data Group { rank: Size, ids: List<Size> = [], total: Count = 0 }
 
 // Makes a first proposal, which ignores kept names: the busiest slot gets the first rank.
 pub fn rank_slots(layouts: [Layout], extents: [Extent]) -> List<Size> {
-  claim result.size == extents.size
+  proved require are_numbered(layouts) and are_nested(layouts) and extents.size == id_count(layouts)
+  claim are_slots_of(result, layouts)
 
-  var groups = busiest_groups(find_slots(layouts), extents)
-  for rank in 0..groups.size { groups[rank].rank = rank }
-  ranks_by_id(groups, extents.size)
+  slots = find_slots(layouts)
+  var groups = busiest_groups(slots, extents)
+  spec by_slot = groups
+  for rank in 0..groups.size {
+    invariant groups.size == by_slot.size and every at, group in groups {
+      group.ids == by_slot[at].ids and (at >= rank or group.rank == at)
+    }
+
+    groups[rank].rank = rank
+  }
+
+  ranks = ranks_by_id(groups, extents.size)
+  prove every id, slot in slots {
+    by_slot.find_where(group => group.rank == slot) is some(at) and groups[at].ids.has(id)
+  }
+
+  prove every id, rank in ranks { rank < groups.size and by_slot[rank].rank == slots[id] }
+  ranks
 }
 
 // Returns each variable's slot, which it shares only with unrelated ones. Going from the outside
 // in, and always taking the lowest free slot, uses no more slots than the most crowded scope needs.
 fn find_slots(layouts: [Layout]) -> List<Size> {
+  proved require are_numbered(layouts) and are_nested(layouts)
+  claim are_slots_of(result, layouts)
+
   var slots = List<Size>(), last_taken_in = List<Size?>()
   for at, layout in layouts {
-    last_taken_in.grow_to(layout.ids.size, none)
+    invariant slots.size == id_count(layouts[..at]) and are_below(slots, last_taken_in.size)
+    invariant last_taken_in.size <= most_variables(layouts)
+    invariant every last in last_taken_in { last is not some(scope) or scope < at }
+    invariant every i in 0..at { separates(slots, layouts[i]) }
 
-    // A layout lists the variables from outside before its own.
-    var slot: Size = 0
+    last_taken_in.grow_to(layout.ids.size, none)
+    spec slot_count = last_taken_in.size
+    prove last_taken_in.count(last => last == at) == 0
     for _, id in layout.ids {
-      if id == slots.size {
-        while last_taken_in[slot] == at { slot += 1 }
-        slots.push(slot)
+      invariant last_taken_in.size == slot_count
+      invariant every last in last_taken_in { last is not some(scope) or scope <= at }
+      invariant every name: Text {
+        if layout.ids.get(name) is some(done) and done < layout.first_id and not _rest.has(name) {
+          last_taken_in[slots[done]] == at
+        }
       }
 
-      last_taken_in[slots[id]] = at
+      invariant last_taken_in.count(last => last == at)
+          + _rest.entry_list().count(entry => entry.value < layout.first_id)
+        <= layout.ids.size - (layout.end_id - layout.first_id)
+
+      if id < layout.first_id { last_taken_in[slots[id]] = at }
+    }
+
+    var slot: Size = 0
+    for id in layout.first_id..layout.end_id {
+      invariant slots.size == id
+        and last_taken_in.size == slot_count
+        and are_below(slots, slot_count)
+      invariant every last in last_taken_in { last is not some(scope) or scope <= at }
+      invariant every i in 0..=at { separates(slots, layouts[i]) }
+      invariant every name: Text {
+        if layout.ids.get(name) is some(done) and done < id { last_taken_in[slots[done]] == at }
+      }
+
+      invariant last_taken_in.count(last => last == at) <= layout.ids.size - (layout.end_id - id)
+      invariant slot <= slot_count and every lower in 0..slot { last_taken_in[lower] == at }
+
+      while last_taken_in[slot] == at {
+        invariant slot < slot_count and every lower in 0..slot { last_taken_in[lower] == at }
+
+        slot += 1
+      }
+
+      slots.push(slot)
+      last_taken_in[slot] = at
     }
   }
 
@@ -246,7 +300,7 @@ fn ranks_by_id(groups: [Group], variable_count: Size) -> List<Size> {
   }
 
   var ranks = List.filled(variable_count, Size(0))
-  for at, group in groups {
+  for group in groups {
     for id in group.ids { ranks[id] = group.rank }
   }
 
@@ -265,6 +319,8 @@ pub spec fn total_at(ranks: [Size], extents: [Extent], rank: Int) -> Int {
 // Adds up the rank of every name that's written. Each round lowers this, so the rounds end.
 pub spec fn weight(ranks: [Size], extents: [Extent]) -> Int {
   require ranks.size <= extents.size
+
+  claim result >= 0
 
   last = ranks.last() else return 0
   weight(ranks[..ranks.size - 1], extents) + last * extents[ranks.size - 1].count
@@ -312,4 +368,21 @@ pub spec fn are_shortest_first(names: [Text]) -> Bool {
 
 pub spec fn are_below(numbers: [Size], limit: Int) -> Bool {
   every number in numbers { number < limit }
+}
+
+// Each variable has a slot that no other in its scopes has, and the most crowded scope needs them
+// all.
+pub spec fn are_slots_of(slots: [Size], layouts: [Layout]) -> Bool {
+  slots.size == id_count(layouts)
+    and are_below(slots, most_variables(layouts))
+    and every layout in layouts { separates(slots, layout) }
+}
+
+// Those of a scope's variables that have slots so far have different ones.
+pub spec fn separates(slots: [Size], layout: Layout) -> Bool {
+  every one in 0..slots.size {
+    every other in 0..slots.size {
+      if layout.has_id(one) and layout.has_id(other) and slots[one] == slots[other] { one == other }
+    }
+  }
 }

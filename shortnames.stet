@@ -23,6 +23,7 @@ pub type Renaming { new_names: List<Map<Text, Text>>, pub readonly originals: Na
 // random number, so the same input always gives the same names.
 pub fn shorten(scopes: [Scope], alphabet: Alphabet, reserved: [Text]) -> Renaming fails ScopeError
     uses nothing {
+  claim terminates
   claim succeeds == tree.is_tree(scopes)
 
   // Every declaration and use has a new name, which refers to the variable that the old one did.

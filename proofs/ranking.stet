@@ -134,3 +134,17 @@ proof fn group_is_stuck(
     }
   }
 }
+
+pub proof fn lower_is_lighter(lower: [Size], ranks: [Size], extents: [Extent]) {
+  require lower.size == ranks.size,
+    ranks.size <= extents.size,
+    every id, rank in ranks { lower[id] <= rank }
+  claim weight(lower, extents) <= weight(ranks, extents)
+  decreases ranks.size
+
+  if ranks.size > 0 {
+    spec last = ranks.size - 1
+    lower_is_lighter(lower[..last], ranks[..last], extents)
+    scaling_keeps_order(lower[last], ranks[last], extents[last].count)
+  }
+}

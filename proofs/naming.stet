@@ -1,0 +1,88 @@
+// Says what the list of names and the board stand for.
+
+part of naming
+
+spec fn is_keeper(keepers: Map<Text, List<Size>>, name: Text, scope: Size) -> Bool {
+  keepers.get(name) is some(scopes) and scopes.has(scope)
+}
+
+spec fn are_keepers(keepers: Map<Text, List<Size>>, layouts: [Layout]) -> Bool {
+  every name: Text {
+    every scope: Size {
+      is_keeper(keepers, name, scope) == (scope < layouts.size and layouts[scope].kept.has(name))
+    }
+  }
+    and every name: Text {
+      if keepers.has(name) {
+        any layout in layouts { layout.kept.has(name) }
+      }
+    }
+}
+
+// These are the ranks of the names that no scope keeps, in order.
+spec fn are_unkept(ranks: [Size], names: [Text], keepers: Map<Text, List<Size>>) -> Bool {
+  are_below(ranks, names.size)
+    and ranks.all_distinct(rank => rank)
+    and every rank, name in names { ranks.has(rank) == not keepers.has(name) }
+}
+
+// The names are allowed, distinct and shortest first, and any that's left out is no shorter.
+spec fn are_first_names(names: [Text], alphabet: Alphabet, reserved: [Text]) -> Bool {
+  names.all_distinct(name => name)
+    and are_shortest_first(names)
+    and (every name in names { alphabet.can_spell(name) and not reserved.has(name) })
+    and every other: Text {
+      if alphabet.can_spell(other) and not reserved.has(other) and not names.has(other) {
+        every name in names { name.char_count() <= other.char_count() }
+      }
+    }
+}
+
+spec fn are_names_before(
+  names: [Text],
+  alphabet: Alphabet,
+  reserved: [Text],
+  position: Int,
+) -> Bool {
+  are_first_names(names, alphabet, reserved) and every name: Text {
+    if alphabet.can_spell(name) and not reserved.has(name) {
+      names.has(name) == (0 <= alphabet.position_of(name) < position)
+    }
+  }
+}
+
+proof fn next_name_follows(
+  names: [Text],
+  alphabet: Alphabet,
+  reserved: [Text],
+  position: Size,
+  name: Text,
+) {
+  require are_names_before(names, alphabet, reserved, position)
+  require alphabet.can_spell(name), alphabet.position_of(name) == position
+  claim are_names_before(
+    if reserved.has(name) { names } else { names + [name] },
+    alphabet,
+    reserved,
+    position + 1,
+  )
+
+  prove every other: Text {
+    if alphabet.can_spell(other) {
+      alphabet.position_of(other) >= 0
+        and (if alphabet.position_of(other) == position { other == name })
+        and (if alphabet.position_of(other) < position { other.char_count() <= name.char_count() })
+        and (if alphabet.position_of(other) > position { other.char_count() >= name.char_count() })
+    }
+  } by {
+    names_are_ordered(alphabet, other, name)
+    names_are_ordered(alphabet, name, other)
+  }
+}
+
+// Each word can hold up the listing only once.
+proof fn passing_makes_progress(words: [Text], alphabet: Alphabet, position: Int) {
+  claim words.count(word => alphabet.position_of(word) >= position + 1)
+      + Int(any word in words { alphabet.position_of(word) == position })
+    <= words.count(word => alphabet.position_of(word) >= position)
+}
