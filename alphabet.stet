@@ -58,6 +58,7 @@ pub fn Alphabet.name_at(self, position: Size) -> Text {
 
 // Whether a name starts with one of the letters, and goes on with letters or digits.
 pub spec fn Alphabet.can_spell(self, name: Text) -> Bool {
+  opaque
   chars = utf8_chars(name)
   chars.size > 0
     and is_among(chars[0], @first)

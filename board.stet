@@ -167,6 +167,7 @@ fn Taken.has(self, rank: Size) -> Bool {
 }
 
 fn Taken.add(edit self, rank: Size) {
+  proved require rank < Size.largest() and @is_below(Size.largest())
   claim every other: Size { @holds(other) == (other == rank or (old self).holds(other)) }
 
   if rank == @floor {

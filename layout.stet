@@ -1,6 +1,6 @@
 // Decides which names are kept, and numbers the variables that are to be renamed.
 
-import ./needs { Needs, are_needs_of }
+import ./needs { Count, Needs, are_needs_of }
 import ./scope { Scope, find_exposed, is_around_dynamic, is_tree }
 
 // What becomes of each name that a scope needs: it's a variable with an id, or else it's kept as it
@@ -91,7 +91,7 @@ fn Layout.add_variables(edit self, names: [Text], first_id: Size) {
 }
 
 // This order gathers the busy variables of different scopes in the same few slots.
-fn busiest_first(counts: Map<Text, Int>) -> List<Text> {
+fn busiest_first(counts: Map<Text, Count>) -> List<Text> {
   claim every name: Text { result.has(name) == counts.has(name) }
   claim result.all_distinct(name => name)
 
@@ -99,8 +99,6 @@ fn busiest_first(counts: Map<Text, Int>) -> List<Text> {
   names.sort_by_int(name => -counts[name])
   names
 }
-
-pub type Count = Int where it >= 0
 
 // How often a variable is written, and the scopes that need it.
 pub data Extent { count: Count = 0, scopes: List<Size> = [] }

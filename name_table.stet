@@ -14,8 +14,10 @@ pub type NameTable { scopes: List<Declared> }
 pub NameTable is Json
 
 pub fn make_table(take scopes: List<Declared>) -> NameTable {
+  proved require every at, scope in scopes { scope.parent is not some(parent) or parent < at }
   claim identical(result.declared(), old scopes)
 
+  // allow(slow-guard): it's one pass, and reading a saved table needs the same check.
   NameTable { scopes }
 }
 

@@ -90,7 +90,7 @@ fn list_names(
     )
 
     name = alphabet.name_at(position)
-    proof next_name_follows(names, alphabet, reserved, position, name)
+    proof position_is_unique(alphabet, name)
     proof passing_makes_progress(in_the_way, alphabet, position)
     position += 1
     if words.has(name) { continue }
@@ -98,6 +98,7 @@ fn list_names(
     names.push(name)
   }
 
+  proof names_are_first(names, alphabet, reserved, position)
   (names, unkept)
 }
 

@@ -2,12 +2,21 @@
 
 import ./scope { Scope, is_tree, times_in, times_inside, times_written }
 
+// How often something is written.
+pub type Count = Int where it >= 0
+
+pub fn add_count(edit total: Count, count: Count) {
+  claim total == old total + count
+
+  total = total.checked_add(count) else panic("a tree has fewer than 2^63 names in it")
+}
+
 // Each count covers the scope and the scopes inside it.
 pub data Needs {
   // The names that the scope declares.
-  own: Map<Text, Int>,
+  own: Map<Text, Count>,
   // The names that it must still see from outside, whether or not anything declares them.
-  outer: Map<Text, Int>,
+  outer: Map<Text, Count>,
 }
 
 // Returns the needs of each scope, in the same order.
@@ -48,7 +57,7 @@ fn direct_needs(scope: Scope) -> Needs {
     invariant needs.has_no_zeros() and needs.outer.is_empty()
     invariant every other: Text { needs.count(other) == scope.declares[..at].count_of(other) }
 
-    needs.own.increment(name)
+    add_count(edit needs.own.get_or_insert(name, 0), 1)
   }
 
   for at, name in scope.uses {
@@ -82,7 +91,7 @@ fn Needs.add_inner(edit self, inner: Needs) {
   }
 }
 
-fn Needs.add_uses(edit self, name: Str, count: Int) {
+fn Needs.add_uses(edit self, name: Str, count: Count) {
   proved require @has_no_zeros() and count > 0
   claim @has(name) and @grew_from(old self) and @has_no_zeros()
   claim every other: Text {
@@ -90,9 +99,9 @@ fn Needs.add_uses(edit self, name: Str, count: Int) {
   }
 
   if edit @own.get(name) is some(total) {
-    total += count
+    add_count(edit total, count)
   } else {
-    @outer.get_or_insert(name, 0) += count
+    add_count(edit @outer.get_or_insert(name, 0), count)
   }
 }
 

@@ -4,7 +4,8 @@
 part proofs/ranking
 
 import ./board { Board }
-import ./layout { Count, Extent, Layout, are_nested, are_numbered, id_count, most_variables }
+import ./layout { Extent, Layout, are_nested, are_numbered, id_count, most_variables }
+import ./needs { Count, add_count }
 import ./placement { is_safe, lies_on }
 
 // The variables that share a rank, and how often they're written in all.
@@ -261,7 +262,7 @@ fn busiest_groups(ranks: [Size], extents: [Extent]) -> List<Group> {
     }
 
     groups[rank].ids.push(id)
-    groups[rank].total += extents[id].count
+    add_count(edit groups[rank].total, extents[id].count)
   }
 
   spec by_rank = groups

@@ -3,11 +3,14 @@
 
 pub module
 
+must only panic explicitly
+must terminate
+
 import ./alphabet as spelling
 import ./layout { Layout, find_extents, lay_out }
 import ./meaning { inverts, is_renamable, meaning, meaning_after, renaming_is_safe, spells }
 import ./name_table { Declared, make_table }
-import ./naming { choose_names }
+import ./naming { choose_names, is_unambiguous }
 import ./needs { find_needs }
 import ./scope as tree
 
@@ -23,7 +26,6 @@ pub type Renaming { new_names: List<Map<Text, Text>>, pub readonly originals: Na
 // random number, so the same input always gives the same names.
 pub fn shorten(scopes: [Scope], alphabet: Alphabet, reserved: [Text]) -> Renaming fails ScopeError
     uses nothing {
-  claim terminates
   claim succeeds == tree.is_tree(scopes)
 
   // Every declaration and use has a new name, which refers to the variable that the old one did.
@@ -114,6 +116,7 @@ pub fn shorten(scopes: [Scope], alphabet: Alphabet, reserved: [Text]) -> Renamin
 }
 
 fn new_names_in(layout: Layout, chosen: [Text]) -> Map<Text, Text> {
+  proved require is_unambiguous(chosen, layout)
   claim spells(result, layout, chosen)
 
   var new_names = Map<Text, Text>()
@@ -123,6 +126,7 @@ fn new_names_in(layout: Layout, chosen: [Text]) -> Map<Text, Text> {
 }
 
 fn declared_in(scope: Scope, new_names: Map<Text, Text>) -> Declared {
+  proved require every name in scope.declares { new_names.has(name) }
   claim inverts(result, scope, new_names)
 
   var originals = Map<Text, Text>()

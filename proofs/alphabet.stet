@@ -21,6 +21,9 @@ spec fn ending_at(later: [Char], number: Int) -> [Int] {
 
 pub spec fn Alphabet.position_of(self, name: Text) -> Int {
   opaque
+
+  claim result >= 0
+
   @position_of_spelling(utf8_chars(name))
 }
 
@@ -87,7 +90,6 @@ proof fn endings_are_ordered(later: [Char], one: [Int], other: [Int]) {
 
 pub proof fn names_are_ordered(alphabet: Alphabet, one: Text, other: Text) {
   require alphabet.can_spell(one), alphabet.can_spell(other)
-  claim alphabet.position_of(one) >= 0
   claim if one.char_count() < other.char_count() {
     alphabet.position_of(one) < alphabet.position_of(other)
   }

@@ -38,45 +38,56 @@ spec fn are_first_names(names: [Text], alphabet: Alphabet, reserved: [Text]) -> 
     }
 }
 
+// They're the allowed names before a position, in order.
 spec fn are_names_before(
   names: [Text],
   alphabet: Alphabet,
   reserved: [Text],
   position: Int,
 ) -> Bool {
-  are_first_names(names, alphabet, reserved) and every name: Text {
-    if alphabet.can_spell(name) and not reserved.has(name) {
-      names.has(name) == (0 <= alphabet.position_of(name) < position)
+  (every name in names {
+    alphabet.can_spell(name) and not reserved.has(name) and alphabet.position_of(name) < position
+  })
+    and (every j in 0..names.size {
+      every i in 0..j {
+        alphabet.position_of(names[i]) < alphabet.position_of(names[j])
+      }
+    })
+    and every name: Text {
+      if alphabet.can_spell(name)
+          and not reserved.has(name)
+          and alphabet.position_of(name) < position {
+        names.has(name)
+      }
     }
+}
+
+proof fn names_are_first(names: [Text], alphabet: Alphabet, reserved: [Text], position: Int) {
+  require are_names_before(names, alphabet, reserved, position)
+  claim are_first_names(names, alphabet, reserved)
+
+  prove every one: Text {
+    every other: Text {
+      if alphabet.can_spell(one)
+          and alphabet.can_spell(other)
+          and one.char_count() < other.char_count() {
+        alphabet.position_of(one) < alphabet.position_of(other)
+      }
+    }
+  } by {
+    names_are_ordered(alphabet, one, other)
   }
 }
 
-proof fn next_name_follows(
-  names: [Text],
-  alphabet: Alphabet,
-  reserved: [Text],
-  position: Size,
-  name: Text,
-) {
-  require are_names_before(names, alphabet, reserved, position)
-  require alphabet.can_spell(name), alphabet.position_of(name) == position
-  claim are_names_before(
-    if reserved.has(name) { names } else { names + [name] },
-    alphabet,
-    reserved,
-    position + 1,
-  )
-
-  prove every other: Text {
-    if alphabet.can_spell(other) {
-      alphabet.position_of(other) >= 0
-        and (if alphabet.position_of(other) == position { other == name })
-        and (if alphabet.position_of(other) < position { other.char_count() <= name.char_count() })
-        and (if alphabet.position_of(other) > position { other.char_count() >= name.char_count() })
+// No other name has this one's position.
+proof fn position_is_unique(alphabet: Alphabet, name: Text) {
+  require alphabet.can_spell(name)
+  claim every other: Text {
+    if alphabet.can_spell(other) and alphabet.position_of(other) == alphabet.position_of(name) {
+      other == name
     }
   } by {
     names_are_ordered(alphabet, other, name)
-    names_are_ordered(alphabet, name, other)
   }
 }
 
