@@ -65,6 +65,11 @@ pub spec fn Alphabet.can_spell(self, name: Text) -> Bool {
     and every char in chars[1..] { is_among(char, @later) }
 }
 
+// Whether a name can be spelled, isn't reserved, and has fewer characters than another.
+pub spec fn Alphabet.has_shorter(self, name: Text, than: Text, reserved: [Text]) -> Bool {
+  @can_spell(name) and not reserved.has(name) and name.char_count() < than.char_count()
+}
+
 spec fn is_among(point: Int, chars: [Char]) -> Bool {
   chars.find_where(char => code(char) == point) is not none
 }

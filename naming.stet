@@ -5,7 +5,7 @@ part proofs/naming
 import ./alphabet { Alphabet, names_are_ordered }
 import ./board { Board }
 import ./layout { Extent, Layout, are_extents_of, are_nested, are_numbered, most_variables }
-import ./placement { is_safe, place }
+import ./placement { is_packed, is_safe, overlap, place }
 import ./ranking {
   are_below, are_shortest_first, lower_is_lighter, promote_busier, rank_slots, weight,
 }
@@ -25,6 +25,7 @@ pub fn choose_names(
   claim result.size == extents.size
   claim every layout in layouts { is_unambiguous(result, layout) }
   claim every name in result { alphabet.can_spell(name) and not reserved.has(name) }
+  claim are_shortest(result, layouts, alphabet, reserved)
 
   keepers = scopes_by_kept_name(layouts)
   (names, unkept) = list_names(alphabet, reserved, keepers, most_variables(layouts))
@@ -40,8 +41,11 @@ pub fn choose_names(
 
     ranks = place(proposed, extents, copy kept)
     proof lower_is_lighter(ranks, proposed, extents)
-    proposed =
-      promote_busier(ranks, extents, names, copy kept) else return ranks.map(rank => names[rank])
+    proposed = promote_busier(ranks, extents, names, copy kept) else {
+      chosen = ranks.map(rank => names[rank])
+      proof packed_is_shortest(chosen, ranks, names, layouts, extents, kept, alphabet, reserved)
+      return chosen
+    }
   }
 }
 
@@ -143,4 +147,31 @@ pub spec fn is_unambiguous(chosen: [Text], layout: Layout) -> Bool {
       }
     }
   }
+}
+
+// Each allowed name that's shorter than a variable's is in use in some scope that needs the
+// variable.
+pub spec fn are_shortest(
+  chosen: [Text],
+  layouts: [Layout],
+  alphabet: Alphabet,
+  reserved: [Text],
+) -> Bool {
+  every id, name in chosen {
+    every shorter: Text {
+      if alphabet.has_shorter(shorter, name, reserved) { is_blocked(chosen, layouts, id, shorter) }
+    }
+  }
+}
+
+pub spec fn is_blocked(chosen: [Text], layouts: [Layout], id: Int, name: Text) -> Bool {
+  opaque
+  any layout in layouts {
+    layout.has_id(id) and (layout.kept.has(name) or gives(chosen, layout, name))
+  }
+}
+
+// Whether one of a scope's variables is given this name.
+pub spec fn gives(chosen: [Text], layout: Layout, name: Text) -> Bool {
+  any id in 0..chosen.size { layout.has_id(id) and chosen[id] == name }
 }

@@ -7,8 +7,11 @@ must only panic explicitly
 must terminate
 
 import ./alphabet as spelling
+import ./brevity { is_in_use_beside, renaming_is_shortest }
 import ./layout { Layout, find_extents, lay_out }
-import ./meaning { inverts, is_renamable, meaning, meaning_after, renaming_is_safe, spells }
+import ./meaning {
+  Variable, inverts, is_renamable, meaning, meaning_after, renaming_is_safe, spells,
+}
 import ./name_table { Declared, make_table }
 import ./naming { choose_names, is_unambiguous }
 import ./needs { find_needs }
@@ -95,6 +98,22 @@ pub fn shorten(scopes: [Scope], alphabet: Alphabet, reserved: [Text]) -> Renamin
     }
   }
 
+  // No renamed variable could take a shorter name, since each allowed one already stands for
+  // something else in a scope that needs the variable.
+  claim if succeeds {
+    every at, scope in scopes {
+      every name in scope.declares {
+        every shorter: Text {
+          if is_renamable(scopes, at, name)
+              and result.new_name(at, name) is some(written)
+              and alphabet.has_shorter(shorter, written, reserved) {
+            is_in_use_beside(scopes, result.new_names, at, name, shorter)
+          }
+        }
+      }
+    }
+  }
+
   // In any scope, the table gives the original name of whatever a name now refers to.
   claim if succeeds {
     every at in 0..scopes.size {
@@ -112,6 +131,7 @@ pub fn shorten(scopes: [Scope], alphabet: Alphabet, reserved: [Text]) -> Renamin
   new_names = layouts.map(layout => new_names_in(layout, chosen))
   declared = List.filled_by(scopes.size, at => declared_in(scopes[at], new_names[at]))
   proof renaming_is_safe(scopes, layouts, chosen, new_names, declared)
+  proof renaming_is_shortest(scopes, layouts, chosen, new_names, alphabet, reserved)
   Renaming { new_names, originals: make_table(declared) }
 }
 

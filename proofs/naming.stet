@@ -97,3 +97,39 @@ proof fn passing_makes_progress(words: [Text], alphabet: Alphabet, position: Int
       + Int(any word in words { alphabet.position_of(word) == position })
     <= words.count(word => alphabet.position_of(word) >= position)
 }
+
+// The board has just the names that each scope keeps.
+spec fn marks_kept(kept: Board, names: [Text], layouts: [Layout]) -> Bool {
+  every scope: Size {
+    every rank: Size {
+      kept.holds(scope, rank)
+        == (scope < layouts.size and rank < names.size and layouts[scope].kept.has(names[rank]))
+    }
+  }
+}
+
+spec fn names_ranks(chosen: [Text], ranks: [Size], names: [Text]) -> Bool {
+  chosen.size == ranks.size
+    and every id, rank in ranks { rank < names.size and chosen[id] == names[rank] }
+}
+
+proof fn packed_is_shortest(
+  chosen: [Text],
+  ranks: [Size],
+  names: [Text],
+  layouts: [Layout],
+  extents: [Extent],
+  kept: Board,
+  alphabet: Alphabet,
+  reserved: [Text],
+) {
+  require names_ranks(chosen, ranks, names), are_first_names(names, alphabet, reserved)
+  require are_extents_of(extents, layouts),
+    marks_kept(kept, names, layouts),
+    is_packed(ranks, extents, kept)
+  claim are_shortest(chosen, layouts, alphabet, reserved)
+
+  prove every id, rank in ranks {
+    every lower in 0..rank { is_blocked(chosen, layouts, id, names[lower]) }
+  }
+}
