@@ -7,7 +7,8 @@ import ./board { Board }
 import ./layout { Extent, Layout, are_extents_of, are_nested, are_numbered, most_variables }
 import ./placement { is_packed, is_safe, overlap, place }
 import ./ranking {
-  are_below, are_shortest_first, lower_is_lighter, promote_busier, rank_slots, weight,
+  are_below, are_shortest_first, can_move, is_ranked, is_stuck, lower_is_lighter, promote_busier,
+  rank_slots, total_at, weight,
 }
 
 // Returns the new name of each variable, by its id.
@@ -26,6 +27,7 @@ pub fn choose_names(
   claim every layout in layouts { is_unambiguous(result, layout) }
   claim every name in result { alphabet.can_spell(name) and not reserved.has(name) }
   claim are_shortest(result, layouts, alphabet, reserved)
+  claim are_ranked(result, layouts, extents, alphabet, reserved)
 
   keepers = scopes_by_kept_name(layouts)
   (names, unkept) = list_names(alphabet, reserved, keepers, most_variables(layouts))
@@ -44,6 +46,7 @@ pub fn choose_names(
     proposed = promote_busier(ranks, extents, names, copy kept) else {
       chosen = ranks.map(rank => names[rank])
       proof packed_is_shortest(chosen, ranks, names, layouts, extents, kept, alphabet, reserved)
+      proof stuck_is_ranked(chosen, ranks, names, layouts, extents, kept, alphabet, reserved)
       return chosen
     }
   }
@@ -174,4 +177,38 @@ pub spec fn is_blocked(chosen: [Text], layouts: [Layout], id: Int, name: Text) -
 // Whether one of a scope's variables is given this name.
 pub spec fn gives(chosen: [Text], layout: Layout, name: Text) -> Bool {
   any id in 0..chosen.size { layout.has_id(id) and chosen[id] == name }
+}
+
+// A name is longer than a less busy one only if one of the two is kept beside the other.
+pub spec fn are_ranked(
+  chosen: [Text],
+  layouts: [Layout],
+  extents: [Extent],
+  alphabet: Alphabet,
+  reserved: [Text],
+) -> Bool {
+  every long in chosen {
+    every short: Text {
+      if alphabet.has_shorter(short, long, reserved)
+          and total_named(chosen, extents, short, chosen.size)
+            < total_named(chosen, extents, long, chosen.size) {
+        is_kept_beside(chosen, layouts, short, long) or is_kept_beside(chosen, layouts, long, short)
+      }
+    }
+  }
+}
+
+// How often a name is written, for the variables with ids below an end.
+pub spec fn total_named(chosen: [Text], extents: [Extent], name: Text, end: Int) -> Int {
+  claim result >= 0 and (result == 0 or chosen.has(name))
+  decreases max(end, 0)
+
+  if not (0 < end <= chosen.size and end <= extents.size) { return 0 }
+  total_named(chosen, extents, name, end - 1)
+    + if chosen[end - 1] == name { extents[end - 1].count } else { 0 }
+}
+
+pub spec fn is_kept_beside(chosen: [Text], layouts: [Layout], kept: Text, given: Text) -> Bool {
+  opaque
+  any layout in layouts { layout.kept.has(kept) and gives(chosen, layout, given) }
 }

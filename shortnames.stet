@@ -7,11 +7,11 @@ must only panic explicitly
 must terminate
 
 import ./alphabet as spelling
-import ./brevity { is_in_use_beside, renaming_is_shortest }
-import ./layout { Layout, find_extents, lay_out }
-import ./meaning {
-  Variable, inverts, is_renamable, meaning, meaning_after, renaming_is_safe, spells,
+import ./brevity {
+  is_in_the_way, is_in_use_beside, renaming_is_ranked, renaming_is_shortest, total_use,
 }
+import ./layout { Layout, find_extents, lay_out }
+import ./meaning { inverts, is_renamable, meaning, meaning_after, renaming_is_safe, spells }
 import ./name_table { Declared, make_table }
 import ./naming { choose_names, is_unambiguous }
 import ./needs { find_needs }
@@ -114,6 +114,21 @@ pub fn shorten(scopes: [Scope], alphabet: Alphabet, reserved: [Text]) -> Renamin
     }
   }
 
+  // A name is longer than a less busy one only if, in some scope, exchanging the two would give a
+  // variable a name that's kept there.
+  claim if succeeds {
+    every long: Text {
+      every short: Text {
+        if alphabet.has_shorter(short, long, reserved)
+            and total_use(scopes, result.new_names, short)
+              < total_use(scopes, result.new_names, long) {
+          is_in_the_way(scopes, result.new_names, short, long)
+            or is_in_the_way(scopes, result.new_names, long, short)
+        }
+      }
+    }
+  }
+
   // In any scope, the table gives the original name of whatever a name now refers to.
   claim if succeeds {
     every at in 0..scopes.size {
@@ -127,11 +142,13 @@ pub fn shorten(scopes: [Scope], alphabet: Alphabet, reserved: [Text]) -> Renamin
   tree.check_tree(scopes)
   needs = find_needs(scopes)
   layouts = lay_out(scopes, needs)
-  chosen = choose_names(layouts, find_extents(layouts, needs), alphabet, reserved)
+  extents = find_extents(layouts, needs)
+  chosen = choose_names(layouts, extents, alphabet, reserved)
   new_names = layouts.map(layout => new_names_in(layout, chosen))
   declared = List.filled_by(scopes.size, at => declared_in(scopes[at], new_names[at]))
   proof renaming_is_safe(scopes, layouts, chosen, new_names, declared)
   proof renaming_is_shortest(scopes, layouts, chosen, new_names, alphabet, reserved)
+  proof renaming_is_ranked(scopes, layouts, extents, chosen, new_names, alphabet, reserved)
   Renaming { new_names, originals: make_table(declared) }
 }
 

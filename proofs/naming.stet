@@ -133,3 +133,51 @@ proof fn packed_is_shortest(
     every lower in 0..rank { is_blocked(chosen, layouts, id, names[lower]) }
   }
 }
+
+proof fn totals_agree(
+  chosen: [Text],
+  ranks: [Size],
+  names: [Text],
+  extents: [Extent],
+  rank: Size,
+  end: Int,
+) {
+  require names_ranks(chosen, ranks, names), names.all_distinct(name => name)
+  require 0 <= end <= ranks.size, ranks.size == extents.size, rank < names.size
+  claim total_named(chosen, extents, names[rank], end) == total_at(ranks[..end], extents, rank)
+  decreases end
+
+  if end > 0 {
+    totals_agree(chosen, ranks, names, extents, rank, end - 1)
+    prove ranks[..end][..end - 1] == ranks[..end - 1]
+  }
+}
+
+proof fn stuck_is_ranked(
+  chosen: [Text],
+  ranks: [Size],
+  names: [Text],
+  layouts: [Layout],
+  extents: [Extent],
+  kept: Board,
+  alphabet: Alphabet,
+  reserved: [Text],
+) {
+  require names_ranks(chosen, ranks, names), are_first_names(names, alphabet, reserved)
+  require are_extents_of(extents, layouts), marks_kept(kept, names, layouts)
+  require ranks.size == extents.size, is_ranked(ranks, extents, names, kept)
+  claim are_ranked(chosen, layouts, extents, alphabet, reserved)
+
+  prove every rank in 0..names.size {
+    total_named(chosen, extents, names[rank], chosen.size) == total_at(ranks, extents, rank)
+  } by {
+    totals_agree(chosen, ranks, names, extents, rank, ranks.size)
+  }
+
+  prove every from in 0..names.size {
+    every to in 0..names.size {
+      can_move(ranks, extents, kept, from, to)
+        or is_kept_beside(chosen, layouts, names[to], names[from])
+    }
+  }
+}
