@@ -5,7 +5,8 @@ import ./alphabet { Alphabet }
 import ./layout { Extent, Layout, are_numbered, id_count, is_laid_out }
 import ./meaning { Variable, is_renamable, meaning, spells }
 import ./naming {
-  are_ranked, are_shortest, gives, is_blocked, is_kept_beside, is_unambiguous, total_named,
+  are_few, are_ranked, are_shortest, gives, is_blocked, is_kept, is_kept_beside, is_unambiguous,
+  total_named,
 }
 import ./scope { Scope, times_written }
 
@@ -64,6 +65,29 @@ pub spec fn is_in_the_way(
       and not is_renamable(scopes, at, kept)
       and any name: Text { is_renamed_to(scopes, new_names, at, name, given) }
   }
+}
+
+// These are different names, which were each given to some variable and aren't kept anywhere.
+pub spec fn are_brand_new(
+  scopes: [Scope],
+  new_names: [Map<Text, Text>],
+  some_names: [Text],
+) -> Bool {
+  some_names.all_distinct(written => written) and every written in some_names {
+    (any at in 0..new_names.size {
+      any name: Text { is_renamed_to(scopes, new_names, at, name, written) }
+    })
+      and every at in 0..new_names.size {
+        not new_names[at].has(written) or is_renamable(scopes, at, written)
+      }
+  }
+}
+
+// How many renamed variables a scope needs.
+pub spec fn crowding(scopes: [Scope], new_names: [Map<Text, Text>], at: Int) -> Int {
+  require 0 <= at < new_names.size
+
+  new_names[at].entry_list().count(entry => is_renamable(scopes, at, entry.key))
 }
 
 // The layouts are those of the scopes, and the new names are the ones that were chosen for them.
@@ -283,6 +307,39 @@ pub proof fn renaming_is_ranked(
       if is_kept_beside(chosen, layouts, kept, given) {
         is_in_the_way(scopes, new_names, kept, given)
       }
+    }
+  }
+}
+
+proof fn ids_are_crowding(
+  scopes: [Scope],
+  layouts: [Layout],
+  chosen: [Text],
+  new_names: [Map<Text, Text>],
+  at: Int,
+) {
+  require is_renaming_of(new_names, scopes, layouts, chosen), 0 <= at < scopes.size
+  claim layouts[at].ids.size <= crowding(scopes, new_names, at)
+
+  spec renamed = new_names[at].entry_list().filter(entry => is_renamable(scopes, at, entry.key))
+  pigeonhole(layouts[at].ids.entry_list(), entry => entry.key, renamed.map(entry => entry.key))
+}
+
+pub proof fn renaming_is_frugal(
+  scopes: [Scope],
+  layouts: [Layout],
+  chosen: [Text],
+  new_names: [Map<Text, Text>],
+) {
+  require is_renaming_of(new_names, scopes, layouts, chosen), are_few(chosen, layouts)
+  claim every some_names: List<Text> {
+    if some_names.size > 0 and are_brand_new(scopes, new_names, some_names) {
+      any at in 0..scopes.size { some_names.size <= crowding(scopes, new_names, at) }
+    }
+  } by {
+    prove every written in some_names { chosen.has(written) and not is_kept(layouts, written) }
+    prove every at, layout in layouts { layout.ids.size <= crowding(scopes, new_names, at) } by {
+      ids_are_crowding(scopes, layouts, chosen, new_names, at)
     }
   }
 }

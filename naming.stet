@@ -28,6 +28,7 @@ pub fn choose_names(
   claim every name in result { alphabet.can_spell(name) and not reserved.has(name) }
   claim are_shortest(result, layouts, alphabet, reserved)
   claim are_ranked(result, layouts, extents, alphabet, reserved)
+  claim are_few(result, layouts)
 
   keepers = scopes_by_kept_name(layouts)
   (names, unkept) = list_names(alphabet, reserved, keepers, most_variables(layouts))
@@ -47,6 +48,7 @@ pub fn choose_names(
       chosen = ranks.map(rank => names[rank])
       proof packed_is_shortest(chosen, ranks, names, layouts, extents, kept, alphabet, reserved)
       proof stuck_is_ranked(chosen, ranks, names, layouts, extents, kept, alphabet, reserved)
+      proof listed_are_few(chosen, names, unkept, keepers, layouts)
       return chosen
     }
   }
@@ -211,4 +213,18 @@ pub spec fn total_named(chosen: [Text], extents: [Extent], name: Text, end: Int)
 pub spec fn is_kept_beside(chosen: [Text], layouts: [Layout], kept: Text, given: Text) -> Bool {
   opaque
   any layout in layouts { layout.kept.has(kept) and gives(chosen, layout, given) }
+}
+
+// Of the chosen names that no scope keeps, there are no more than some one scope has variables.
+pub spec fn are_few(chosen: [Text], layouts: [Layout]) -> Bool {
+  every some_names: List<Text> {
+    if some_names.all_distinct(name => name)
+        and every name in some_names { chosen.has(name) and not is_kept(layouts, name) } {
+      some_names.is_empty() or any layout in layouts { some_names.size <= layout.ids.size }
+    }
+  }
+}
+
+pub spec fn is_kept(layouts: [Layout], name: Text) -> Bool {
+  any layout in layouts { layout.kept.has(name) }
 }

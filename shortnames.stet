@@ -8,7 +8,8 @@ must terminate
 
 import ./alphabet as spelling
 import ./brevity {
-  is_in_the_way, is_in_use_beside, renaming_is_ranked, renaming_is_shortest, total_use,
+  are_brand_new, crowding, is_in_the_way, is_in_use_beside, renaming_is_frugal, renaming_is_ranked,
+  renaming_is_shortest, total_use,
 }
 import ./layout { Layout, find_extents, lay_out }
 import ./meaning { inverts, is_renamable, meaning, meaning_after, renaming_is_safe, spells }
@@ -129,6 +130,16 @@ pub fn shorten(scopes: [Scope], alphabet: Alphabet, reserved: [Text]) -> Renamin
     }
   }
 
+  // Leaving out those that are also kept somewhere, there are no more new names than the most
+  // crowded scope needs.
+  claim if succeeds {
+    every some_names: List<Text> {
+      if some_names.size > 0 and are_brand_new(scopes, result.new_names, some_names) {
+        any at in 0..scopes.size { some_names.size <= crowding(scopes, result.new_names, at) }
+      }
+    }
+  }
+
   // In any scope, the table gives the original name of whatever a name now refers to.
   claim if succeeds {
     every at in 0..scopes.size {
@@ -149,6 +160,7 @@ pub fn shorten(scopes: [Scope], alphabet: Alphabet, reserved: [Text]) -> Renamin
   proof renaming_is_safe(scopes, layouts, chosen, new_names, declared)
   proof renaming_is_shortest(scopes, layouts, chosen, new_names, alphabet, reserved)
   proof renaming_is_ranked(scopes, layouts, extents, chosen, new_names, alphabet, reserved)
+  proof renaming_is_frugal(scopes, layouts, chosen, new_names)
   Renaming { new_names, originals: make_table(declared) }
 }
 

@@ -181,3 +181,26 @@ proof fn stuck_is_ranked(
     }
   }
 }
+
+proof fn listed_are_few(
+  chosen: [Text],
+  names: [Text],
+  unkept: [Size],
+  keepers: Map<Text, List<Size>>,
+  layouts: [Layout],
+) {
+  require are_keepers(keepers, layouts), are_unkept(unkept, names, keepers)
+  require every name in chosen { names.has(name) }
+  require unkept.is_empty() or any layout in layouts { layout.ids.size == unkept.size }
+  claim are_few(chosen, layouts)
+
+  spec pool = unkept.map(rank => names[rank])
+  prove every name in chosen { is_kept(layouts, name) or pool.has(name) }
+  prove every some_names: List<Text> {
+    if some_names.all_distinct(name => name) and every name in some_names { pool.has(name) } {
+      some_names.size <= pool.size
+    }
+  } by {
+    pigeonhole(some_names, name => name, pool)
+  }
+}
