@@ -43,11 +43,9 @@ pub fn Alphabet.name_at(self, position: Size) -> Text {
   name.push_char(@first[position % @first.size])
   proof utf8_one(code(@first[position % @first.size]))
   while rest > 0 {
-    invariant rest >= 0
     invariant utf8_chars(name) + ending_at(@later, rest) == @spelling_at(position)
     decreases rest
 
-    proof utf8_push(name, code(@later[(rest - 1) % @later.size]))
     name.push_char(@later[(rest - 1) % @later.size])
     rest = (rest - 1) / @later.size
   }

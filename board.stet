@@ -67,11 +67,7 @@ pub fn Board.add_to_all(edit self, scopes: [Size], rank: Size) {
   proved require every scope in scopes { scope < @scope_count() }
   claim @has_added(old self, scopes, rank)
 
-  for at, scope in scopes {
-    invariant @has_added(old self, scopes[..at], rank)
-
-    @add(scope, rank)
-  }
+  for scope in scopes { @add(scope, rank) }
 }
 
 // Takes the first rank that's free in all of these scopes, and returns it.
@@ -97,7 +93,6 @@ pub fn Board.first_free(edit self, scopes: [Size], from: Size = 0) -> Size {
     invariant @seen_in.size == old @seen_in.size and @searches == old @searches + 1
     invariant every done in scopes[..at] { @is_read(done, rank, crowded) }
     invariant every listed in crowded { scopes.has(listed) }
-    invariant rank >= from and are_taken(old @scopes, scopes, from, rank)
     invariant every seen, search in @seen_in {
       search <= @searches and if search == @searches { is_taken(old @scopes, scopes, seen) }
     }
@@ -173,7 +168,6 @@ fn Taken.add(edit self, rank: Size) {
   if rank == @floor {
     @floor += 1
     while @has(@floor) {
-      invariant every other: Size { @holds(other) == (other == rank or (old self).holds(other)) }
       decreases Size.largest() - @floor
 
       @floor += 1

@@ -188,7 +188,6 @@ pub proof fn renaming_is_shortest(
       }
     }
   } by {
-    prove layouts[at].ids.has(name) and new_names[at][name] == chosen[layouts[at].ids[name]]
     variable_is_shortest(new_names, scopes, layouts, chosen, at, name, shorter)
   }
 }
@@ -239,7 +238,6 @@ proof fn scope_adds_its_use(
     others_add_nothing(chosen, extents, written, id + 1, layout.end_id)
   } else {
     prove every id in layout.first_id..layout.end_id { layout.has_id(id) and chosen[id] != written }
-    others_add_nothing(chosen, extents, written, layout.first_id, layout.end_id)
   }
 }
 
@@ -337,7 +335,6 @@ pub proof fn renaming_is_frugal(
       any at in 0..scopes.size { some_names.size <= crowding(scopes, new_names, at) }
     }
   } by {
-    prove every written in some_names { chosen.has(written) and not is_kept(layouts, written) }
     prove every at, layout in layouts { layout.ids.size <= crowding(scopes, new_names, at) } by {
       ids_are_crowding(scopes, layouts, chosen, new_names, at)
     }

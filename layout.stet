@@ -80,9 +80,6 @@ fn Layout.add_variables(edit self, names: [Text], first_id: Size) {
   for at, name in names {
     invariant @first_id == first_id and @is_numbered()
     invariant every i in at..names.size { not @ids.has(names[i]) }
-    invariant every done in names {
-      if @ids.get(done) is some(id) { id >= first_id }
-    }
 
     if @kept.has(name) { continue }
     @ids[name] = @end_id
@@ -198,14 +195,6 @@ proof fn layouts_are_nested(scopes: [Scope], needs: [Needs], layouts: [Layout]) 
   }
 
   claim are_nested(layouts)
-
-  prove every at, layout in layouts {
-    if scopes[at].parent is some(parent) {
-      layout.is_within(layouts[parent])
-    } else {
-      layout.is_within(Layout {})
-    }
-  }
 }
 
 // How many renamed variables the most crowded scope needs.

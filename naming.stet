@@ -39,6 +39,7 @@ pub fn choose_names(
   var proposed = slots.map(slot => unkept[slot])
   prove is_safe(proposed, extents, kept)
   loop {
+    // Placing from a safe proposal raises no rank, and an exchange is safe and lowers the weight.
     invariant is_safe(proposed, extents, kept) and are_below(proposed, names.size)
     decreases weight(proposed, extents)
 
@@ -91,7 +92,6 @@ fn list_names(
   spec in_the_way = reserved + keepers.keys()
   var names = List<Text>(), unkept = List<Size>(), position: Size = 0
   while unkept.size < slot_count {
-    invariant unkept.size <= slot_count and are_unkept(unkept, names, keepers)
     invariant are_names_before(names, alphabet, reserved, position)
     decreases (
       slot_count - unkept.size,
@@ -127,13 +127,6 @@ fn mark_kept(names: [Text], keepers: Map<Text, List<Size>>, scope_count: Size) -
 
   var board = Board(scope_count)
   for rank, name in names {
-    invariant board.scope_count() == scope_count
-    invariant every scope: Size {
-      every done: Size {
-        board.holds(scope, done) == (done < rank and is_keeper(keepers, names[done], scope))
-      }
-    }
-
     scopes = keepers.get(name) else continue
     board.add_to_all(scopes, rank)
   }

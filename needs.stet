@@ -61,7 +61,6 @@ fn direct_needs(scope: Scope) -> Needs {
   }
 
   for at, name in scope.uses {
-    invariant needs.has_no_zeros()
     invariant every other: Text {
       needs.count(other) == scope.declares.count_of(other) + scope.uses[..at].count_of(other)
     }
@@ -80,7 +79,6 @@ fn Needs.add_inner(edit self, inner: Needs) {
   }
 
   for name, count in inner.outer {
-    invariant @has_no_zeros()
     invariant every other: Text {
       @count(other)
         == (old self).count(other)

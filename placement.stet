@@ -38,10 +38,6 @@ pub fn place(proposed: [Size], extents: [Extent], take board: Board) -> List<Siz
       every j in 0..at { are_apart(ranks, extents, order[i], order[j]) }
     }
 
-    invariant if is_safe(proposed, extents, old board) {
-      every i in 0..at { ranks[order[i]] <= proposed[order[i]] }
-    }
-
     prove if is_safe(proposed, extents, old board) {
       not board.blocks(extents[id].scopes, proposed[id])
     }

@@ -123,8 +123,6 @@ pub fn promote_busier(
   settled = kept.add_scope()
   var has_changed = false
   for busy in 0..groups.size {
-    invariant groups.size == at_first.size
-      and every at, group in groups { group.total == at_first[at].total }
     invariant are_groups_of(groups, current, extents) and are_holders(holders, groups)
     invariant is_safe(current, extents, old kept)
     invariant kept.scope_count() == settled + 1 and blocks_alike(extents, kept, old kept)
@@ -149,7 +147,6 @@ pub fn promote_busier(
       prove can_move(current, extents, old kept, short, long)
         and can_move(current, extents, old kept, long, short)
       proof exchange_is_lighter(current, extents, short, long)
-      proof exchange_is_safe(current, extents, old kept, short, long)
       spec current = exchanged(current, short, long)
       groups[busy].rank = short
       groups[idle].rank = long
@@ -165,7 +162,6 @@ pub fn promote_busier(
   if not has_changed { return none }
   promoted = ranks_by_id(groups, extents.size)
   prove every id, rank in current { groups[holders[rank]].ids.has(id) and promoted[id] == rank }
-  prove identical(promoted, current)
   promoted
 }
 
@@ -199,14 +195,7 @@ fn Group.find_exchange(
   }
 
   var scopes: List<Size> = [settled]
-  for at, id in @ids {
-    invariant every scope: Size {
-      scopes.has(scope)
-        == (scope == settled or any i in 0..at { extents[@ids[i]].scopes.has(scope) })
-    }
-
-    scopes.extend(extents[id].scopes)
-  }
+  for id in @ids { scopes.extend(extents[id].scopes) }
 
   prove every rank: Size {
     kept.blocks(scopes, rank) == (kept.holds(settled, rank) or not @fits(rank, extents, kept))
@@ -249,14 +238,11 @@ fn busiest_groups(ranks: [Size], extents: [Extent]) -> List<Group> {
 
   var groups = List<Group>()
   for id, rank in ranks {
-    invariant every at, group in groups { group.rank == at and group.is_of(ranks[..id], extents) }
     invariant are_below(ranks[..id], groups.size)
       and (groups.is_empty() or ranks.has(groups.size - 1))
 
     while groups.size <= rank {
       invariant every at, group in groups { group.rank == at and group.is_of(ranks[..id], extents) }
-      invariant are_below(ranks[..id], groups.size)
-        and (groups.size <= rank + 1 or ranks.has(groups.size - 1))
 
       groups.push(Group { rank: groups.size })
     }
@@ -265,9 +251,7 @@ fn busiest_groups(ranks: [Size], extents: [Extent]) -> List<Group> {
     add_count(edit groups[rank].total, extents[id].count)
   }
 
-  spec by_rank = groups
   groups.sort_by_int(group => -group.total)
-  proof ties_stay_in_order(groups, by_rank)
   groups
 }
 
@@ -282,11 +266,7 @@ fn find_holders(groups: [Group]) -> List<Size> {
   claim are_holders(result, groups)
 
   var holders = List.filled(groups.size, Size(0))
-  for at, group in groups {
-    invariant every done in 0..at { holders[groups[done].rank] == done }
-
-    holders[group.rank] = at
-  }
+  for at, group in groups { holders[group.rank] = at }
 
   holders
 }

@@ -50,11 +50,7 @@ proof fn ending_is_found(later: [Char], number: Int) {
   claim every char in ending_at(later, number) { is_among(char, later) }
   decreases number
 
-  if number > 0 {
-    ending_is_found(later, (number - 1) / later.size)
-    prove index_of(code(later[(number - 1) % later.size]), later) == (number - 1) % later.size
-    prove ending_at(later, number)[1..] == ending_at(later, (number - 1) / later.size)
-  }
+  if number > 0 { ending_is_found(later, (number - 1) / later.size) }
 }
 
 proof fn spelling_is_found(alphabet: Alphabet, position: Int) {
@@ -66,8 +62,6 @@ proof fn spelling_is_found(alphabet: Alphabet, position: Int) {
   claim every char in chars[1..] { is_among(char, alphabet.later) }
 
   ending_is_found(alphabet.later, position / alphabet.first.size)
-  prove index_of(chars[0], alphabet.first) == position % alphabet.first.size
-  prove chars[1..] == ending_at(alphabet.later, position / alphabet.first.size)
 }
 
 proof fn endings_are_ordered(later: [Char], one: [Int], other: [Int]) {
@@ -81,11 +75,7 @@ proof fn endings_are_ordered(later: [Char], one: [Int], other: [Int]) {
 
   decreases one.size
 
-  if one.size > 0 and other.size > 0 {
-    endings_are_ordered(later, one[1..], other[1..])
-    scaling_keeps_order(number_of(later, one[1..]), number_of(later, other[1..]), later.size)
-    prove one == [one[0]] + one[1..] and other == [other[0]] + other[1..]
-  }
+  if one.size > 0 and other.size > 0 { endings_are_ordered(later, one[1..], other[1..]) }
 }
 
 pub proof fn names_are_ordered(alphabet: Alphabet, one: Text, other: Text) {
@@ -98,14 +88,6 @@ pub proof fn names_are_ordered(alphabet: Alphabet, one: Text, other: Text) {
 
   spec left = utf8_chars(one)
   spec right = utf8_chars(other)
-  utf8_chars_size(one)
-  utf8_chars_size(other)
   utf8_back(one, other)
   endings_are_ordered(alphabet.later, left[1..], right[1..])
-  scaling_keeps_order(
-    number_of(alphabet.later, left[1..]),
-    number_of(alphabet.later, right[1..]),
-    alphabet.first.size,
-  )
-  prove left == [left[0]] + left[1..] and right == [right[0]] + right[1..]
 }

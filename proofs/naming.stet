@@ -134,25 +134,6 @@ proof fn packed_is_shortest(
   }
 }
 
-proof fn totals_agree(
-  chosen: [Text],
-  ranks: [Size],
-  names: [Text],
-  extents: [Extent],
-  rank: Size,
-  end: Int,
-) {
-  require names_ranks(chosen, ranks, names), names.all_distinct(name => name)
-  require 0 <= end <= ranks.size, ranks.size == extents.size, rank < names.size
-  claim total_named(chosen, extents, names[rank], end) == total_at(ranks[..end], extents, rank)
-  decreases end
-
-  if end > 0 {
-    totals_agree(chosen, ranks, names, extents, rank, end - 1)
-    prove ranks[..end][..end - 1] == ranks[..end - 1]
-  }
-}
-
 proof fn stuck_is_ranked(
   chosen: [Text],
   ranks: [Size],
@@ -170,8 +151,6 @@ proof fn stuck_is_ranked(
 
   prove every rank in 0..names.size {
     total_named(chosen, extents, names[rank], chosen.size) == total_at(ranks, extents, rank)
-  } by {
-    totals_agree(chosen, ranks, names, extents, rank, ranks.size)
   }
 
   prove every from in 0..names.size {

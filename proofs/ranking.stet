@@ -86,22 +86,6 @@ proof fn exchange_is_lighter(ranks: [Size], extents: [Extent], short: Size, long
   }
 }
 
-proof fn exchange_is_safe(ranks: [Size], extents: [Extent], kept: Board, short: Size, long: Size) {
-  require is_safe(ranks, extents, kept)
-  require can_move(ranks, extents, kept, short, long), can_move(ranks, extents, kept, long, short)
-  claim is_safe(exchanged(ranks, short, long), extents, kept)
-}
-
-proof fn ties_stay_in_order(groups: [Group], by_rank: [Group]) {
-  require every at, group in by_rank { group.rank == at }
-  require every j in 0..groups.size {
-    every i in 0..j { groups[i].total >= groups[j].total }
-  }
-
-  require keeps_ties(groups, by_rank, (a, b) => -a.total < -b.total)
-  claim are_busiest_first(groups)
-}
-
 // A group that can't exchange with any that comes after it can't with any that's less busy.
 proof fn group_is_stuck(
   groups: [Group],
@@ -127,12 +111,6 @@ proof fn group_is_stuck(
   }
 
   claim is_stuck(ranks, extents, names, kept, long)
-
-  prove every group in groups {
-    every rank: Size {
-      if can_move(ranks, extents, kept, group.rank, rank) { group.fits(rank, extents, kept) }
-    }
-  }
 }
 
 pub proof fn lower_is_lighter(lower: [Size], ranks: [Size], extents: [Extent]) {
@@ -145,6 +123,5 @@ pub proof fn lower_is_lighter(lower: [Size], ranks: [Size], extents: [Extent]) {
   if ranks.size > 0 {
     spec last = ranks.size - 1
     lower_is_lighter(lower[..last], ranks[..last], extents)
-    scaling_keeps_order(lower[last], ranks[last], extents[last].count)
   }
 }
