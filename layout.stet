@@ -1,5 +1,7 @@
 // Decides which names are kept, and numbers the variables that are to be renamed.
 
+part proofs/layout
+
 import ./needs { Count, Needs, are_needs_of }
 import ./scope { Scope, find_exposed, is_around_dynamic, is_tree }
 
@@ -28,22 +30,46 @@ pub fn lay_out(scopes: [Scope], needs: [Needs]) -> List<Layout> {
     invariant every i in 0..at { layouts[i].is_sound() and layouts[i].covers(needs[i]) }
     invariant every i in 0..at { layouts[i].numbers(needs[i]) }
     invariant are_numbered(layouts) and next_id == id_count(layouts)
-    invariant every i in 0..at { is_laid_out(scopes, layouts, i) }
-
-    var layout = if scope.parent is some(parent) {
-      inherit(layouts[parent], needs[at])
-    } else {
-      inherit(Layout {}, needs[at])
+    invariant every i in 0..at {
+      layouts[i].keeps(scopes[i], is_exposed[i])
+        and layouts[i].inherits(needs[i], enclosing_of(scopes[i], layouts))
     }
 
-    layout.kept.extend(if is_exposed[at] { scope.declares } else { scope.exports })
-    layout.add_variables(busiest_first(needs[at].own), next_id)
+    layout = if scope.parent is some(parent) {
+      lay_out_scope(scope, needs[at], layouts[parent], is_exposed[at], next_id)
+    } else {
+      lay_out_scope(scope, needs[at], Layout {}, is_exposed[at], next_id)
+    }
+
     next_id = layout.end_id
     layouts.push(layout)
   }
 
+  prove every at in 0..scopes.size { is_laid_out(scopes, layouts, at) } by {
+    scope_is_laid_out(scopes, needs, layouts, at)
+  }
+
   proof layouts_are_nested(scopes, needs, layouts)
   layouts
+}
+
+fn lay_out_scope(
+  scope: Scope,
+  needs: Needs,
+  enclosing: Layout,
+  is_exposed: Bool,
+  first_id: Size,
+) -> Layout {
+  proved require needs.covers(scope) and every name in scope.exports { scope.declares.has(name) }
+  proved require enclosing.is_sound() and enclosing.is_below(first_id)
+  claim result.is_sound() and result.covers(needs) and result.numbers(needs)
+  claim result.first_id == first_id and result.is_numbered()
+  claim result.keeps(scope, is_exposed) and result.inherits(needs, enclosing)
+
+  var layout = inherit(enclosing, needs)
+  layout.kept.extend(if is_exposed { scope.declares } else { scope.exports })
+  layout.add_variables(busiest_first(needs.own), first_id)
+  layout
 }
 
 // An outer name that has no id in the enclosing scope is kept. That includes every undeclared
@@ -186,15 +212,6 @@ pub spec fn Layout.is_within(self, enclosing: Layout) -> Bool {
   every id in 0..@first_id {
     if @has_id(id) { enclosing.has_id(id) }
   }
-}
-
-proof fn layouts_are_nested(scopes: [Scope], needs: [Needs], layouts: [Layout]) {
-  require are_needs_of(needs, scopes), layouts.size == scopes.size
-  require every at, layout in layouts {
-    is_laid_out(scopes, layouts, at) and layout.numbers(needs[at])
-  }
-
-  claim are_nested(layouts)
 }
 
 // How many renamed variables the most crowded scope needs.

@@ -8,7 +8,7 @@ import ./layout { Extent, Layout, are_extents_of, are_nested, are_numbered, most
 import ./placement { is_packed, is_safe, overlap, place }
 import ./ranking {
   are_below, are_shortest_first, can_move, is_ranked, is_stuck, lower_is_lighter, promote_busier,
-  rank_slots, total_at, weight,
+  rank_slots, separates, total_at, weight,
 }
 
 // Returns the new name of each variable, by its id.
@@ -37,7 +37,8 @@ pub fn choose_names(
   // No scope keeps any of these names, so the first proposal is safe.
   slots = rank_slots(layouts, extents)
   var proposed = slots.map(slot => unkept[slot])
-  prove is_safe(proposed, extents, kept)
+  prove marks_kept(kept, names, layouts)
+  proof unkept_are_safe(proposed, slots, unkept, names, keepers, layouts, extents, kept)
   loop {
     // Placing from a safe proposal raises no rank, and an exchange is safe and lowers the weight.
     invariant is_safe(proposed, extents, kept) and are_below(proposed, names.size)

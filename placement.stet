@@ -38,6 +38,13 @@ pub fn place(proposed: [Size], extents: [Extent], take board: Board) -> List<Siz
       every j in 0..at { are_apart(ranks, extents, order[i], order[j]) }
     }
 
+    // Those that chose earlier took nothing above their own proposals, which differ from this
+    // one's.
+    invariant if is_safe(proposed, extents, old board) {
+      every i in 0..at { ranks[order[i]] <= proposed[order[i]] }
+    }
+
+    proof proposal_is_free(proposed, extents, old board, order, ranks, at)
     prove if is_safe(proposed, extents, old board) {
       not board.blocks(extents[id].scopes, proposed[id])
     }
@@ -85,4 +92,28 @@ pub spec fn are_apart(ranks: [Size], extents: [Extent], one: Size, other: Size) 
 
 pub spec fn overlap(one: Extent, other: Extent) -> Bool {
   any scope in one.scopes { other.scopes.has(scope) }
+}
+
+// None of the variables that chose earlier has taken this one's proposed rank in any of its scopes.
+proof fn proposal_is_free(
+  proposed: [Size],
+  extents: [Extent],
+  kept: Board,
+  order: [Size],
+  ranks: [Size],
+  at: Int,
+) {
+  require proposed.size == extents.size, ranks.size == extents.size, 0 <= at < order.size
+  require every id in order { id < extents.size }
+  require every i in 0..at {
+    order[i] != order[at] and proposed[order[i]] <= proposed[order[at]]
+  }
+
+  claim every i in 0..at {
+    if is_safe(proposed, extents, kept)
+        and ranks[order[i]] <= proposed[order[i]]
+        and overlap(extents[order[i]], extents[order[at]]) {
+      ranks[order[i]] < proposed[order[at]]
+    }
+  }
 }

@@ -66,16 +66,22 @@ proof fn names_are_first(names: [Text], alphabet: Alphabet, reserved: [Text], po
   require are_names_before(names, alphabet, reserved, position)
   claim are_first_names(names, alphabet, reserved)
 
-  prove every one: Text {
-    every other: Text {
-      if alphabet.can_spell(one)
-          and alphabet.can_spell(other)
-          and one.char_count() < other.char_count() {
-        alphabet.position_of(one) < alphabet.position_of(other)
+  // A name is no longer than any with a later position.
+  prove every j in 0..names.size {
+    every i in 0..j { names[i].char_count() <= names[j].char_count() }
+  } by {
+    names_are_ordered(alphabet, names[j], names[i])
+  }
+
+  // Any that's left out has a later position than them all.
+  prove every other: Text {
+    every i in 0..names.size {
+      if alphabet.can_spell(other) and alphabet.position_of(other) >= position {
+        names[i].char_count() <= other.char_count()
       }
     }
   } by {
-    names_are_ordered(alphabet, one, other)
+    names_are_ordered(alphabet, other, names[i])
   }
 }
 
@@ -153,12 +159,34 @@ proof fn stuck_is_ranked(
     total_named(chosen, extents, names[rank], chosen.size) == total_at(ranks, extents, rank)
   }
 
-  prove every from in 0..names.size {
-    every to in 0..names.size {
-      can_move(ranks, extents, kept, from, to)
-        or is_kept_beside(chosen, layouts, names[to], names[from])
+  prove every from: Size {
+    every to: Size {
+      if from < names.size and to < names.size and not can_move(ranks, extents, kept, from, to) {
+        is_kept_beside(chosen, layouts, names[to], names[from])
+      }
     }
+  } by {
+    blocked_is_kept_beside(chosen, ranks, names, layouts, extents, kept, from, to)
   }
+}
+
+proof fn blocked_is_kept_beside(
+  chosen: [Text],
+  ranks: [Size],
+  names: [Text],
+  layouts: [Layout],
+  extents: [Extent],
+  kept: Board,
+  from: Size,
+  to: Size,
+) {
+  require names_ranks(chosen, ranks, names),
+    ranks.size == extents.size,
+    from < names.size,
+    to < names.size
+  require are_extents_of(extents, layouts), marks_kept(kept, names, layouts)
+  claim can_move(ranks, extents, kept, from, to)
+    or is_kept_beside(chosen, layouts, names[to], names[from])
 }
 
 proof fn listed_are_few(
@@ -182,4 +210,23 @@ proof fn listed_are_few(
   } by {
     pigeonhole(some_names, name => name, pool)
   }
+}
+
+proof fn unkept_are_safe(
+  proposed: [Size],
+  slots: [Size],
+  unkept: [Size],
+  names: [Text],
+  keepers: Map<Text, List<Size>>,
+  layouts: [Layout],
+  extents: [Extent],
+  kept: Board,
+) {
+  require are_keepers(keepers, layouts),
+    are_unkept(unkept, names, keepers),
+    marks_kept(kept, names, layouts)
+  require are_extents_of(extents, layouts), slots.size == extents.size, proposed.size == slots.size
+  require every layout in layouts { separates(slots, layout) }
+  require every id, slot in slots { slot < unkept.size and proposed[id] == unkept[slot] }
+  claim is_safe(proposed, extents, kept)
 }
