@@ -1,7 +1,7 @@
 # shortnames
 Renames the variables in a tree of scopes to very short names, for scripts and formulas that are sent over a narrow link. Unrelated variables share a name, and the names that are written most are the shortest. It knows no language: your parser lists the scopes, and your printer asks what to write.
 
-Add it with `stet add PATH_TO_THIS_FOLDER local/shortnames`.
+Add it with `stet add PATH_TO_THIS_FOLDER local/shortnames`. That and your release prove the package's indexes and lookups safe again, which takes up to about a minute on a machine that hasn't done it before.
 
 ```stet
 import json
@@ -50,24 +50,36 @@ If a declaration in your language only covers the code after it, start a new sco
 | `renaming.originals.original_name(scope, name)` | Returns the original of whatever a new name refers to there, or none if there's no such scope. An undeclared name comes back as it is. |
 
 ## What's proved
-For every call of `shorten` that returns:
+A scope *needs* a name if it declares it, or if the name is used there or further in with the meaning that it has there. A name is *allowed* if the alphabet can spell it and it isn't reserved.
+
+For every call of `shorten` that returns, on a tree of any size:
 - It refuses a list only for the two reasons above.
-- Every declaration and use has a new name, and that refers to the same variable as before.
+- Every declaration and use has a new name, and that refers to the same variable as before. `new_name` answers for just the names that a scope needs.
 - Exported and undeclared names are left alone, and an undeclared name that's used stays undeclared.
 - Whatever name a dynamic scope looks up, it finds the variable that it would have found before, or none if it would have found none.
-- No name is changed to a reserved word.
+- Every variable that isn't exported, or in or around a dynamic scope, gets an allowed name, even if it had a reserved one. Nothing else is renamed.
 - In any scope, the table gives the original name of whatever a name refers to there.
+- Each allowed name that's shorter than a renamed variable's already stands for something else, in a scope that needs that variable.
+- A new name is longer than a less busy allowed one only if some scope keeps one of the two, and needs a variable that was given the other. The uses are counted from your own lists.
+- Leaving out those that are also kept somewhere, there are no more new names than the most crowded scope has renamed variables to tell apart.
+
+`Alphabet` is proved to spell just the names that start with one of your letters and go on with your letters or digits. The compiler checks that `shorten` reads nothing but its arguments, such as a clock or a random number.
+
+Every loop in the package is proved to end, and no index or lookup in it can panic. That doesn't limit its time or memory. The proofs assume that Stet's standard library does what it claims.
+
+## What's checked as it runs
+- Five counters panic if they pass 2^56 or more, and a total of uses does at 2^63.
+- A table's parents are checked as it's read, and a damaged order is refused.
+
+`stet add` reports those as five unproved guards and one `panic`. It also lists seven loops that may not end, because it counts them without using the claims that prove them.
 
 ## What's only tested
-These are tried on generated trees, against a plain model (tests/rules.tests):
-- All other variables get names that are spelled from the alphabet.
-- No renamed variable could, by itself, safely take a shorter name.
-- A name is longer than a less busy one only if exchanging the two would confuse something.
-- There are more new names than the most crowded scope needs only where kept names get in the way. There's at most one more for each new name that's also kept somewhere.
+- That a name which is in use beside a variable really would be confused with it. The proofs about short names stop at "one scope needs both". tests/rules.tests goes on, on small generated trees, to make each change of name and see that some meaning changes.
+- That the same input gives the same names and the same table, and the same names from one run to the next.
+- Which of the equally short names a variable gets, and how well busy variables are gathered under one name. The output isn't always the smallest possible, since changing several names at once could still shorten it.
+- Saving a table as JSON and reading it back, and which scope a `ScopeError` names.
 
-The output isn't always the smallest possible, since changing several names at once could still shorten it.
-
-That `shorten` ends without a panic is tested too, and so is saving a table as JSON. A table's parents are checked as it's read.
+The proved rules are tried too, against plain models: on small trees in tests/rules.tests, and those about short names on trees with hundreds of names in tests/large_trees.tests.
 
 ## Speed
 Time and memory grow with the number of names that each scope needs, added up over all scopes. A million variables in 200,000 functions take about 0.6 s, and 200,000 small formulas or nested scopes take less (test/large.stet). The costly shape is many names that each pass through many scopes: 2,000 nested variables that are all used at the bottom take 0.4 s, and twice as many take four times as long.

@@ -42,7 +42,7 @@ pub spec fn meaning_after(
   }
 }
 
-// Whether a name refers to a variable that isn't exported, and has no dynamic scope in its own.
+// Whether a name refers to a variable that's neither exported nor in or around a dynamic scope.
 pub spec fn is_renamable(scopes: [Scope], at: Int, name: Text) -> Bool {
   meaning(scopes, at, name) is some(variable)
     and scopes.get(variable.scope) is some(home)

@@ -351,8 +351,8 @@ pub spec fn are_below(numbers: [Size], limit: Int) -> Bool {
   every number in numbers { number < limit }
 }
 
-// Each variable has a slot that no other in its scopes has, and the most crowded scope needs them
-// all.
+// Each variable has a slot that no other in its scopes has, and there are no more slots than the
+// most crowded scope needs.
 pub spec fn are_slots_of(slots: [Size], layouts: [Layout]) -> Bool {
   slots.size == id_count(layouts)
     and are_below(slots, most_variables(layouts))
