@@ -89,8 +89,11 @@ pub fn Board.first_free(edit self, scopes: [Size], from: Size = 0) -> Size {
   @searches += 1
   var rank = from, crowded = List<Size>()
   for at, scope in scopes {
+    // Reading the scopes only changes the marks in seen_in.
     invariant identical(@scopes, old @scopes) and identical(@known, old @known)
     invariant @seen_in.size == old @seen_in.size and @searches == old @searches + 1
+
+    // No rank that an earlier scope has taken can be missed.
     invariant every done in scopes[..at] { @is_read(done, rank, crowded) }
     invariant every listed in crowded { scopes.has(listed) }
     invariant every seen, search in @seen_in {

@@ -37,7 +37,6 @@ pub fn choose_names(
   // No scope keeps any of these names, so the first proposal is safe.
   slots = rank_slots(layouts, extents)
   var proposed = slots.map(slot => unkept[slot])
-  prove marks_kept(kept, names, layouts)
   proof unkept_are_safe(proposed, slots, unkept, names, keepers, layouts, extents, kept)
   loop {
     // Placing from a safe proposal raises no rank, and an exchange is safe and lowers the weight.
@@ -93,6 +92,7 @@ fn list_names(
   spec in_the_way = reserved + keepers.keys()
   var names = List<Text>(), unkept = List<Size>(), position: Size = 0
   while unkept.size < slot_count {
+    // No allowed name has been passed over.
     invariant are_names_before(names, alphabet, reserved, position)
     decreases (
       slot_count - unkept.size,

@@ -44,6 +44,7 @@ pub fn place(proposed: [Size], extents: [Extent], take board: Board) -> List<Siz
       every i in 0..at { ranks[order[i]] <= proposed[order[i]] }
     }
 
+    // So its own proposal is still free, and the first free rank is no later.
     proof proposal_is_free(proposed, extents, old board, order, ranks, at)
     prove if is_safe(proposed, extents, old board) {
       not board.blocks(extents[id].scopes, proposed[id])

@@ -56,6 +56,7 @@ pub fn find_exposed(scopes: [Scope]) -> List<Bool> {
       if scope.is_dynamic { is_exposed[i] }
     }
 
+    // Each scope that has been reached has passed its mark on.
     invariant every i in at..scopes.size {
       if is_exposed[i] and scopes[i].parent is some(parent) { is_exposed[parent] }
     }
@@ -75,7 +76,6 @@ pub fn find_exposed(scopes: [Scope]) -> List<Bool> {
     }
   }
 
-  prove marks_exposed(is_exposed, scopes)
   prove every outer in 0..scopes.size {
     every inner in 0..scopes.size {
       if scopes[inner].is_dynamic and is_within(scopes, inner, outer) { is_exposed[outer] }

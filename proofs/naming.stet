@@ -166,6 +166,7 @@ proof fn stuck_is_ranked(
       }
     }
   } by {
+    // Only a kept name can stop a group from moving.
     blocked_is_kept_beside(chosen, ranks, names, layouts, extents, kept, from, to)
   }
 }
