@@ -68,7 +68,7 @@ For every call of `shorten` that returns, on a tree of any size:
 Every loop in the package is proved to end, and no index or lookup in it can panic. That doesn't limit its time or memory. The proofs assume that Stet's standard library does what it claims.
 
 ## What's checked as it runs
-- Five counters panic if they pass 2^56 or more, and a total of uses does at 2^63.
+- Five counters, and the totals of uses, panic if they overflow. None can before 2^56.
 - A table's parents are checked as it's read, and a damaged order is refused.
 
 `stet add` reports those as five unproved guards and one `panic`. It also lists seven loops that may not end, because it counts them without using the claims that prove them.
