@@ -1,0 +1,106 @@
+// Checks that keeping short names doesn't make renaming much slower. Each tree is timed against a
+// twin whose exports are in nothing's way, so the machine's speed doesn't matter.
+
+import random
+import shortnames { Alphabet, Scope, shorten }
+
+// Going through the kept names again for each variable makes these trees far slower than this.
+const max_slowdown = 10
+
+fn numbered(prefix: Str, count: Size) -> List<Text> { List.filled_by(count, n => "{prefix}{n}") }
+
+fn exporting(parent: Size?, exports: [Text], uses: [Text] = []) -> Scope {
+  Scope { parent, declares: exports, exports, uses }
+}
+
+// One scope's share of the shortest names, when several take turns.
+fn share(alphabet: Alphabet, turn: Size, turns: Size, count: Size) -> List<Text> {
+  List.filled_by(count, n => alphabet.name_at(n * turns + turn))
+}
+
+// Two modules take turns exporting the shortest names, and their functions each use 100 globals.
+fn large_functions(alphabet: Alphabet, count: Size) -> List<Scope> {
+  var rng = random.new(1)
+  globals = numbered("global_", count)
+  var scopes: List<Scope> = [Scope { declares: globals }]
+  for turn in 0..2 {
+    scopes.push(exporting(0, share(alphabet, turn, 2, count / 2)))
+  }
+
+  for n in 0..count / 20 {
+    uses = List.filled_by(100, _ => globals[rng.below(count)])
+    scopes.push(Scope { parent: 1 + n % 2, uses })
+  }
+
+  scopes
+}
+
+// The same two modules use every other global. The rest are as busy, and take the short names.
+fn half_used(alphabet: Alphabet, count: Size) -> List<Scope> {
+  globals = numbered("global_", count)
+  used = List.filled_by(count / 2, n => globals[2 * n])
+  others = List.filled_by(count / 2, n => globals[2 * n + 1])
+  var scopes: List<Scope> = [Scope { declares: globals, uses: others + others }]
+  for turn in 0..2 {
+    scopes.push(exporting(0, share(alphabet, turn, 2, count / 2), used))
+  }
+
+  scopes
+}
+
+// One variable is used in many modules, which take turns exporting 100 short names each.
+fn many_modules(alphabet: Alphabet, count: Size) -> List<Scope> {
+  var scopes: List<Scope> = [Scope { declares: ["config"] }]
+  for turn in reverse 0..count {
+    scopes.push(exporting(0, share(alphabet, turn, count, 100), ["config"]))
+  }
+
+  scopes
+}
+
+// The same tree, with exports that the alphabet can't spell.
+fn twin_of(scopes: [Scope]) -> List<Scope> {
+  scopes.map(scope => {
+    exported = Set.of(scope.exports)
+    Scope {
+      ..scope,
+      declares: scope.declares.map(name => if exported.has(name) { "#{name}" } else { name }),
+      exports: scope.exports.map(name => "#{name}"),
+    }
+  })
+}
+
+fn time_to_shorten(scopes: [Scope], alphabet: Alphabet) -> Duration {
+  start = Clock.monotonic()
+  _ = shorten(scopes, alphabet, [])
+  Clock.monotonic() - start
+}
+
+// A busy machine can hold up any one run, so a tree is only slow if it is three times running.
+fn is_slow(shape: Str, scopes: [Scope], alphabet: Alphabet) -> Bool {
+  twin = twin_of(scopes)
+  for _ in 0..3 {
+    (usual, time) = (time_to_shorten(twin, alphabet), time_to_shorten(scopes, alphabet))
+    Console.print("{shape}: {time}, and its twin {usual}")
+    if time <= usual * max_slowdown { return false }
+  }
+
+  true
+}
+
+data TooSlow { shapes: List<Text> }
+
+fn main() {
+  alphabet = Alphabet("abcdefghijklmnopqrstuvwxyz")
+  var trees = Map<Text, List<Scope>>()
+  trees["large functions"] = large_functions(alphabet, 30_000)
+  trees["half used"] = half_used(alphabet, 30_000)
+  trees["many modules"] = many_modules(alphabet, 2_000)
+
+  var shapes = List<Text>()
+  for shape, scopes in trees {
+    if is_slow(shape, scopes, alphabet) { shapes.push(shape) }
+  }
+
+  if not shapes.is_empty() { fail TooSlow { shapes } }
+}
