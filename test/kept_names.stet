@@ -58,6 +58,35 @@ fn many_modules(alphabet: Alphabet, count: Size) -> List<Scope> {
   scopes
 }
 
+// A few modules export the shortest names between them. Some or all of the globals are used in
+// those, from functions of any size.
+fn random_modules(edit rng: random.Rng, alphabet: Alphabet, count: Size) -> List<Scope> {
+  modules = 2 + rng.below(3)
+  names_per_gap = [100, 10_000][rng.below(2)]
+  var exports = List.filled(modules, List<Text>())
+  for n in 0..count {
+    if rng.below(names_per_gap) > 0 { exports[rng.below(modules)].push(alphabet.name_at(n)) }
+  }
+
+  globals = numbered("global_", count)
+  top_uses = globals.flat_map(name => List<Text>.filled(rng.below(8), name))
+  var scopes: List<Scope> = [Scope { declares: globals, uses: top_uses }]
+  for names in exports { scopes.push(exporting(0, names)) }
+
+  quarters = 1 + rng.below(4)
+  common = globals.filter(_ => rng.below(4) < quarters)
+  function_size = [10, 100, 1_000][rng.below(3)]
+  for parent in 1..=modules {
+    for _ in 0..2 * common.size / function_size {
+      declares = numbered("local_", rng.below(10))
+      uses = List.filled_by(function_size, _ => common[rng.below(common.size)])
+      scopes.push(Scope { parent, declares, uses })
+    }
+  }
+
+  scopes
+}
+
 // The same tree, with exports that the alphabet can't spell.
 fn twin_of(scopes: [Scope]) -> List<Scope> {
   scopes.map(scope => {
@@ -96,6 +125,10 @@ fn main() {
   trees["large functions"] = large_functions(alphabet, 30_000)
   trees["half used"] = half_used(alphabet, 30_000)
   trees["many modules"] = many_modules(alphabet, 2_000)
+  var rng = random.new(1)
+  for n in 0..20 {
+    trees["random modules {n}"] = random_modules(edit rng, alphabet, 15_000)
+  }
 
   var shapes = List<Text>()
   for shape, scopes in trees {
