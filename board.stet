@@ -3,22 +3,25 @@
 
 part proofs/board
 
-// A scope that lists more ranks than this is crowded, so a search jumps over them without reading
-// them all.
+// A scope that lists more ranks than this is crowded, so a search can jump over them without
+// reading them all.
 const roomy_limit = 64
+
+// About this many ranks can be read in the time that it takes to jump over one run of them.
+const reads_per_jump = 16
 
 pub type Board {
   scopes: List<Taken>,
   // The ranks that earlier searches found taken in one or another of some crowded scopes. Without
   // this, scopes that take turns holding the names would be searched again for every variable.
-  known: Map<List<Size>, Runs> = Map(),
-  // For each rank, the latest search that found it in a roomy scope.
+  known: Map<List<Size>, Stretches> = Map(),
+  // For each rank, the latest search that found it in a scope that it read.
   seen_in: List<Int> = [],
   searches: Int = 0,
 }
   claim @searches >= 0 and every search in @seen_in { search <= @searches }
   claim every taken in @scopes { taken.is_below(@seen_in.size) }
-  claim every crowded, runs in @known { is_true_of(runs, @scopes, crowded) }
+  claim every crowded, stretches in @known { is_true_of(stretches, @scopes, crowded) }
 
 // Every rank below the floor is taken. Most scopes fill up from there, and so have few others.
 type Taken { floor: Size = 0, others: Ranks = :roomy([]) }
@@ -29,6 +32,11 @@ type Ranks = roomy(List<Size>) | crowded(Runs)
 // Maps a taken rank to a later rank, where all of those in between are taken too.
 type Runs { ends: Map<Size, Size> = Map() }
   claim every rank, end in @ends { rank < end }
+
+// Stretches of taken ranks, in order. Unlike a run, one can be found from any rank in it.
+type Stretches { spans: List<Span> = [] }
+
+data Span { from: Size, to: Size }
 
 pub fn Board.new(scope_count: Size) -> Board {
   claim result.scope_count() == scope_count
@@ -81,78 +89,157 @@ pub fn Board.take_first_free(edit self, scopes: [Size]) -> Size {
 }
 
 // Returns the first rank, from this one on, that isn't taken in any of these scopes.
+//
+// It reads the small scopes and jumps through the large ones. The longer it goes on, the more
+// count as small, so no scope costs much more than reading it would. That also leaves just the
+// largest, which other searches are likely to have been through.
 pub fn Board.first_free(edit self, scopes: [Size], from: Size = 0) -> Size {
   proved require every scope in scopes { scope < @scope_count() }
   claim (old self).is_first_free(scopes, from, result)
   claim @holds_same_as(old self) and @scope_count() == (old self).scope_count()
 
   @searches += 1
-  var rank = from, crowded = List<Size>()
+  var rank = from
   for at, scope in scopes {
-    // Reading the scopes only changes the marks in seen_in.
-    invariant identical(@scopes, old @scopes) and identical(@known, old @known)
-    invariant @seen_in.size == old @seen_in.size and @searches == old @searches + 1
-
-    // No rank that an earlier scope has taken can be missed.
-    invariant every done in scopes[..at] { @is_read(done, rank, crowded) }
-    invariant every listed in crowded { scopes.has(listed) }
-    invariant every seen, search in @seen_in {
-      search <= @searches and if search == @searches { is_taken(old @scopes, scopes, seen) }
-    }
+    invariant every done in scopes[..at] { @scopes[done].floor <= rank }
+    invariant rank >= from and are_taken(@scopes, scopes, from, rank)
 
     rank = max(rank, @scopes[scope].floor)
-    match @scopes[scope].others {
-      :roomy(ranks) => for taken in ranks { @seen_in[taken] = @searches }
-      :crowded(_) => crowded.push(scope)
-    }
   }
 
-  spec seen_in = @seen_in
+  var limit = roomy_limit, effort = 0, crowded = @read_small(scopes, limit)
   loop {
     invariant are_alike(@scopes, old @scopes)
-      and identical(@seen_in, seen_in)
-      and @searches == old @searches + 1
-    invariant every scope in scopes { @is_read(scope, rank, crowded) }
-    invariant rank >= from and are_taken(old @scopes, scopes, from, rank)
-    decreases max(@seen_in.size - rank, 0)
+    invariant @seen_in.size == old @seen_in.size and @searches == old @searches + 1
+    invariant every listed in crowded {
+      scopes.has(listed) and @scopes[listed].others is :crowded(_)
+    }
 
-    if not crowded.is_empty() { rank = @skip_crowded(crowded, rank) }
-    if @seen_in.get(rank) != @searches { return rank }
-    rank += 1
+    // No rank that one of the scopes has taken can be missed, and no other is passed over.
+    invariant every scope in scopes { @scopes[scope].floor <= rank }
+    invariant every scope in scopes { crowded.has(scope) or @has_read(scope) }
+    invariant every seen: Size {
+      if @has_seen(seen) { is_taken(old @scopes, scopes, seen) }
+    }
+
+    invariant rank >= from and are_taken(old @scopes, scopes, from, rank)
+    invariant effort <= rank * reads_per_jump
+    decreases Size.largest() - rank
+
+    start = rank
+    if not crowded.is_empty() { rank = @jump(crowded, rank) }
+    if rank == start {
+      if @seen_in.get(rank) != @searches { return rank }
+      rank += 1
+    }
+
+    effort += reads_per_jump
+    if effort / 2 >= limit {
+      limit = effort
+      crowded = @read_small(crowded, limit)
+    }
   }
 }
 
-fn Board.skip_crowded(edit self, crowded: [Size], from: Size) -> Size {
+// Marks the ranks of each scope that's roomy or lists no more than a limit, and returns the others.
+fn Board.read_small(edit self, scopes: [Size], limit: Int) -> List<Size> {
+  proved require every scope in scopes { scope < @scopes.size }
+  claim identical(@scopes, old @scopes)
+  claim @seen_in.size == old @seen_in.size and @searches == old @searches
+  claim every listed in result { scopes.has(listed) and @scopes[listed].others is :crowded(_) }
+  claim every scope in scopes { result.has(scope) or @has_read(scope) }
+  claim @has_seen_more(old self, scopes)
+
+  var crowded = List<Size>()
+  for at, scope in scopes {
+    invariant identical(@scopes, old @scopes)
+    invariant @seen_in.size == old @seen_in.size and @searches == old @searches
+    invariant every listed in crowded {
+      scopes.has(listed) and @scopes[listed].others is :crowded(_)
+    }
+
+    invariant every done in scopes[..at] { crowded.has(done) or @has_read(done) }
+    invariant @has_seen_more(old self, scopes)
+
+    if @scopes[scope].others is :crowded(runs) and runs.ends.size > limit {
+      crowded.push(scope)
+    } else {
+      @read_scope(scope)
+    }
+  }
+
+  crowded
+}
+
+fn Board.read_scope(edit self, scope: Size) {
+  proved require scope < @scopes.size
+  claim identical(@scopes, old @scopes)
+  claim @seen_in.size == old @seen_in.size and @searches == old @searches
+  claim @has_read(scope) and @has_seen_more(old self, [scope])
+
+  match @scopes[scope].others {
+    :roomy(ranks) => for taken in ranks { @seen_in[taken] = @searches }
+    :crowded(runs) => for taken, _ in runs.ends { @seen_in[taken] = @searches }
+  }
+}
+
+// Jumps over some ranks that are taken in these scopes. It stays put only if none has this one.
+fn Board.jump(edit self, crowded: [Size], from: Size) -> Size {
   proved require every scope in crowded { scope < @scopes.size }
   claim are_alike(@scopes, old @scopes)
   claim identical(@seen_in, old @seen_in) and @searches == old @searches
   claim result >= from and are_taken(old @scopes, crowded, from, result)
-  claim every scope in crowded { not @scopes[scope].has_run_at(result) }
-
-  edit known = @known.get_or_insert(crowded, Runs {})
-  var rank = from
-  loop {
-    invariant are_alike(@scopes, old @scopes) and is_true_of(known, old @scopes, crowded)
-    invariant rank >= from and are_taken(old @scopes, crowded, from, rank)
-    decreases Size.largest() - rank
-
-    start = known.skip(rank)
-    rank = start
-    for at, scope in crowded {
-      invariant are_alike(@scopes, old @scopes)
-      invariant rank >= start and are_taken(old @scopes, crowded, from, rank)
-      invariant if rank == start {
-        every done in crowded[..at] { not @scopes[done].has_run_at(rank) }
-      }
-
-      if edit @scopes[scope].others is :crowded(runs) { rank = runs.skip(rank) }
-    }
-
-    if rank == start { break }
+  claim if result == from {
+    every scope in crowded { not @scopes[scope].has_run_at(from) }
   }
 
-  if rank > from { known.ends[from] = rank }
+  edit known = @known.get_or_insert(crowded, Stretches {})
+  var rank = known.skip(from)
+  for at, scope in crowded {
+    invariant are_alike(@scopes, old @scopes)
+    invariant rank >= from and are_taken(old @scopes, crowded, from, rank)
+    invariant if rank == from {
+      every done in crowded[..at] { not @scopes[done].has_run_at(rank) }
+    }
+
+    if edit @scopes[scope].others is :crowded(runs) { rank = runs.skip(rank) }
+  }
+
+  if rank > from { known.add(from, rank) }
   rank
+}
+
+// Returns the end of the stretch that a rank is in, or the same rank if it's in none.
+fn Stretches.skip(self, from: Size) -> Size {
+  claim result >= from and every rank in from..result { @covers(rank) }
+
+  after = @spans.partition_point(span => span.from <= from)
+  if after == 0 { from } else { max(from, @spans[after - 1].to) }
+}
+
+// Adds a stretch, and joins it to any that it touches.
+fn Stretches.add(edit self, from: Size, to: Size) {
+  claim every rank: Size {
+    if @covers(rank) { from <= rank < to or (old self).covers(rank) }
+  }
+
+  first = @spans.partition_point(span => span.to < from)
+  var joined = Span { from, to }, end = first
+  while @spans.get(end) is some(span) and span.from <= to and from <= span.to {
+    invariant first <= end <= @spans.size and joined.from <= from and to <= joined.to
+    invariant every rank in joined.from..joined.to { from <= rank < to or @covers(rank) }
+    decreases @spans.size - end
+
+    joined = Span { from: min(joined.from, span.from), to: max(joined.to, span.to) }
+    end += 1
+  }
+
+  if first == end {
+    @spans.insert(first, joined)
+  } else {
+    @spans[first] = joined
+    @spans.remove_range(first + 1, end)
+  }
 }
 
 fn Taken.has(self, rank: Size) -> Bool {

@@ -30,3 +30,38 @@ test "a board agrees with plain sets, as its scopes become crowded" (seed: u64) 
 
   expect board.scopes[..2].all(taken => taken.floor > 0 and taken.others is :crowded(_))
 }
+
+test "a search through scopes that take turns ends at the gap, from wherever it starts" (
+  seed: u64,
+) {
+  // The third scope is small enough to be read partway through a search.
+  rank_count = 40 * roomy_limit
+  var rng = random.new(seed), board = Board(3)
+  gap = rng.below(rank_count)
+  for rank in 0..rank_count {
+    if rank != gap {
+      board.add(if rng.below(20) == 0 { 2 } else { rng.below(2) }, rank)
+    }
+  }
+
+  for _ in 0..20 {
+    from = rng.below(rank_count)
+    expect board.first_free([0, 1, 2], from) == if from <= gap { gap } else { rank_count }
+  }
+}
+
+// That nothing free is skipped is proved, but not that all that's known is.
+test "stretches are skipped to the very end, from any rank in them" (added: List<(u8, u8)>) {
+  var stretches = Stretches {}, model = Set<Int>()
+  for (from, length) in added {
+    to = Int(from) + length % 20 + 1
+    stretches.add(from, to)
+    for rank in Int(from)..to { model.add(rank) }
+  }
+
+  for from in 0..300 {
+    var expected = from
+    while model.has(expected) { expected += 1 }
+    expect stretches.skip(from) == expected
+  }
+}

@@ -40,10 +40,14 @@ spec fn Runs.has_no_gaps(self) -> Bool {
   }
 }
 
-// All that these runs pass over is taken in one of the scopes.
-spec fn is_true_of(runs: Runs, all: [Taken], scopes: [Size]) -> Bool {
+spec fn Stretches.covers(self, rank: Int) -> Bool {
+  any span in @spans { span.from <= rank < span.to }
+}
+
+// All that these stretches pass over is taken in one of the scopes.
+spec fn is_true_of(stretches: Stretches, all: [Taken], scopes: [Size]) -> Bool {
   every rank: Size {
-    if runs.covers(rank) { is_taken(all, scopes, rank) }
+    if stretches.covers(rank) { is_taken(all, scopes, rank) }
   }
 }
 
@@ -62,12 +66,23 @@ spec fn Runs.is_joined_from(self, before: Runs) -> Bool {
   }
 }
 
-// The current search has passed the scope's floor, and has either seen its other ranks or listed it
-// as crowded.
-spec fn Board.is_read(self, scope: Size, rank: Size, crowded: [Size]) -> Bool {
-  scope < @scopes.size and @scopes[scope].floor <= rank and match @scopes[scope].others {
-    :roomy(ranks) => every taken in ranks { @seen_in.get(taken) == @searches }
-    :crowded(_) => crowded.has(scope)
+spec fn Board.has_seen(self, rank: Size) -> Bool { @seen_in.get(rank) == @searches }
+
+// The current search has seen all of a scope's ranks above its floor.
+spec fn Board.has_read(self, scope: Size) -> Bool {
+  scope < @scopes.size and every rank: Size {
+    if rank >= @scopes[scope].floor and @scopes[scope].holds(rank) { @has_seen(rank) }
+  }
+}
+
+// The current search has forgotten nothing, and all that's new to it is taken in these scopes.
+spec fn Board.has_seen_more(self, before: Board, scopes: [Size]) -> Bool {
+  every rank: Size {
+    if before.has_seen(rank) {
+      @has_seen(rank)
+    } else {
+      not @has_seen(rank) or is_taken(before.scopes, scopes, rank)
+    }
   }
 }
 
