@@ -58,6 +58,21 @@ fn many_modules(alphabet: Alphabet, count: Size) -> List<Scope> {
   scopes
 }
 
+// The idle variables end up with shorter names than the busy ones. None can be exchanged, since the
+// last scope has idle variables too, and exports the busy ones' names.
+fn no_exchange(alphabet: Alphabet, count: Size) -> List<Scope> {
+  names = List.filled_by(2 * count, n => alphabet.name_at(n))
+  idle = numbered("idle_", count)
+  busy = numbered("busy_", count)
+  often = busy.flat_map(name => List<Text>.filled(4, name))
+  [
+    Scope { declares: idle },
+    Scope { parent: 0, declares: busy, uses: idle + often },
+    Scope { declares: busy + names, exports: names, uses: often },
+    Scope { declares: idle + names[count..], exports: names[count..] },
+  ]
+}
+
 // A few modules export the shortest names between them. Some or all of the globals are used in
 // those, from functions of any size.
 fn random_modules(edit rng: random.Rng, alphabet: Alphabet, count: Size) -> List<Scope> {
@@ -125,6 +140,7 @@ fn main() {
   trees["large functions"] = large_functions(alphabet, 30_000)
   trees["half used"] = half_used(alphabet, 30_000)
   trees["many modules"] = many_modules(alphabet, 2_000)
+  trees["no exchange"] = no_exchange(alphabet, 20_000)
   var rng = random.new(1)
   for n in 0..20 {
     trees["random modules {n}"] = random_modules(edit rng, alphabet, 15_000)
