@@ -9,6 +9,10 @@ const max_slowdown = 10
 
 fn numbered(prefix: Str, count: Size) -> List<Text> { List.filled_by(count, n => "{prefix}{n}") }
 
+fn repeated(names: [Text], times: Size) -> List<Text> {
+  names.flat_map(name => List<Text>.filled(times, name))
+}
+
 fn exporting(parent: Size?, exports: [Text], uses: [Text] = []) -> Scope {
   Scope { parent, declares: exports, exports, uses }
 }
@@ -64,7 +68,7 @@ fn no_exchange(alphabet: Alphabet, count: Size) -> List<Scope> {
   names = List.filled_by(2 * count, n => alphabet.name_at(n))
   idle = numbered("idle_", count)
   busy = numbered("busy_", count)
-  often = busy.flat_map(name => List<Text>.filled(4, name))
+  often = repeated(busy, 4)
   [
     Scope { declares: idle },
     Scope { parent: 0, declares: busy, uses: idle + often },
@@ -97,6 +101,28 @@ fn random_modules(edit rng: random.Rng, alphabet: Alphabet, count: Size) -> List
       uses = List.filled_by(function_size, _ => common[rng.below(common.size)])
       scopes.push(Scope { parent, declares, uses })
     }
+  }
+
+  scopes
+}
+
+// Two layers of variables, beside other scripts that export blocks of short names. One of those has
+// variables that are pushed past its exports, and the rest export names that the layers will get.
+fn random_blocks(edit rng: random.Rng, alphabet: Alphabet, count: Size) -> List<Scope> {
+  names = List.filled_by(3 * count, n => alphabet.name_at(n))
+  outer = numbered("outer_", count)
+  own = numbered("own_", count)
+  first = names[..count * (2 + rng.below(2))]
+  var scopes: List<Scope> = [
+    Scope { declares: outer },
+    Scope { parent: 0, declares: own, uses: outer + repeated(own, 2 + rng.below(4)) },
+    Scope { declares: own + first, exports: first, uses: repeated(own, rng.below(8)) },
+  ]
+
+  for _ in 0..1 + rng.below(3) {
+    one_in = 1 + rng.below(3)
+    exports = names[count..2 * count].filter(_ => rng.below(one_in) == 0)
+    scopes.push(Scope { declares: own[..count - rng.below(count / 2)] + exports, exports })
   }
 
   scopes
@@ -144,6 +170,10 @@ fn main() {
   var rng = random.new(1)
   for n in 0..20 {
     trees["random modules {n}"] = random_modules(edit rng, alphabet, 15_000)
+  }
+
+  for n in 0..10 {
+    trees["random blocks {n}"] = random_blocks(edit rng, alphabet, 20_000)
   }
 
   var shapes = List<Text>()
