@@ -63,6 +63,12 @@ pub fn Board.has(self, scope: Size, rank: Size) -> Bool {
   @scopes[scope].has(rank)
 }
 
+pub fn Board.is_unused(self, scope: Size) -> Bool {
+  proved require scope < @scope_count()
+
+  @scopes[scope].floor == 0 and @scopes[scope].others is :roomy([])
+}
+
 pub fn Board.add(edit self, scope: Size, rank: Size) {
   proved require scope < @scope_count()
   claim @has_added(old self, [scope], rank)

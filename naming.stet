@@ -45,7 +45,7 @@ pub fn choose_names(
 
     ranks = place(proposed, extents, copy kept)
     proof lower_is_lighter(ranks, proposed, extents)
-    proposed = promote_busier(ranks, extents, names, copy kept) else {
+    proposed = promote_busier(ranks, extents, names, keepers, copy kept) else {
       chosen = ranks.map(rank => names[rank])
       proof packed_is_shortest(chosen, ranks, names, layouts, extents, kept, alphabet, reserved)
       proof stuck_is_ranked(chosen, ranks, names, layouts, extents, kept, alphabet, reserved)

@@ -102,10 +102,12 @@ pub fn promote_busier(
   ranks: [Size],
   extents: [Extent],
   names: [Text],
+  keepers: Map<Text, List<Size>>,
   take kept: Board,
 ) -> List<Size>? {
   proved require lies_on(extents, kept) and is_safe(ranks, extents, kept)
   proved require are_shortest_first(names) and are_below(ranks, names.size)
+  proved require are_marked(keepers, names, kept)
   claim if result is some(promoted) {
     is_safe(promoted, extents, old kept)
       and are_below(promoted, names.size)
@@ -121,11 +123,13 @@ pub fn promote_busier(
 
   // An extra scope has the ranks of the groups that have had their turn, so searches skip those.
   settled = kept.add_scope()
+  first_shadow = settled + 1
+  add_shadows(edit kept, groups, extents, first_shadow)
   var has_changed = false
   for busy in 0..groups.size {
     invariant are_groups_of(groups, current, extents) and are_holders(holders, groups)
     invariant is_safe(current, extents, old kept)
-    invariant kept.scope_count() == settled + 1 and blocks_alike(extents, kept, old kept)
+    invariant kept.scope_count() == 2 * first_shadow and blocks_alike(extents, kept, old kept)
     invariant every rank: Size {
       kept.holds(settled, rank) == (rank < holders.size and holders[rank] < busy)
     }
@@ -136,12 +140,14 @@ pub fn promote_busier(
       current == ranks and identical(groups, at_first)
     }
 
+    invariant has_changed or are_shadows(kept, first_shadow, at_first, extents)
     invariant has_changed or every done in 0..busy {
       is_stuck(ranks, extents, names, old kept, at_first[done].rank)
     }
 
     long = groups[busy].rank
-    found = groups[busy].find_exchange(groups, holders, extents, lengths, settled, edit kept)
+    skipped = [settled] + shadows_of_keepers(keepers, names[long], first_shadow)
+    found = groups[busy].find_exchange(groups, holders, extents, lengths, skipped, edit kept)
     if found is some(short) {
       idle = holders[short]
       prove can_move(current, extents, old kept, short, long)
@@ -151,8 +157,9 @@ pub fn promote_busier(
       groups[busy].rank = short
       groups[idle].rank = long
       holders.swap(short, long)
+      groups[idle].cast_shadow(extents, first_shadow, edit kept)
       has_changed = true
-    } else {
+    } else if not has_changed {
       proof group_is_stuck(groups, holders, current, extents, names, old kept, busy)
     }
 
@@ -165,51 +172,106 @@ pub fn promote_busier(
   promoted
 }
 
-// Returns the first rank with a shorter name that isn't settled, and whose group can change places
-// with this one.
+// Gives each scope a shadow, which has the ranks of its variables. None of those can be exchanged
+// for a name that the scope keeps, so a search skips them all at once.
+//
+// A group that moves leaves its old rank in the shadows, which can hide an exchange. The next round
+// finds that, since a round in which anything moved is never the last.
+fn add_shadows(edit kept: Board, groups: [Group], extents: [Extent], first_shadow: Size) {
+  proved require kept.scope_count() == first_shadow and lies_below(extents, first_shadow)
+  proved require every group in groups { are_below(group.ids, extents.size) }
+  claim kept.scope_count() == 2 * first_shadow and is_same_below(kept, old kept, first_shadow)
+  claim are_shadows(kept, first_shadow, groups, extents)
+
+  for added in 0..first_shadow {
+    invariant kept.scope_count() == first_shadow + added and kept.holds_same_as(old kept)
+
+    _ = kept.add_scope()
+  }
+
+  for group in groups {
+    invariant kept.scope_count() == 2 * first_shadow and is_same_below(kept, old kept, first_shadow)
+    invariant are_shadows(kept, first_shadow, groups, extents)
+
+    group.cast_shadow(extents, first_shadow, edit kept)
+  }
+}
+
+fn Group.cast_shadow(self, extents: [Extent], first_shadow: Size, edit kept: Board) {
+  proved require kept.scope_count() == 2 * first_shadow and lies_below(extents, first_shadow)
+  proved require are_below(@ids, extents.size)
+  claim @has_cast(kept, old kept, first_shadow, extents)
+
+  for id in @ids {
+    invariant @has_cast(kept, old kept, first_shadow, extents)
+
+    for scope in extents[id].scopes {
+      invariant @has_cast(kept, old kept, first_shadow, extents)
+
+      // No search asks about a scope that keeps nothing.
+      if not kept.is_unused(scope) { kept.add(first_shadow + scope, @rank) }
+    }
+  }
+}
+
+fn shadows_of_keepers(keepers: Map<Text, List<Size>>, name: Str, first_shadow: Size) -> List<Size> {
+  proved require first_shadow <= Size.largest() / 2
+  proved require if keepers.get(name) is some(scopes) { are_below(scopes, first_shadow) }
+  claim every shadow in result {
+    first_shadow <= shadow < 2 * first_shadow
+      and keepers.get(name) is some(scopes)
+      and scopes.has(shadow - first_shadow)
+  }
+
+  scopes = keepers.get(name) else return []
+  scopes.map(scope => Size(first_shadow + scope))
+}
+
+// Returns the first rank with a shorter name that none of the skipped scopes has, and whose group
+// can change places with this one.
 fn Group.find_exchange(
   self,
   groups: [Group],
   holders: [Size],
   extents: [Extent],
   lengths: [Int],
-  settled: Size,
+  skipped: [Size],
   edit kept: Board,
 ) -> Size? {
-  proved require lies_on(extents, kept) and settled < kept.scope_count()
+  proved require lies_on(extents, kept) and are_below(skipped, kept.scope_count())
   proved require are_holders(holders, groups) and @rank < holders.size <= lengths.size
+  proved require are_below(@ids, extents.size)
   proved require every group in groups { are_below(group.ids, extents.size) }
   proved require every j in 0..lengths.size {
     every i in 0..j { lengths[i] <= lengths[j] }
   }
 
-  proved require @fits(@rank, extents, kept) and not kept.holds(settled, @rank)
   claim kept.holds_same_as(old kept) and kept.scope_count() == (old kept).scope_count()
   claim if result is some(short) {
-    short < @rank and @may_exchange(groups[holders[short]], extents, settled, old kept)
+    short < @rank and @may_exchange(groups[holders[short]], extents, skipped, old kept)
   } else {
     every short in 0..@rank {
       lengths[short] == lengths[@rank]
-        or not @may_exchange(groups[holders[short]], extents, settled, old kept)
+        or not @may_exchange(groups[holders[short]], extents, skipped, old kept)
     }
   }
 
-  var scopes: List<Size> = [settled]
+  var scopes = copy skipped
   for id in @ids { scopes.extend(extents[id].scopes) }
 
   prove every rank: Size {
-    kept.blocks(scopes, rank) == (kept.holds(settled, rank) or not @fits(rank, extents, kept))
+    kept.blocks(scopes, rank) == (kept.blocks(skipped, rank) or not @fits(rank, extents, kept))
   }
 
   var short = kept.first_free(scopes)
-  while lengths[short] < lengths[@rank] {
+  while short < @rank and lengths[short] < lengths[@rank] {
     invariant kept.holds_same_as(old kept) and kept.scope_count() == (old kept).scope_count()
-    invariant short <= @rank and not (old kept).blocks(scopes, short)
-    invariant every passed in 0..short {
-      not @may_exchange(groups[holders[passed]], extents, settled, old kept)
+    invariant not (old kept).blocks(scopes, short)
+    invariant every passed in 0..min(short, @rank) {
+      not @may_exchange(groups[holders[passed]], extents, skipped, old kept)
     }
 
-    decreases @rank - short
+    decreases max(@rank - short, 0)
 
     if groups[holders[short]].can_take(@rank, extents, kept) { return short }
     short = kept.first_free(scopes, from: short + 1)
@@ -338,6 +400,15 @@ pub spec fn can_move(ranks: [Size], extents: [Extent], kept: Board, from: Size, 
 
   every id, rank in ranks {
     if rank == from { not kept.blocks(extents[id].scopes, to) }
+  }
+}
+
+// The board has each name in every scope that's listed as keeping it.
+pub spec fn are_marked(keepers: Map<Text, List<Size>>, names: [Text], kept: Board) -> Bool {
+  every rank, name in names {
+    if keepers.get(name) is some(scopes) {
+      every scope in scopes { kept.holds(scope, rank) }
+    }
   }
 }
 

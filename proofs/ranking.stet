@@ -42,10 +42,10 @@ spec fn Group.may_exchange(
   self,
   other: Group,
   extents: [Extent],
-  settled: Size,
+  skipped: [Size],
   kept: Board,
 ) -> Bool {
-  not kept.holds(settled, other.rank)
+  not kept.blocks(skipped, other.rank)
     and @fits(other.rank, extents, kept)
     and other.fits(@rank, extents, kept)
 }
@@ -56,6 +56,57 @@ spec fn blocks_alike(extents: [Extent], one: Board, other: Board) -> Bool {
       one.blocks(extent.scopes, rank) == other.blocks(extent.scopes, rank)
     }
   }
+}
+
+spec fn lies_below(extents: [Extent], limit: Int) -> Bool {
+  every extent in extents { are_below(extent.scopes, limit) }
+}
+
+spec fn is_same_below(one: Board, other: Board, limit: Int) -> Bool {
+  every scope: Size {
+    every rank: Size {
+      if scope < limit { one.holds(scope, rank) == other.holds(scope, rank) }
+    }
+  }
+}
+
+// Whether a scope needs one of the group's variables.
+spec fn Group.is_in(self, scope: Int, extents: [Extent]) -> Bool {
+  any id in @ids {
+    id < extents.size and any each in extents[id].scopes { each == scope }
+  }
+}
+
+// A scope's shadow has only the ranks of groups that are in that scope.
+spec fn are_shadows(kept: Board, first_shadow: Size, groups: [Group], extents: [Extent]) -> Bool {
+  every shadow: Size {
+    every rank: Size {
+      if shadow >= first_shadow and kept.holds(shadow, rank) {
+        any group in groups {
+          group.rank == rank and group.is_in(shadow - first_shadow, extents)
+        }
+      }
+    }
+  }
+}
+
+// All that's new on the board is the group's rank, in the shadows of scopes that it's in.
+spec fn Group.has_cast(
+  self,
+  kept: Board,
+  before: Board,
+  first_shadow: Size,
+  extents: [Extent],
+) -> Bool {
+  kept.scope_count() == before.scope_count()
+    and is_same_below(kept, before, first_shadow)
+    and every shadow: Size {
+      every rank: Size {
+        if kept.holds(shadow, rank) and not before.holds(shadow, rank) {
+          rank == @rank and @is_in(shadow - first_shadow, extents)
+        }
+      }
+    }
 }
 
 spec fn swapped(rank: Size, one: Size, other: Size) -> Size {
