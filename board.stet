@@ -116,7 +116,6 @@ pub fn Board.first_free(edit self, scopes: [Size], from: Size = 0) -> Size {
   var limit = roomy_limit, effort = 0, crowded = @read_small(scopes, limit)
   loop {
     invariant are_alike(@scopes, old @scopes)
-    invariant @seen_in.size == old @seen_in.size and @searches == old @searches + 1
     invariant every listed in crowded {
       scopes.has(listed) and @scopes[listed].others is :crowded(_)
     }
@@ -129,6 +128,8 @@ pub fn Board.first_free(edit self, scopes: [Size], from: Size = 0) -> Size {
     }
 
     invariant rank >= from and are_taken(old @scopes, scopes, from, rank)
+
+    // Each step passes a rank, so the effort can't overflow.
     invariant effort <= rank * reads_per_jump
     decreases Size.largest() - rank
 
@@ -157,16 +158,7 @@ fn Board.read_small(edit self, scopes: [Size], limit: Int) -> List<Size> {
   claim @has_seen_more(old self, scopes)
 
   var crowded = List<Size>()
-  for at, scope in scopes {
-    invariant identical(@scopes, old @scopes)
-    invariant @seen_in.size == old @seen_in.size and @searches == old @searches
-    invariant every listed in crowded {
-      scopes.has(listed) and @scopes[listed].others is :crowded(_)
-    }
-
-    invariant every done in scopes[..at] { crowded.has(done) or @has_read(done) }
-    invariant @has_seen_more(old self, scopes)
-
+  for scope in scopes {
     if @scopes[scope].others is :crowded(runs) and runs.ends.size > limit {
       crowded.push(scope)
     } else {
@@ -233,6 +225,8 @@ fn Stretches.add(edit self, from: Size, to: Size) {
   var joined = Span { from, to }, end = first
   while @spans.get(end) is some(span) and span.from <= to and from <= span.to {
     invariant first <= end <= @spans.size and joined.from <= from and to <= joined.to
+
+    // Each span that's joined touches the new one, so no gap is covered.
     invariant every rank in joined.from..joined.to { from <= rank < to or @covers(rank) }
     decreases @spans.size - end
 

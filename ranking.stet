@@ -189,12 +189,7 @@ fn add_shadows(edit kept: Board, groups: [Group], extents: [Extent], first_shado
     _ = kept.add_scope()
   }
 
-  for group in groups {
-    invariant kept.scope_count() == 2 * first_shadow and is_same_below(kept, old kept, first_shadow)
-    invariant are_shadows(kept, first_shadow, groups, extents)
-
-    group.cast_shadow(extents, first_shadow, edit kept)
-  }
+  for group in groups { group.cast_shadow(extents, first_shadow, edit kept) }
 }
 
 fn Group.cast_shadow(self, extents: [Extent], first_shadow: Size, edit kept: Board) {
@@ -206,8 +201,6 @@ fn Group.cast_shadow(self, extents: [Extent], first_shadow: Size, edit kept: Boa
     invariant @has_cast(kept, old kept, first_shadow, extents)
 
     for scope in extents[id].scopes {
-      invariant @has_cast(kept, old kept, first_shadow, extents)
-
       // No search asks about a scope that keeps nothing.
       if not kept.is_unused(scope) { kept.add(first_shadow + scope, @rank) }
     }
