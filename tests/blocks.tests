@@ -43,7 +43,31 @@ fn declares_each_once(block: [Statement]) -> Bool {
   Set.of(names).size == names.size
 }
 
+// The statement that declares what the one at a position names, or else the global.
+fn resolve(globals: [Text], block: [Statement], at: Size) -> (Int?, Int?) {
+  name = block[at].name
+  local = block[..=at].find_where(statement => statement == declare(name))
+  (local, if local is none { globals.find(name) } else { none })
+}
+
 test "a block doesn't declare a name again when its first variable is finished with" {
   block = [declare("width"), Statement { name: "width" }, declare("height")]
   expect declares_each_once(renamed([], block).1)
+}
+
+test "any block still declares each name once, and means what it did" (steps: List<(u8, Bool)>) {
+  // Some of these are undeclared, and some are used as globals before they're declared again.
+  words: List<Text> = ["rate", "total", "width", "height", "a", "b"]
+  globals = words[..3]
+  var block = List<Statement>()
+  for (choice, is_declaration) in steps {
+    name = words[choice % words.size]
+    block.push(Statement { name, is_declaration: is_declaration and not block.has(declare(name)) })
+  }
+
+  (new_globals, new_block) = renamed(globals, block)
+  expect declares_each_once(new_block)
+  for at in 0..block.size {
+    expect resolve(new_globals, new_block, at) == resolve(globals, block, at)
+  }
 }
