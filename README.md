@@ -40,7 +40,10 @@ A scope is known by its position in the list.
 | `exports` | Those of its declarations that have to keep their names. |
 | `is_dynamic` | Whether it looks names up as it runs, as `eval` does. Its variables, and those of all the scopes around it, keep their names. |
 
-If a declaration in your language only covers the code after it, start a new scope there. If it's hoisted, like JavaScript's `var`, declare it in the scope that it's hoisted to, and also list it as a use where it's written.
+Three kinds of language need more care:
+- **If a declaration only covers the code after it,** list it in the current scope all the same, unless its name has already been written in that block. Only then start a new scope there. Starting one at every declaration is costly (see Speed).
+- **If it's hoisted,** like JavaScript's `var`, declare it in the scope that it's hoisted to, and also list it as a use where it's written.
+- **If two variables mustn't have the same name,** like those of one block in C or Go, but are in different scopes, list the outer one as a use in the inner one's scope. Otherwise they may be given the same name.
 
 | Call | What it does |
 |-|-|
@@ -77,6 +80,7 @@ Every loop in the package is proved to end, and no index or lookup in it can pan
 - That a name which is in use beside a variable really would be confused with it. The proofs about short names stop at "one scope needs both". tests/rules.tests goes on, on small generated trees, to make each change of name and see that some meaning changes.
 - That the same input gives the same names and the same table, and the same names from one run to the next.
 - Which of the equally short names a variable gets, and how well busy variables are gathered under one name. The output isn't always the smallest possible, since changing several names at once could still shorten it.
+- The advice above on declarations that only cover the code after them, and on names that mustn't repeat (tests/blocks.tests).
 - Saving a table as JSON and reading it back, and which scope a `ScopeError` names.
 
 The proved rules are tried too, against plain models: on small trees in tests/rules.tests, and those about short names on trees with hundreds of names in tests/large_trees.tests.

@@ -10,14 +10,21 @@ fn declare(name: Str) -> Statement { Statement { name, is_declaration: true } }
 // Adds the scopes of a block inside the last one, and returns the scope of each statement.
 fn describe(block: [Statement], edit scopes: List<Scope>) -> List<Size> {
   scopes.push(Scope { parent: scopes.size - 1 })
-  var places = List<Size>()
+  var places = List<Size>(), declared = List<Text>(), written = Set<Text>()
   for statement in block {
+    name = statement.name
     if statement.is_declaration {
-      scopes.push(Scope { parent: scopes.size - 1, declares: [statement.name] })
+      if written.has(name) {
+        scopes.push(Scope { parent: scopes.size - 1, uses: declared })
+      }
+
+      scopes[scopes.size - 1].declares.push(name)
+      declared.push(name)
     } else {
-      scopes[scopes.size - 1].uses.push(statement.name)
+      scopes[scopes.size - 1].uses.push(name)
     }
 
+    written.add(name)
     places.push(scopes.size - 1)
   }
 
