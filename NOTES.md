@@ -1,6 +1,15 @@
 # Notes
 
 ## Open questions
+- **Do the shortest names go to the busiest names, or to the busiest variables?** Here it's names,
+  each with the total of all its variables. Take 26 idle globals and two functions with 26 busy
+  locals each, of which one function uses the globals. With `a` to `z`, the globals get one letter
+  and that function's locals get two, so the names take 48% more room than if the busiest variables
+  chose first. On random trees neither way always wins, and they're mostly within 3%. Trying both
+  and keeping the shorter would up to double the time.
+- **Should a very costly tree be refused?** Here nothing is, so a script with 8,000 nested
+  declarations can take 3.8 GB, and twice as many four times that. README.md has the costly shapes.
+  The alternative is a limit that the caller sets, with a new `ScopeError`.
 - **When does a kept name "get in the way"?** Here it's whenever it makes a variable pass over a
   name. With the letters `ab`, a local beside an undeclared `a` gets `b`, and an unrelated one gets
   `a`, though both could have been `b`. The output is no longer for it.

@@ -74,20 +74,24 @@ Every loop in the package is proved to end, and no index or lookup in it can pan
 - Five counters, and the totals of uses, panic if they overflow. None can before 2^56.
 - A table's parents are checked as it's read, and a damaged order is refused.
 
-`stet add` reports those as five unproved guards and one `panic`. It also lists seven loops that may not end, because it counts them without using the claims that prove them.
+`stet add` reports those as five unproved guards and one `panic`. It also lists six loops that may not end, because it counts them without using the claims that prove them.
 
 ## What's only tested
 - That a name which is in use beside a variable really would be confused with it. The proofs about short names stop at "one scope needs both". tests/rules.tests goes on, on small generated trees, to make each change of name and see that some meaning changes.
 - That the same input gives the same names and the same table, and the same names from one run to the next.
-- Which of the equally short names a variable gets, and how well busy variables are gathered under one name. The output isn't always the smallest possible, since changing several names at once could still shorten it.
+- Which of the equally short names a variable gets, and how well busy variables are gathered under one name. The output isn't always the smallest possible, since changing several names at once could still shorten it. Names are ranked by the total of all their variables, so an idle variable that shares a busy name can be shorter than a busy one beside it.
 - The advice above on declarations that only cover the code after them, and on names that mustn't repeat (tests/blocks.tests).
 - Saving a table as JSON and reading it back, and which scope a `ScopeError` names.
 
 The proved rules are tried too, against plain models: on small trees in tests/rules.tests, and those about short names on trees with hundreds of names in tests/large_trees.tests.
 
 ## Speed
-Time and memory grow with the number of names that each scope needs, added up over all scopes. A million variables in 200,000 functions take about 0.6 s, and 200,000 small formulas or nested scopes take less (test/large.stet). The costly shape is many names that each pass through many scopes: 2,000 nested variables that are all used at the bottom take 0.4 s, and twice as many take four times as long.
+Speed is only tested. Time and memory usually grow with the number of names that each scope needs, added up over all scopes. A million variables in 200,000 functions take about 0.6 s, and 200,000 small formulas or nested scopes take less (test/large.stet). A few modules that export tens of thousands of short names add little to that (test/kept_names.stet).
 
-Names are chosen in rounds, until none needs exchanging. Large random trees took one or two. With an alphabet of a single character they took up to a dozen, and about twice the time.
+Two shapes are costly, and take four times as long when they're twice as large. `shorten` has no limit of its own, so set one if strangers supply the scripts.
+- **Many names that each pass through many scopes.** 2,000 nested variables that are all used at the bottom take 0.4 s. 8,000 that each use two earlier ones take 7 s and 3.8 GB.
+- **Dozens of scopes that each keep thousands of short names,** if each variable is used in a different set of them. 40,000 variables in 30 such scopes take 15 s.
+
+Names are chosen in rounds, until none needs exchanging. Large random trees took up to six. With an alphabet of two characters they took up to nine, and with a single one about thirty.
 
 `new_name` is one lookup, and `original_name` is one for each scope that it looks in.
