@@ -1,31 +1,42 @@
 # Notes
 
 ## Open questions
-- **Do the shortest names go to the busiest names, or to the busiest variables?** Here it's names,
-  each with the total of all its variables. Take 26 idle globals and two functions with 26 busy
-  locals each, of which one function uses the globals. With `a` to `z`, the globals get one letter
-  and that function's locals get two, so the names take 48% more room than if the busiest variables
-  chose first. On random trees neither way always wins, and they're mostly within 3%. Trying both
-  and keeping the shorter would up to double the time.
-- **Should a very costly tree be refused?** Here nothing is, so a script with 8,000 nested
-  declarations can take 3.8 GB, and twice as many four times that. README.md has the costly shapes.
-  The alternative is a limit that the caller sets, with a new `ScopeError`.
-- **When does a kept name "get in the way"?** Here it's whenever it makes a variable pass over a
-  name. With the letters `ab`, a local beside an undeclared `a` gets `b`, and an unrelated one gets
-  `a`, though both could have been `b`. The output is no longer for it.
+None.
 
 ## Rules that must always hold
+These hold whatever earlier table I give. In 6 to 8, a former name that stays counts as a kept name,
+so those three speak only of the other variables.
+
 1. Every use means the same variable after renaming as before, and no two variables are merged.
 2. Exported names and undeclared names stay as they are, and nothing captures an undeclared name.
 3. Code that a dynamic scope runs finds the same variable by any name that it tries.
 4. A generated name is spelled from my alphabet, and is never a reserved word.
 5. The table gives me back the original of any name, at any place.
 6. No renamed variable could, by itself, safely take a shorter name.
-7. A name is longer than a less busy one only if exchanging the two would confuse something.
+7. A name is longer than a less busy one only if exchanging the two would confuse something. A name
+   is as busy as the total of all its variables.
 8. There are more new names than the most crowded scope needs only where kept names get in the way.
+   One does that whenever it makes a variable pass over a name.
+9. A variable that may be renamed loses its former name only if the alphabet can't spell it, it's
+   reserved, or a scope that needs the variable also needs something else of that name, which is
+   left alone or claimed it first. The most written claim first, and on a tie the earlier scope's.
+10. An unchanged script, with the same alphabet and reserved words, gets exactly the same names.
+11. The list of changes has just the variables that have a former name and are now written
+    differently, in order of scope and then of first declaration.
 
 ## Other rules
 - The same input always gives the same names.
+- A scope matches an earlier release's if their parents match, or both are outermost, and they have
+  the same label, and as many siblings with that label come before each. The outermost scopes are
+  siblings of each other, and labels are compared exactly.
+- A variable's former name is the one that the earlier table gives for the same original in the
+  matching scope. If the table gives several there, it has none.
+- A former name stays even if a shorter one is free, or a busier variable wants it.
+- If no former name stays, the names are exactly those of shortening afresh.
+- A table holds nothing about variables that are gone. It's saved without its empty labels, so a
+  script that has no labels gets the same file as it did before there were any.
+- No tree is refused for its cost, and no table that opens is refused.
+- Importers prove the package's guards again.
 - Reserved words only limit generated names. An exported, undeclared or dynamically visible name is
   kept even if it's one.
 - A variable can get a longer name than it had, if busier ones have taken the short names.
