@@ -121,6 +121,7 @@ proof fn lookups_are_kept(scopes: [Scope], new_names: [Map<Text, Text>], at: Int
 // A table's entry has the new name of each of the scope's declarations, and nothing else.
 pub spec fn inverts(entry: Declared, scope: Scope, new_names: Map<Text, Text>) -> Bool {
   entry.parent == scope.parent
+    and entry.label == scope.label
     and (every name in scope.declares {
       new_names.get(name) is some(written) and entry.originals.has(written)
     })

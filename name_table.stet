@@ -5,7 +5,10 @@ import json { Json }
 
 // The variables that one scope declares, from their new names to their original ones. Those that
 // were left alone are here too, since they can hide an outer variable that was renamed.
-pub data Declared { parent: Size?, originals: Map<Text, Text> }
+pub data Declared { parent: Size?, label: Text = "", originals: Map<Text, Text> }
+
+// An empty label isn't written, so a table with no labels is saved as it was before there were any.
+Declared is Json { omits_defaults = true }
 
 // With its parents out of order, a damaged table could send a lookup round in circles.
 pub type NameTable { scopes: List<Declared> }

@@ -14,6 +14,8 @@ pub data Scope {
   // Whether it can look names up as it runs, as `eval` does. If so, every variable of this scope
   // and of those around it is left alone.
   is_dynamic: Bool = false,
+  // Any text that tells it from its siblings in the next release, such as its function's name.
+  label: Text = "",
 }
 
 pub type ScopeError = parent_not_earlier(scope: Size) | export_not_declared(scope: Size, name: Text)

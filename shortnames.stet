@@ -180,7 +180,7 @@ fn declared_in(scope: Scope, new_names: Map<Text, Text>) -> Declared {
 
   var originals = Map<Text, Text>()
   for name in scope.declares { originals[new_names[name]] = name }
-  Declared { parent: scope.parent, originals }
+  Declared { parent: scope.parent, label: scope.label, originals }
 }
 
 // Returns what to write in place of a name that's declared or used in a scope, which is the same

@@ -1,3 +1,5 @@
+import json
+
 // Shows each scope's declarations and uses under their new names, as in "a b: a print".
 fn renamed(scopes: [Scope], letters: Str = "abc", reserved: [Text] = []) -> List<Text> {
   renaming = shorten(scopes, Alphabet(letters), reserved)
@@ -271,4 +273,11 @@ test "equally busy variables get the same names on every run" {
 
 test "a variable that's named like a reserved word is renamed too" {
   expect renamed([Scope { declares: ["a", "if"], uses: ["a"] }], "abc", ["a", "if"]) == ["b c: b"]
+}
+
+test "a label goes into the table, and changes no name" {
+  scopes = [Scope { declares: ["rate"], label: "main" }, Scope { parent: 0, declares: ["item"] }]
+  expect renamed(scopes) == ["a:", "a:"]
+  expect json.encode(shorten(scopes, Alphabet("abc"), []).originals)
+    == `{"scopes":[{"label":"main","originals":{"a":"rate"}},{"parent":0,"originals":{"a":"item"}}]}`
 }
