@@ -46,7 +46,7 @@ pub fn NameTable.original_name(self, scope: Size, name: Str) -> Text? {
   }
 }
 
-internal spec fn NameTable.declared(self) -> [Declared] { @scopes }
+internal fn NameTable.declared(self) -> [Declared] { @scopes }
 
 pub spec fn original_in(scopes: [Declared], at: Int, name: Text) -> Text {
   decreases max(at, 0)
