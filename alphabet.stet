@@ -2,7 +2,13 @@
 
 part proofs/alphabet
 
-pub type Alphabet { first: List<Char>, later: List<Char> } where first.size > 0 and later.size > 0
+pub type Alphabet {
+  first: List<Char>,
+  later: List<Char>,
+  // The same characters, so that checking a name doesn't search an alphabet of thousands.
+  first_set: Set<Char>,
+  later_set: Set<Char>,
+} where first.size > 0 and later.size > 0
   claim @first.all_distinct(char => char) and @later.all_distinct(char => char)
 
 pub data NoLetters {}
@@ -24,7 +30,8 @@ pub fn Alphabet.new(letters: Str, digits: Str = "") -> Alphabet fails NoLetters 
 
   first = distinct(letters.char_list())
   if first.is_empty() { fail NoLetters {} }
-  Alphabet { first, later: distinct(first + digits.char_list()) }
+  later = distinct(first + digits.char_list())
+  Alphabet { first, later, first_set: Set.of(first), later_set: Set.of(later) }
 }
 
 fn distinct(chars: [Char]) -> List<Char> {
@@ -52,6 +59,12 @@ pub fn Alphabet.name_at(self, position: Size) -> Text {
 
   proof spelling_is_found(self, position)
   name
+}
+
+// Whether a name is one of those that the alphabet can spell.
+internal fn Alphabet.has_name(self, name: Str) -> Bool {
+  chars = name.char_list()
+  chars.size > 0 and @first_set.has(chars[0]) and chars[1..].all(char => @later_set.has(char))
 }
 
 // Whether a name starts with one of the letters, and goes on with letters or digits.

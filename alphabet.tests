@@ -24,3 +24,9 @@ test "every name is listed once, before any longer one" {
   expect Set.of(names).size == names.size
   expect names.map(name => name.size).is_sorted() and names.all(name => name.size <= 3)
 }
+
+test "an alphabet has just the names that it can spell, however long" {
+  alphabet = Alphabet("a名", "1")
+  expect alphabet.has_name(each("a", "名", "名a1", "a".repeat(1_000)))
+  expect not alphabet.has_name(each("", "1a", "b", "ab", "aaA"))
+}
