@@ -12,11 +12,14 @@ import ./brevity {
   renaming_is_shortest, total_use,
 }
 import ./layout { Layout, find_extents, lay_out }
+import ./matching { find_former_names }
 import ./meaning { inverts, is_renamable, meaning, meaning_after, renaming_is_safe, spells }
 import ./name_table { Declared, make_table }
 import ./naming { choose_names, is_unambiguous }
 import ./needs { find_needs }
+import ./rest { join_names, set_aside }
 import ./scope as tree
+import ./staying { claim_names }
 
 pub type Alphabet = spelling.Alphabet
 pub type NameTable = name_table.NameTable
@@ -26,10 +29,15 @@ pub type ScopeError = tree.ScopeError
 
 pub type Renaming { new_names: List<Map<Text, Text>>, pub readonly originals: NameTable }
 
-// Chooses new names from the alphabet, leaving out the reserved words. It can't read a clock or a
-// random number, so the same input always gives the same names.
-pub fn shorten(scopes: [Scope], alphabet: Alphabet, reserved: [Text]) -> Renaming fails ScopeError
-    uses nothing {
+// Chooses new names from the alphabet, leaving out the reserved words. Given an earlier release's
+// table, it lets variables keep the names that they had there, wherever that's safe. It can't read
+// a clock or a random number, so the same input always gives the same names.
+pub fn shorten(
+  scopes: [Scope],
+  alphabet: Alphabet,
+  reserved: [Text],
+  earlier: read NameTable? = none,
+) -> Renaming fails ScopeError uses nothing {
   claim succeeds == tree.is_tree(scopes)
 
   // Every declaration and use has a new name, which refers to the variable that the old one did.
@@ -154,7 +162,14 @@ pub fn shorten(scopes: [Scope], alphabet: Alphabet, reserved: [Text]) -> Renamin
   needs = find_needs(scopes)
   layouts = lay_out(scopes, needs)
   extents = find_extents(layouts, needs)
-  chosen = choose_names(layouts, extents, alphabet, reserved)
+  chosen = if earlier is some(table) {
+    staying = claim_names(layouts, extents, find_former_names(scopes, table), alphabet, reserved)
+    rest = set_aside(staying, layouts, extents)
+    join_names(staying, choose_names(rest.layouts, rest.extents, alphabet, reserved))
+  } else {
+    choose_names(layouts, extents, alphabet, reserved)
+  }
+
   new_names = layouts.map(layout => new_names_in(layout, chosen))
   declared = List.filled_by(scopes.size, at => declared_in(scopes[at], new_names[at]))
   proof renaming_is_safe(scopes, layouts, chosen, new_names, declared)

@@ -1,0 +1,146 @@
+// Examples of one release after another. Each is given the table of the one before.
+
+import json
+import shortnames { Alphabet, NameTable, Renaming, Scope, shorten }
+
+fn first(scopes: [Scope], letters: Str = "abc") -> Renaming {
+  shorten(scopes, Alphabet(letters), [])
+}
+
+fn next(last: Renaming, scopes: [Scope], letters: Str = "abc", reserved: [Text] = []) -> Renaming {
+  shorten(scopes, Alphabet(letters), reserved, earlier: last.originals)
+}
+
+// The new names of some of a scope's variables, as in "a b".
+fn names(renaming: Renaming, scope: Size, originals: Str) -> Text {
+  originals.words().map(name => renaming.new_name(scope, name) else "?").join(" ")
+}
+
+fn times(count: Size, name: Text) -> List<Text> { List.filled(count, name) }
+
+test "names stay, though a new variable is busier" {
+  one = first([Scope { declares: ["rate", "total"], uses: times(2, "rate") }], "ab")
+  expect names(one, 0, "rate total") == "a b"
+
+  uses = times(2, "rate") + times(9, "count")
+  two = next(one, [Scope { declares: ["rate", "total", "count"], uses }], "ab")
+  expect names(two, 0, "rate total count") == "a b aa"
+}
+
+// Two releases of a script whose functions move.
+fn moved(has_labels: Bool) -> (Renaming, Renaming) {
+  pay = Scope { parent: 0, declares: ["price", "tax"], uses: times(2, "price"), label: "pay" }
+  ship = Scope { ..pay, uses: times(2, "tax"), label: "ship" }
+  log = Scope { parent: 0, declares: ["tax"], label: "log" }
+  scopes = [Scope {}, pay, ship, Scope {}, log, ship, pay].map(scope => if has_labels {
+    scope
+  } else {
+    Scope { ..scope, label: "" }
+  })
+
+  one = first(scopes[..3])
+  (one, next(one, scopes[3..]))
+}
+
+test "functions with labels keep their names when they move" {
+  (one, two) = moved(has_labels: true)
+  expect names(one, 1, "price tax") == "a b" and names(one, 2, "price tax") == "b a"
+  expect names(two, 3, "price tax") == "a b" and names(two, 2, "price tax") == "b a"
+  expect names(two, 1, "tax") == "a"
+}
+
+test "functions with no labels match by their order" {
+  (_, two) = moved(has_labels: false)
+  expect names(two, 1, "tax") == "b"
+}
+
+fn rate_and_item(inner_uses: [Text]) -> List<Scope> {
+  [Scope { declares: ["rate"] }, Scope { parent: 0, declares: ["item"], uses: inner_uses }]
+}
+
+test "when two variables meet, the busier keeps the name, or on a tie the outer" {
+  one = first(rate_and_item([]))
+  expect names(one, 0, "rate") == "a" and names(one, 1, "item") == "a"
+
+  busier = next(one, rate_and_item(["rate", "item", "item"]))
+  expect names(busier, 1, "rate item") == "b a"
+
+  tied = next(one, rate_and_item(["rate", "item"]))
+  expect names(tied, 1, "rate item") == "a b"
+}
+
+test "a claim that failed is in nobody's way" {
+  step = Scope { parent: 1, declares: ["step"] }
+  one = first(rate_and_item([]) + [step])
+  expect names(one, 0, "rate") == "a" and names(one, 1, "item") == "a"
+  expect names(one, 2, "step") == "a"
+
+  two = next(one, rate_and_item(times(3, "rate")) + [Scope { ..step, uses: times(2, "item") }])
+  expect names(two, 1, "rate item") == "a b" and names(two, 2, "step") == "a"
+}
+
+fn three_variables() -> Scope {
+  Scope { declares: ["rate", "total", "count"], uses: ["rate", "rate", "total"] }
+}
+
+test "a name is lost to an undeclared name or a reserved word" {
+  scope = three_variables()
+  one = first([scope])
+  expect names(one, 0, "rate total count") == "a b c"
+
+  two = next(one, [Scope { ..scope, uses: scope.uses + ["a"] }], reserved: ["b"])
+  expect names(two, 0, "rate total count a") == "aa ba c a"
+}
+
+test "a dynamic scope gets its originals back, and they stay once it's ordinary again" {
+  scope = three_variables()
+  two = next(first([scope]), [Scope { ..scope, is_dynamic: true }])
+  expect names(two, 0, "rate total count") == "rate total count"
+
+  three = next(two, [scope], "abcdefghijklmnopqrstuvwxyz")
+  expect names(three, 0, "rate total count") == "rate total count"
+}
+
+test "a variable that's gone is forgotten, and its name is free for a new one" {
+  one = first([three_variables()], "ab")
+  expect names(one, 0, "rate total count") == "a b aa"
+
+  scope = Scope { declares: ["total", "count"], uses: ["total"] }
+  two = next(one, [scope], "ab")
+  expect names(two, 0, "total count") == "b aa" and two.originals.original_name(0, "a") == "a"
+
+  saved = json.encode(two.originals)
+  expect saved == `{"scopes":[{"originals":{"b":"total","aa":"count"}}]}`
+
+  scopes = [Scope { ..scope, declares: scope.declares + ["fee"] }]
+  three = shorten(scopes, Alphabet("ab"), [], earlier: json.decode<NameTable>(saved))
+  expect names(three, 0, "total count fee") == "b aa a"
+}
+
+test "an edited table serves as far as it can" {
+  earlier = json.decode<NameTable>(
+    `{"scopes":[{"originals":{"c":"rate","b":"total","aa":"total"}},`
+      + `{"parent":0,"originals":{"c":"item"}}]}`
+  )
+
+  scopes = [Scope { declares: ["rate", "total"] }, rate_and_item(["rate"])[1]]
+  renaming = shorten(scopes, Alphabet("abc"), [], earlier)
+  expect names(renaming, 0, "rate total") == "c a" and names(renaming, 1, "item") == "a"
+}
+
+test "a name that stays isn't confused with a new variable's original" {
+  one = first([Scope { declares: ["rate"] }])
+  two = next(one, [Scope { declares: ["a", "rate"], uses: ["a"] }])
+  expect names(two, 0, "a rate") == "b a"
+}
+
+test "a bad list of scopes is refused, with a table too" {
+  expect next(first([Scope {}]), [Scope { parent: 0 }]) fails :parent_not_earlier(0)
+  expect next(first([Scope {}]), [Scope { exports: ["x"] }]) fails :export_not_declared(0, "x")
+}
+
+test "a caller may have a table or not" {
+  scopes = [Scope { declares: ["rate"] }]
+  earlier = json.try_decode<NameTable>(each("", `{"scopes":[]}`))
+  expect names(shorten(scopes, Alphabet("ab"), [], earlier), 0, "rate") == "a"
+}
