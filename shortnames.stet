@@ -11,6 +11,7 @@ import ./brevity {
   are_brand_new, crowding, is_in_the_way, is_in_use_beside, renaming_is_frugal, renaming_is_ranked,
   renaming_is_shortest, total_use,
 }
+import ./changes as history { list_changes }
 import ./layout { Layout, find_extents, lay_out }
 import ./matching { find_former_names }
 import ./meaning { inverts, is_renamable, meaning, meaning_after, renaming_is_safe, spells }
@@ -22,12 +23,18 @@ import ./scope as tree
 import ./staying { claim_names }
 
 pub type Alphabet = spelling.Alphabet
+pub type Change = history.Change
 pub type NameTable = name_table.NameTable
 pub type NoLetters = spelling.NoLetters
 pub type Scope = tree.Scope
 pub type ScopeError = tree.ScopeError
 
-pub type Renaming { new_names: List<Map<Text, Text>>, pub readonly originals: NameTable }
+pub type Renaming {
+  new_names: List<Map<Text, Text>>,
+  pub readonly originals: NameTable,
+  // Each variable that had a name in the earlier table, and is now written differently.
+  pub readonly changes: List<Change>,
+}
 
 // Chooses new names from the alphabet, leaving out the reserved words. Given an earlier release's
 // table, it lets variables keep the names that they had there, wherever that's safe. It can't read
@@ -162,8 +169,9 @@ pub fn shorten(
   needs = find_needs(scopes)
   layouts = lay_out(scopes, needs)
   extents = find_extents(layouts, needs)
-  chosen = if earlier is some(table) {
-    staying = claim_names(layouts, extents, find_former_names(scopes, table), alphabet, reserved)
+  former_names = earlier.map(table => find_former_names(scopes, table))
+  chosen = if former_names is some(former) {
+    staying = claim_names(layouts, extents, former, alphabet, reserved)
     rest = set_aside(staying, layouts, extents)
     join_names(staying, choose_names(rest.layouts, rest.extents, alphabet, reserved))
   } else {
@@ -172,11 +180,17 @@ pub fn shorten(
 
   new_names = layouts.map(layout => new_names_in(layout, chosen))
   declared = List.filled_by(scopes.size, at => declared_in(scopes[at], new_names[at]))
+  changes = if former_names is some(former) {
+    list_changes(scopes, former, new_names)
+  } else {
+    List<Change>()
+  }
+
   proof renaming_is_safe(scopes, layouts, chosen, new_names, declared)
   proof renaming_is_shortest(scopes, layouts, chosen, new_names, alphabet, reserved)
   proof renaming_is_ranked(scopes, layouts, extents, chosen, new_names, alphabet, reserved)
   proof renaming_is_frugal(scopes, layouts, chosen, new_names)
-  Renaming { new_names, originals: make_table(declared) }
+  Renaming { new_names, originals: make_table(declared), changes }
 }
 
 fn new_names_in(layout: Layout, chosen: [Text]) -> Map<Text, Text> {

@@ -1,7 +1,7 @@
 // Examples of one release after another. Each is given the table of the one before.
 
 import json
-import shortnames { Alphabet, NameTable, Renaming, Scope, shorten }
+import shortnames { Alphabet, Change, NameTable, Renaming, Scope, shorten }
 
 fn first(scopes: [Scope], letters: Str = "abc") -> Renaming {
   shorten(scopes, Alphabet(letters), [])
@@ -16,6 +16,13 @@ fn names(renaming: Renaming, scope: Size, originals: Str) -> Text {
   originals.words().map(name => renaming.new_name(scope, name) else "?").join(" ")
 }
 
+// The changes, as in "0 rate: a to b".
+fn changes(renaming: Renaming) -> List<Text> {
+  renaming.changes.map(
+    each => "{each.scope} {each.original}: {each.former_name} to {each.new_name}"
+  )
+}
+
 fn times(count: Size, name: Text) -> List<Text> { List.filled(count, name) }
 
 test "names stay, though a new variable is busier" {
@@ -25,6 +32,7 @@ test "names stay, though a new variable is busier" {
   uses = times(2, "rate") + times(9, "count")
   two = next(one, [Scope { declares: ["rate", "total", "count"], uses }], "ab")
   expect names(two, 0, "rate total count") == "a b aa"
+  expect one.changes.is_empty() and two.changes.is_empty()
 }
 
 // Two releases of a script whose functions move.
@@ -46,12 +54,12 @@ test "functions with labels keep their names when they move" {
   (one, two) = moved(has_labels: true)
   expect names(one, 1, "price tax") == "a b" and names(one, 2, "price tax") == "b a"
   expect names(two, 3, "price tax") == "a b" and names(two, 2, "price tax") == "b a"
-  expect names(two, 1, "tax") == "a"
+  expect names(two, 1, "tax") == "a" and two.changes.is_empty()
 }
 
 test "functions with no labels match by their order" {
   (_, two) = moved(has_labels: false)
-  expect names(two, 1, "tax") == "b"
+  expect names(two, 1, "tax") == "b" and two.changes.is_empty()
 }
 
 fn rate_and_item(inner_uses: [Text]) -> List<Scope> {
@@ -64,9 +72,11 @@ test "when two variables meet, the busier keeps the name, or on a tie the outer"
 
   busier = next(one, rate_and_item(["rate", "item", "item"]))
   expect names(busier, 1, "rate item") == "b a"
+  expect busier.changes == [Change { scope: 0, original: "rate", former_name: "a", new_name: "b" }]
 
   tied = next(one, rate_and_item(["rate", "item"]))
   expect names(tied, 1, "rate item") == "a b"
+  expect changes(tied) == ["1 item: a to b"]
 }
 
 test "a claim that failed is in nobody's way" {
@@ -77,6 +87,7 @@ test "a claim that failed is in nobody's way" {
 
   two = next(one, rate_and_item(times(3, "rate")) + [Scope { ..step, uses: times(2, "item") }])
   expect names(two, 1, "rate item") == "a b" and names(two, 2, "step") == "a"
+  expect changes(two) == ["1 item: a to b"]
 }
 
 fn three_variables() -> Scope {
@@ -90,15 +101,17 @@ test "a name is lost to an undeclared name or a reserved word" {
 
   two = next(one, [Scope { ..scope, uses: scope.uses + ["a"] }], reserved: ["b"])
   expect names(two, 0, "rate total count a") == "aa ba c a"
+  expect changes(two) == ["0 rate: a to aa", "0 total: b to ba"]
 }
 
 test "a dynamic scope gets its originals back, and they stay once it's ordinary again" {
   scope = three_variables()
   two = next(first([scope]), [Scope { ..scope, is_dynamic: true }])
   expect names(two, 0, "rate total count") == "rate total count"
+  expect changes(two) == ["0 rate: a to rate", "0 total: b to total", "0 count: c to count"]
 
   three = next(two, [scope], "abcdefghijklmnopqrstuvwxyz")
-  expect names(three, 0, "rate total count") == "rate total count"
+  expect names(three, 0, "rate total count") == "rate total count" and three.changes.is_empty()
 }
 
 test "a variable that's gone is forgotten, and its name is free for a new one" {
@@ -115,6 +128,7 @@ test "a variable that's gone is forgotten, and its name is free for a new one" {
   scopes = [Scope { ..scope, declares: scope.declares + ["fee"] }]
   three = shorten(scopes, Alphabet("ab"), [], earlier: json.decode<NameTable>(saved))
   expect names(three, 0, "total count fee") == "b aa a"
+  expect two.changes.is_empty() and three.changes.is_empty()
 }
 
 test "an edited table serves as far as it can" {
@@ -126,12 +140,25 @@ test "an edited table serves as far as it can" {
   scopes = [Scope { declares: ["rate", "total"] }, rate_and_item(["rate"])[1]]
   renaming = shorten(scopes, Alphabet("abc"), [], earlier)
   expect names(renaming, 0, "rate total") == "c a" and names(renaming, 1, "item") == "a"
+  expect changes(renaming) == ["1 item: c to a"]
 }
 
 test "a name that stays isn't confused with a new variable's original" {
   one = first([Scope { declares: ["rate"] }])
   two = next(one, [Scope { declares: ["a", "rate"], uses: ["a"] }])
   expect names(two, 0, "a rate") == "b a"
+}
+
+test "a variable is listed once, by its first declaration and not by how busy it is" {
+  scope = Scope { declares: ["idle", "busy", "idle"], uses: times(5, "busy") }
+  two = next(first([scope]), [scope], "xy")
+  expect changes(two) == ["0 idle: b to y", "0 busy: a to x"]
+}
+
+test "a variable that's now exported is listed, unless it was already written that way" {
+  scope = Scope { declares: ["a", "rate"] }
+  two = next(first([scope]), [Scope { ..scope, exports: scope.declares }], reserved: ["a"])
+  expect changes(two) == ["0 rate: b to rate"]
 }
 
 test "a bad list of scopes is refused, with a table too" {
