@@ -4,19 +4,13 @@
 import json
 import random
 import shortnames { Alphabet, NameTable, Renaming, Scope, shorten }
-
-// Most of these are also names that get generated, so that clashes are common.
-const words: List<Text> = ["a", "b", "aa", "ba", "a1", "x", "y", "total"]
+import ./trees {
+  alphabets, is_within, may_rename, means_the_same, random_scope, resolve, rewritten,
+  short_spellings, some_words, words,
+}
 
 // Names that no alphabet here can spell, so that keeping one is never in anything's way.
 const distant_words: List<Text> = ["p", "q", "r", "s", "t", "x", "y", "total"]
-
-// Letters and digits. With one letter every name has its own length, and 名 is longer than "aa" in
-// bytes but not in characters.
-const alphabets: List<(Text, Text)> = [("ab", "1"), ("a", ""), ("a名", "")]
-
-// All that "ab" and "1" can spell in one or two characters.
-const short_spellings: List<Text> = ["a", "b", "aa", "ab", "a1", "ba", "bb", "b1"]
 
 data Variable { scope: Size, name: Text }
 
@@ -27,21 +21,6 @@ data Case {
   reserved: List<Text>,
   renaming: Renaming,
   after: List<Scope>,
-}
-
-fn some_words(edit rng: random.Rng, choices: [Text], limit: Size) -> List<Text> {
-  List.filled_by(rng.below(limit + 1), _ => choices[rng.below(choices.size)])
-}
-
-fn random_scope(edit rng: random.Rng, choices: [Text], at: Size) -> Scope {
-  declares = some_words(edit rng, choices, 5)
-  Scope {
-    parent: if at == 0 or rng.below(12) == 0 { none } else { max(rng.below(at), rng.below(at)) },
-    declares,
-    uses: some_words(edit rng, choices, 5),
-    exports: declares.filter(_ => rng.below(8) == 0),
-    is_dynamic: rng.below(15) == 0,
-  }
 }
 
 fn random_cases(seed: u64) -> List<Case> {
@@ -59,43 +38,6 @@ fn random_cases(seed: u64) -> List<Case> {
   }
 
   cases
-}
-
-fn rewritten(scope: Scope, at: Size, renaming: Renaming) -> Scope {
-  Scope {
-    ..scope,
-    declares: scope.declares.map(name => renaming.new_name(at, name) else panic("no new name")),
-    uses: scope.uses.map(name => renaming.new_name(at, name) else panic("no new name")),
-  }
-}
-
-// The scope and the position of the first declaration that a name refers to.
-fn resolve(scopes: [Scope], at: Size, name: Str) -> (Size, Int)? {
-  if scopes[at].declares.find(name) is some(position) { return (at, position) }
-  resolve(scopes, try scopes[at].parent, name)
-}
-
-fn is_within(scopes: [Scope], inner: Size, outer: Size) -> Bool {
-  inner == outer or (scopes[inner].parent is some(parent) and is_within(scopes, parent, outer))
-}
-
-fn means_the_same(before: [Scope], after: [Scope]) -> Bool {
-  for at, scope in before {
-    new_names = after[at].declares + after[at].uses
-    for i, name in scope.declares + scope.uses {
-      if resolve(before, at, name) != resolve(after, at, new_names[i]) { return false }
-    }
-  }
-
-  true
-}
-
-fn may_rename(scopes: [Scope], at: Size, name: Str) -> Bool {
-  for inner, scope in scopes {
-    if scope.is_dynamic and is_within(scopes, inner, at) { return false }
-  }
-
-  not scopes[at].exports.has(name)
 }
 
 // Each time that a renamed variable is written: where, which variable, and under what name.
