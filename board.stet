@@ -3,6 +3,8 @@
 
 part proofs/board
 
+import ./page { Page, page_size }
+
 // A scope that lists more ranks than this is crowded, so a search can jump over them without
 // reading them all.
 const roomy_limit = 64
@@ -24,16 +26,17 @@ pub type Board {
   claim every crowded, stretches in @known { is_true_of(stretches, @scopes, crowded) }
 
 // Every rank below the floor is taken. Most scopes fill up from there, and so have few others.
-type Taken { floor: Size = 0, others: Ranks = :roomy([]) }
-  claim if @others is :crowded(runs) { runs.has_no_gaps() }
+type Taken { floor: Size = 0, others: List<Size> = [], index: Box<Index>? = none }
 
-type Ranks = roomy(List<Size>) | crowded(Runs)
+// A crowded scope's other ranks again, in a form that's quick to search.
+type Index {
+  // Each page that has any of them, by its number.
+  pages: Map<Size, Page> = Map(),
+  // The pages that are full, so that a long run of those is one jump.
+  full: Stretches = Stretches {},
+}
 
-// Maps a taken rank to a later rank, where all of those in between are taken too.
-type Runs { ends: Map<Size, Size> = Map() }
-  claim every rank, end in @ends { rank < end }
-
-// Stretches of taken ranks, in order. Unlike a run, one can be found from any rank in it.
+// Stretches of taken ranks, in order.
 type Stretches { spans: List<Span> = [] }
 
 data Span { from: Size, to: Size }
@@ -66,7 +69,7 @@ pub fn Board.has(self, scope: Size, rank: Size) -> Bool {
 pub fn Board.is_unused(self, scope: Size) -> Bool {
   proved require scope < @scope_count()
 
-  @scopes[scope].floor == 0 and @scopes[scope].others is :roomy([])
+  @scopes[scope].floor == 0 and @scopes[scope].others.is_empty()
 }
 
 pub fn Board.add(edit self, scope: Size, rank: Size) {
@@ -115,10 +118,8 @@ pub fn Board.first_free(edit self, scopes: [Size], from: Size = 0) -> Size {
 
   var limit = roomy_limit, effort = 0, crowded = @read_small(scopes, limit)
   loop {
-    invariant are_alike(@scopes, old @scopes)
-    invariant every listed in crowded {
-      scopes.has(listed) and @scopes[listed].others is :crowded(_)
-    }
+    invariant identical(@scopes, old @scopes)
+    invariant every listed in crowded { scopes.has(listed) and @scopes[listed].index is not none }
 
     // No rank that one of the scopes has taken can be missed, and no other is passed over.
     invariant every scope in scopes { @scopes[scope].floor <= rank }
@@ -153,13 +154,13 @@ fn Board.read_small(edit self, scopes: [Size], limit: Int) -> List<Size> {
   proved require every scope in scopes { scope < @scopes.size }
   claim identical(@scopes, old @scopes)
   claim @seen_in.size == old @seen_in.size and @searches == old @searches
-  claim every listed in result { scopes.has(listed) and @scopes[listed].others is :crowded(_) }
+  claim every listed in result { scopes.has(listed) and @scopes[listed].index is not none }
   claim every scope in scopes { result.has(scope) or @has_read(scope) }
   claim @has_seen_more(old self, scopes)
 
   var crowded = List<Size>()
   for scope in scopes {
-    if @scopes[scope].others is :crowded(runs) and runs.ends.size > limit {
+    if @scopes[scope].index is not none and @scopes[scope].others.size > limit {
       crowded.push(scope)
     } else {
       @read_scope(scope)
@@ -175,34 +176,27 @@ fn Board.read_scope(edit self, scope: Size) {
   claim @seen_in.size == old @seen_in.size and @searches == old @searches
   claim @has_read(scope) and @has_seen_more(old self, [scope])
 
-  match @scopes[scope].others {
-    :roomy(ranks) => for taken in ranks { @seen_in[taken] = @searches }
-    :crowded(runs) => for taken, _ in runs.ends { @seen_in[taken] = @searches }
-  }
+  for taken in @scopes[scope].others { @seen_in[taken] = @searches }
 }
 
 // Jumps over some ranks that are taken in these scopes. It stays put only if none has this one.
 fn Board.jump(edit self, crowded: [Size], from: Size) -> Size {
   proved require every scope in crowded { scope < @scopes.size }
-  claim are_alike(@scopes, old @scopes)
-  claim identical(@seen_in, old @seen_in) and @searches == old @searches
-  claim result >= from and are_taken(old @scopes, crowded, from, result)
-  claim if result == from {
-    every scope in crowded { not @scopes[scope].has_run_at(from) }
-  }
 
   edit known = @known.get_or_insert(crowded, Stretches {})
-  var rank = known.skip(from)
-  for at, scope in crowded {
-    invariant are_alike(@scopes, old @scopes)
-    invariant rank >= from and are_taken(old @scopes, crowded, from, rank)
-    invariant if rank == from {
-      every done in crowded[..at] { not @scopes[done].has_run_at(rank) }
-    }
-
-    if edit @scopes[scope].others is :crowded(runs) { rank = runs.skip(rank) }
+  var start = known.skip(from)
+  for scope in crowded {
+    if @scopes[scope].index is some(index) { start = index.full.skip(start) }
   }
 
+  var taken = Page()
+  for scope in crowded {
+    if @scopes[scope].index is some(index) and index.pages.get(start / page_size) is some(page) {
+      taken.add_all(page)
+    }
+  }
+
+  rank = start / page_size * page_size + taken.first_free(start % page_size)
   if rank > from { known.add(from, rank) }
   rank
 }
@@ -245,10 +239,7 @@ fn Stretches.add(edit self, from: Size, to: Size) {
 fn Taken.has(self, rank: Size) -> Bool {
   claim result == @holds(rank)
 
-  rank < @floor or match @others {
-    :roomy(ranks) => ranks.has(rank)
-    :crowded(runs) => runs.ends.has(rank)
-  }
+  rank < @floor or if @index is some(index) { index.has(rank) } else { @others.has(rank) }
 }
 
 fn Taken.add(edit self, rank: Size) {
@@ -266,46 +257,28 @@ fn Taken.add(edit self, rank: Size) {
     return
   }
 
-  match edit @others {
-    :crowded(runs) => runs.ends[rank] = rank + 1
-    :roomy(ranks) => {
-      ranks.push(rank)
-      if ranks.size > roomy_limit {
-        @others = :crowded(Runs { ends: Map.of(ranks, each => (each, Size(each + 1))) })
-      }
-    }
+  if edit @index is some(index) {
+    if index.has(rank) { return }
+    index.add(rank)
+  }
+
+  @others.push(rank)
+  if @index is none and @others.size > roomy_limit {
+    var index = Index {}
+    for other in @others { index.add(other) }
+    @index = Box.of(index)
   }
 }
 
-// Returns the first rank, from this one on, that isn't taken. It joins the runs that it passes.
-fn Runs.skip(edit self, from: Size) -> Size {
-  claim result >= from and not @ends.has(result)
-  claim every rank in from..result { (old self).covers(rank) }
-  claim @is_joined_from(old self)
+fn Index.has(self, rank: Size) -> Bool {
+  @pages.get(rank / page_size) is some(page) and page.has(rank % page_size)
+}
 
-  var free = from
-  while @ends.get(free) is some(end) {
-    invariant free >= from and every passed in from..free { @covers(passed) }
-    invariant @end_of(free) == @end_of(from)
-    decreases Size.largest() - free
-
-    free = end
-  }
-
-  var rank = from
-  while rank < free {
-    invariant rank >= from and (old self).end_of(rank) == free
-    invariant @is_joined_from(old self)
-    invariant every later: Size {
-      if later >= rank { @ends.get(later) == (old @ends).get(later) }
-    }
-
-    decreases free - rank
-
-    rank = replace(edit @ends[rank], free)
-  }
-
-  free
+fn Index.add(edit self, rank: Size) {
+  number = rank / page_size
+  edit page = @pages.get_or_insert(number, Page())
+  page.add(rank % page_size)
+  if page.first_free(0) == page_size { @full.add(number * page_size, (number + 1) * page_size) }
 }
 
 pub spec fn Board.scope_count(self) -> Int { @scopes.size }

@@ -28,7 +28,7 @@ test "a board agrees with plain sets, as its scopes become crowded" (seed: u64) 
     expect board.has(scope, from) == model[scope].has(from)
   }
 
-  expect board.scopes[..2].all(taken => taken.floor > 0 and taken.others is :crowded(_))
+  expect board.scopes[..2].all(taken => taken.floor > 0 and taken.index is not none)
 }
 
 test "a search through scopes that take turns ends at the gap, from wherever it starts" (
@@ -48,6 +48,18 @@ test "a search through scopes that take turns ends at the gap, from wherever it 
     from = rng.below(rank_count)
     expect board.first_free([0, 1, 2], from) == if from <= gap { gap } else { rank_count }
   }
+}
+
+test "a search passes over full pages, and stops in one that has a gap" {
+  gap = each(page_size - 1, page_size, 3 * page_size + 5)
+  var board = Board(2)
+  board.add(1, 0)
+  for rank in reverse 1..5 * page_size {
+    if rank != gap { board.add(0, rank) }
+  }
+
+  expect board.first_free([0, 1]) == gap
+  expect board.first_free([0, 1], from: gap + 1) == 5 * page_size
 }
 
 // That nothing free is skipped is proved, but not that all that's known is.

@@ -2,21 +2,12 @@
 
 part of board
 
-spec fn Taken.holds(self, rank: Size) -> Bool {
-  rank < @floor or match @others {
-    :roomy(ranks) => ranks.has(rank)
-    :crowded(runs) => runs.ends.has(rank)
-  }
-}
+spec fn Taken.holds(self, rank: Size) -> Bool { rank < @floor or @others.has(rank) }
 
 spec fn Taken.is_below(self, limit: Int) -> Bool {
   every rank: Size {
     if @holds(rank) { rank < limit }
   }
-}
-
-spec fn Taken.has_run_at(self, rank: Size) -> Bool {
-  @others is :crowded(runs) and runs.ends.has(rank)
 }
 
 spec fn is_taken(all: [Taken], scopes: [Size], rank: Size) -> Bool {
@@ -29,17 +20,6 @@ spec fn are_taken(all: [Taken], scopes: [Size], from: Int, to: Int) -> Bool {
   }
 }
 
-// Whether some run passes over a rank.
-spec fn Runs.covers(self, rank: Int) -> Bool {
-  any start: Size { @ends.get(start) is some(end) and start <= rank < end }
-}
-
-spec fn Runs.has_no_gaps(self) -> Bool {
-  every rank: Size {
-    if @covers(rank) { @ends.has(rank) }
-  }
-}
-
 spec fn Stretches.covers(self, rank: Int) -> Bool {
   any span in @spans { span.from <= rank < span.to }
 }
@@ -48,21 +28,6 @@ spec fn Stretches.covers(self, rank: Int) -> Bool {
 spec fn is_true_of(stretches: Stretches, all: [Taken], scopes: [Size]) -> Bool {
   every rank: Size {
     if stretches.covers(rank) { is_taken(all, scopes, rank) }
-  }
-}
-
-// Where following the runs from a rank leads.
-spec fn Runs.end_of(self, rank: Size) -> Size {
-  claim result >= rank
-  decreases Size.largest() - rank
-
-  if @ends.get(rank) is some(end) and end > rank { @end_of(end) } else { rank }
-}
-
-// The runs start where they did, and pass over nothing new.
-spec fn Runs.is_joined_from(self, before: Runs) -> Bool {
-  (every rank: Size { @ends.has(rank) == before.ends.has(rank) }) and every rank: Size {
-    if @covers(rank) { before.covers(rank) }
   }
 }
 
@@ -83,18 +48,5 @@ spec fn Board.has_seen_more(self, before: Board, scopes: [Size]) -> Bool {
     } else {
       not @has_seen(rank) or is_taken(before.scopes, scopes, rank)
     }
-  }
-}
-
-// They differ only in how their runs are joined.
-spec fn are_alike(scopes: [Taken], before: [Taken]) -> Bool {
-  scopes.size == before.size and every at, taken in scopes {
-    taken.floor == before[at].floor
-      and (if before[at].others is :crowded(_) {
-        taken.others is :crowded(_)
-          and every rank: Size { taken.has_run_at(rank) == before[at].has_run_at(rank) }
-      } else {
-        identical(taken.others, before[at].others)
-      })
   }
 }
