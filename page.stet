@@ -1,6 +1,7 @@
 // A page has one bit for each of some consecutive ranks, so that a search can try them all at once.
 
-const word_count = 16
+// Larger pages make long searches faster, but waste memory in scopes whose ranks are far apart.
+const word_count = 8
 pub const page_size = 64 * word_count
 
 pub type Offset = Int where 0 <= it < page_size

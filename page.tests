@@ -1,5 +1,5 @@
 test "the first free offset is found from anywhere, and a full page has none" {
-  gap = each(0, 63, 64, 700, page_size - 1)
+  gap = each(0, 63, 64, 300, page_size - 1)
   var even = Page(), odd = Page()
   for offset in 0..page_size {
     if offset == gap { continue }
