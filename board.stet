@@ -27,6 +27,9 @@ pub type Board {
 
 // Every rank below the floor is taken. Most scopes fill up from there, and so have few others.
 type Taken { floor: Size = 0, others: List<Size> = [], index: Box<Index>? = none }
+  claim if @index is some(index) {
+    every rank: Size { index.has(rank) == @others.has(rank) }
+  }
 
 // A crowded scope's other ranks again, in a form that's quick to search.
 type Index {
@@ -35,6 +38,9 @@ type Index {
   // The pages that are full, so that a long run of those is one jump.
   full: Stretches = Stretches {},
 }
+  claim every rank: Size {
+    if @full.covers(rank) { @has(rank) }
+  }
 
 // Stretches of taken ranks, in order.
 type Stretches { spans: List<Span> = [] }
@@ -182,23 +188,42 @@ fn Board.read_scope(edit self, scope: Size) {
 // Jumps over some ranks that are taken in these scopes. It stays put only if none has this one.
 fn Board.jump(edit self, crowded: [Size], from: Size) -> Size {
   proved require every scope in crowded { scope < @scopes.size }
+  claim identical(@scopes, old @scopes)
+  claim identical(@seen_in, old @seen_in) and @searches == old @searches
+  claim result >= from and are_taken(@scopes, crowded, from, result)
+  claim every scope in crowded {
+    if @scopes[scope].index is some(index) { not index.has(result) or result > from }
+  }
 
   edit known = @known.get_or_insert(crowded, Stretches {})
   var start = known.skip(from)
   for scope in crowded {
+    invariant start >= from and are_taken(@scopes, crowded, from, start)
+
     if @scopes[scope].index is some(index) { start = index.full.skip(start) }
   }
 
-  var taken = Page()
-  for scope in crowded {
-    if @scopes[scope].index is some(index) and index.pages.get(start / page_size) is some(page) {
-      taken.add_all(page)
-    }
-  }
-
+  taken = merge_pages(@scopes, crowded, start / page_size)
   rank = start / page_size * page_size + taken.first_free(start % page_size)
   if rank > from { known.add(from, rank) }
   rank
+}
+
+// Returns one page of the ranks that any of these scopes has in its index.
+fn merge_pages(all: [Taken], crowded: [Size], number: Size) -> Page {
+  proved require every scope in crowded { scope < all.size }
+  claim is_page_of(result, all, crowded, number)
+
+  var merged = Page()
+  for at, scope in crowded {
+    invariant is_page_of(merged, all, crowded[..at], number)
+
+    if all[scope].index is some(index) and index.pages.get(number) is some(page) {
+      merged.add_all(page)
+    }
+  }
+
+  merged
 }
 
 // Returns the end of the stretch that a rank is in, or the same rank if it's in none.
@@ -275,6 +300,9 @@ fn Index.has(self, rank: Size) -> Bool {
 }
 
 fn Index.add(edit self, rank: Size) {
+  proved require rank < Size.largest()
+  claim every other: Size { @has(other) == (other == rank or (old self).has(other)) }
+
   number = rank / page_size
   edit page = @pages.get_or_insert(number, Page())
   page.add(rank % page_size)

@@ -20,6 +20,17 @@ spec fn are_taken(all: [Taken], scopes: [Size], from: Int, to: Int) -> Bool {
   }
 }
 
+// Of the ranks on the page with this number, it has just those in the indexes of these scopes.
+spec fn is_page_of(page: Page, all: [Taken], scopes: [Size], number: Size) -> Bool {
+  every rank: Size {
+    if rank / page_size == number {
+      page.has(rank % page_size) == any scope in scopes {
+        scope < all.size and all[scope].index is some(index) and index.has(rank)
+      }
+    }
+  }
+}
+
 spec fn Stretches.covers(self, rank: Int) -> Bool {
   any span in @spans { span.from <= rank < span.to }
 }
