@@ -10,6 +10,9 @@ pub type Alphabet {
   later_set: Set<Char>,
 } where first.size > 0 and later.size > 0
   claim @first.all_distinct(char => char) and @later.all_distinct(char => char)
+  claim every char: Char {
+    @first_set.has(char) == @first.has(char) and @later_set.has(char) == @later.has(char)
+  }
 
 pub data NoLetters {}
 
@@ -63,6 +66,8 @@ pub fn Alphabet.name_at(self, position: Size) -> Text {
 
 // Whether a name is one of those that the alphabet can spell.
 internal fn Alphabet.has_name(self, name: Str) -> Bool {
+  claim result == @can_spell(name)
+
   chars = name.char_list()
   chars.size > 0 and @first_set.has(chars[0]) and chars[1..].all(char => @later_set.has(char))
 }

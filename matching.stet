@@ -1,6 +1,8 @@
 // Matches this release's scopes with an earlier release's, and finds the names that their variables
 // had there.
 
+part proofs/matching
+
 import ./name_table { Declared, NameTable }
 import ./scope { Scope, is_tree }
 
@@ -11,6 +13,16 @@ data Place { parent: Size?, label: Text, turn: Size }
 type Siblings { counts: Map<(Size?, Text), Size> = Map() }
 
 fn Siblings.next_place(edit self, parent: Size?, label: Str) -> Place {
+  proved require @count(parent, label) < Size.largest()
+  claim result == Place { parent, label, turn: (old self).count(parent, label) }
+  claim every other_parent: Size? {
+    every other_label: Text {
+      @count(other_parent, other_label)
+        == (old self).count(other_parent, other_label)
+          + Int(other_parent == parent and other_label == label)
+    }
+  }
+
   edit count = @counts.get_or_insert((parent, label), 0)
   count += 1
   Place { parent, label, turn: count - 1 }
@@ -19,20 +31,42 @@ fn Siblings.next_place(edit self, parent: Size?, label: Str) -> Place {
 // Returns the former names in each scope, by their originals. Some of those may be gone by now.
 pub fn find_former_names(scopes: [Scope], earlier: NameTable) -> List<Map<Text, Text>> {
   proved require is_tree(scopes)
+  claim are_former_names(result, scopes, earlier.declared())
 
   entries = earlier.declared()
-  match_scopes(scopes, entries).map(found => {
-    if found is some(was) { names_by_original(entries[was].originals) } else { Map() }
+  matches = match_scopes(scopes, entries)
+  prove every at, found in matches {
+    every original: Text {
+      former_name(scopes, entries, at, original)
+        == if found is some(was) { only_name(entries[was].originals, original) } else { none }
+    }
+  } by {
+    former_name_is_in_match(matches, scopes, entries, at, original)
+  }
+
+  matches.map(found => if found is some(was) {
+    names_by_original(entries[was].originals)
+  } else {
+    Map()
   })
 }
 
 // Returns the position of the earlier scope that each one matches, if any does.
 fn match_scopes(scopes: [Scope], earlier: [Declared]) -> List<Size?> {
   proved require is_tree(scopes)
+  claim result.size == scopes.size and are_matches(result, scopes, earlier)
 
   positions = positions_by_place(earlier)
   var siblings = Siblings {}, matches = List<Size?>()
-  for scope in scopes {
+  for at, scope in scopes {
+    invariant matches.size == at and are_matches(matches, scopes, earlier)
+    invariant every parent: Size? {
+      every label: Text {
+        siblings.count(parent, label)
+          == scopes[..at].count(each => each.parent == parent and each.label == label)
+      }
+    }
+
     var place = siblings.next_place(scope.parent, scope.label)
     if scope.parent is some(parent) { place.parent = matches[parent] }
 
@@ -45,8 +79,22 @@ fn match_scopes(scopes: [Scope], earlier: [Declared]) -> List<Size?> {
 }
 
 fn positions_by_place(earlier: [Declared]) -> Map<Place, Size> {
+  claim are_positions(result, earlier, earlier.size)
+
   var siblings = Siblings {}, positions = Map<Place, Size>()
   for was, entry in earlier {
+    invariant are_positions(positions, earlier, was)
+    invariant every parent: Size? {
+      every label: Text {
+        siblings.count(parent, label)
+          == earlier[..was].count(each => each.parent == parent and each.label == label)
+      }
+    }
+
+    invariant every place: Place {
+      if positions.has(place) { place.turn < siblings.count(place.parent, place.label) }
+    }
+
     positions[siblings.next_place(entry.parent, entry.label)] = was
   }
 
@@ -55,11 +103,108 @@ fn positions_by_place(earlier: [Declared]) -> Map<Place, Size> {
 
 // Leaves out any original that has several names, as it can in a table that was edited.
 fn names_by_original(originals: Map<Text, Text>) -> Map<Text, Text> {
+  claim every original: Text { result.get(original) == only_name(originals, original) }
+
   var names = Map<Text, Text>(), repeated = List<Text>()
   for name, original in originals {
+    invariant every each: Text {
+      if names.get(each) is some(done) { originals.get(done) == each and not _rest.has(done) }
+    }
+
+    invariant every done: Text {
+      if originals.get(done) is some(each) and not _rest.has(done) {
+        names.has(each) and (names.get(each) == done or repeated.has(each))
+      }
+    }
+
+    invariant every each in repeated { only_name(originals, each) is none }
+
     if names.put(original, name) is not none { repeated.push(original) }
   }
 
-  for original in repeated { names.swap_remove(original) }
+  prove every original: Text {
+    repeated.has(original) or names.get(original) == only_name(originals, original)
+  } by {
+    prove if names.get(original) is some(name) and not repeated.has(original) {
+      is_only_name(originals, original, name)
+    }
+
+    prove if only_name(originals, original) is some(name) { names.get(original) == name }
+  }
+
+  for at, original in repeated {
+    invariant every each: Text {
+      repeated[at..].has(each) or names.get(each) == only_name(originals, each)
+    }
+
+    names.swap_remove(original)
+  }
+
   names
+}
+
+// The name that an earlier table gives for an original, in the scope that matches this one.
+pub spec fn former_name(scopes: [Scope], earlier: [Declared], at: Int, original: Text) -> Text? {
+  opaque
+  was = try range_list(0, earlier.size).find_where(each => is_match(scopes, earlier, at, each))
+  only_name(earlier[was].originals, original)
+}
+
+// The name that's given for an original, unless there are none or several.
+pub spec fn only_name(originals: Map<Text, Text>, original: Text) -> Text? {
+  opaque
+
+  claim every name: Text { (result == name) == is_only_name(originals, original, name) }
+
+  names = originals.keys()
+  names[try names.find_where(name => is_only_name(originals, original, name))]
+}
+
+pub spec fn is_only_name(originals: Map<Text, Text>, original: Text, name: Text) -> Bool {
+  originals.get(name) == original and every other: Text {
+    if originals.get(other) == original { other == name }
+  }
+}
+
+// Their parents match, or both are outermost, and they have the same label, and as many siblings
+// with that label come before each.
+pub spec fn is_match(scopes: [Scope], earlier: [Declared], at: Int, was: Int) -> Bool {
+  decreases max(at, 0)
+
+  if not (0 <= at < scopes.size and 0 <= was < earlier.size) { return false }
+  scopes[at].label == earlier[was].label
+    and turn_of(scopes, at) == earlier_turn_of(earlier, was)
+    and if scopes[at].parent is some(parent) {
+      parent < at
+        and earlier[was].parent is some(before)
+        and is_match(scopes, earlier, parent, before)
+    } else {
+      earlier[was].parent is none
+    }
+}
+
+pub spec fn turn_of(scopes: [Scope], at: Int) -> Int {
+  require 0 <= at < scopes.size
+
+  scopes[..at].count(each => each.parent == scopes[at].parent and each.label == scopes[at].label)
+}
+
+pub spec fn earlier_turn_of(earlier: [Declared], was: Int) -> Int {
+  require 0 <= was < earlier.size
+
+  earlier[..was].count(
+    each => each.parent == earlier[was].parent and each.label == earlier[was].label
+  )
+}
+
+pub spec fn are_former_names(
+  names: [Map<Text, Text>],
+  scopes: [Scope],
+  earlier: [Declared],
+) -> Bool {
+  names.size == scopes.size and every at in 0..scopes.size {
+    every original: Text {
+      names[at].get(original) == former_name(scopes, earlier, at, original)
+    }
+  }
 }
