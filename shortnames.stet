@@ -20,7 +20,7 @@ import ./naming { choose_names, is_unambiguous }
 import ./needs { find_needs }
 import ./rest { join_names, set_aside }
 import ./scope as tree
-import ./staying { claim_names }
+import ./staying { claim_names, former_names_by_id }
 
 pub type Alphabet = spelling.Alphabet
 pub type Change = history.Change
@@ -171,7 +171,7 @@ pub fn shorten(
   extents = find_extents(layouts, needs)
   former_names = earlier.map(table => find_former_names(scopes, table))
   chosen = if former_names is some(former) {
-    staying = claim_names(layouts, extents, former, alphabet, reserved)
+    staying = claim_names(former_names_by_id(layouts, former), layouts, extents, alphabet, reserved)
     rest = set_aside(staying, layouts, extents)
     join_names(staying, choose_names(rest.layouts, rest.extents, alphabet, reserved))
   } else {

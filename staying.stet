@@ -1,49 +1,201 @@
 // Decides which variables keep the names that they had in an earlier release.
 
 import ./alphabet { Alphabet }
-import ./layout { Extent, Layout }
+import ./layout { Extent, Layout, are_extents_of, are_numbered, id_count }
 
-// Returns each variable's former name if that stays, by its id. They claim their names in turn.
-pub fn claim_names(
-  layouts: [Layout],
-  extents: [Extent],
-  former_names: [Map<Text, Text>],
-  alphabet: Alphabet,
-  reserved: [Text],
-) -> List<Text?> {
-  // Equally busy variables stay in order of id, which is the order of their scopes.
-  var order: List<Size> = List.filled_by(extents.size, id => id)
-  order.sort_by_int(id => -extents[id].count)
+// Returns each variable's former name, if it has one, by its id.
+pub fn former_names_by_id(layouts: [Layout], former_names: [Map<Text, Text>]) -> List<Text?> {
+  proved require are_numbered(layouts) and former_names.size == layouts.size
+  proved require every layout in layouts { layout.is_sound() }
+  claim result.size == id_count(layouts)
+  claim every at, layout in layouts { lists_names(result, layout, former_names[at]) }
 
-  words = Set.of(reserved)
-  var staying = former_names_by_id(layouts, former_names, extents.size)
-  var taken = layouts.map(layout => layout.kept)
-  for id in order {
-    name = staying[id] else continue
-    scopes = extents[id].scopes
-    if alphabet.has_name(name)
-        and not words.has(name)
-        and scopes.all(at => not taken[at].has(name)) {
-      for at in scopes { taken[at].add(name) }
-    } else {
-      staying[id] = none
-    }
-  }
-
-  staying
-}
-
-fn former_names_by_id(
-  layouts: [Layout],
-  former_names: [Map<Text, Text>],
-  variable_count: Size,
-) -> List<Text?> {
-  var names = List<Text?>.filled(variable_count, none)
+  var names = List<Text?>()
   for at, layout in layouts {
+    invariant names.size == id_count(layouts[..at])
+    invariant every i in 0..at { lists_names(names, layouts[i], former_names[i]) }
+
+    names.grow_to(layout.end_id, none)
     for original, id in layout.ids {
+      invariant names.size == layout.end_id
+      invariant every i in 0..at { lists_names(names, layouts[i], former_names[i]) }
+      invariant every other: Text {
+        if layout.ids.get(other) is some(done)
+            and done >= layout.first_id
+            and not _rest.has(other) {
+          names[done] == former_names[at].get(other)
+        }
+      }
+
       if id >= layout.first_id { names[id] = former_names[at].get(original) }
     }
   }
 
   names
+}
+
+// Lets the variables claim their former names in turn. Returns those that stay, by id.
+pub fn claim_names(
+  former: [Text?],
+  layouts: [Layout],
+  extents: [Extent],
+  alphabet: Alphabet,
+  reserved: [Text],
+) -> List<Text?> {
+  proved require former.size == extents.size and are_extents_of(extents, layouts)
+  claim result.size == former.size and can_all_stay(result, layouts, extents)
+  claim every id in 0..former.size {
+    is_decided(result, former, layouts, extents, alphabet, reserved, id)
+  }
+
+  // Equally busy variables stay in order of id, which is the order of their scopes.
+  var order: List<Size> = List.filled_by(extents.size, id => id)
+  order.sort_by_int(id => -extents[id].count)
+  prove every id in 0..extents.size { order.has(id) }
+  prove every j in 0..order.size {
+    every i in 0..j { goes_before(extents, order[i], order[j]) }
+  }
+
+  words = Set.of(reserved)
+  var staying = List<Text?>.filled(former.size, none), taken = layouts.map(layout => layout.kept)
+  for turn, id in order {
+    invariant staying.size == former.size and can_all_stay(staying, layouts, extents)
+    invariant are_taken(taken, staying, layouts, extents)
+    invariant every i in turn..order.size { staying[order[i]] is none }
+    invariant every i in 0..turn {
+      is_decided(staying, former, layouts, extents, alphabet, reserved, order[i])
+    }
+
+    prove every other, stayed in staying { stayed is none or goes_before(extents, other, id) }
+    name = former[id] else continue
+    if not alphabet.has_name(name) or words.has(name) { continue }
+    if take_if_free(edit taken, extents[id].scopes, name) { staying[id] = name }
+  }
+
+  staying
+}
+
+// Takes a name in all of these scopes, unless one of them has it already.
+fn take_if_free(edit taken: [Set<Text>], scopes: [Size], name: Str) -> Bool {
+  proved require every scope in scopes { scope < taken.size }
+  claim result == every scope in scopes { not (old taken)[scope].has(name) }
+  claim has_added(taken, old taken, if result { scopes } else { [] }, name)
+
+  if scopes.any(scope => taken[scope].has(name)) { return false }
+  for at, scope in scopes {
+    invariant has_added(taken, old taken, scopes[..at], name)
+
+    taken[scope].add(name)
+  }
+
+  true
+}
+
+// Each of a scope's own variables has its former name under its id.
+pub spec fn lists_names(names: [Text?], layout: Layout, former_names: Map<Text, Text>) -> Bool {
+  every original: Text {
+    if layout.ids.get(original) is some(id) and id >= layout.first_id {
+      id < names.size and names[id] == former_names.get(original)
+    }
+  }
+}
+
+// No name that stays is kept, or stays for another variable, in a scope that needs its own.
+pub spec fn can_all_stay(staying: [Text?], layouts: [Layout], extents: [Extent]) -> Bool {
+  staying.size == extents.size and every id, stayed in staying {
+    if stayed is some(name) {
+      every scope in extents[id].scopes {
+        scope < layouts.size
+          and not layouts[scope].kept.has(name)
+          and every other in 0..staying.size {
+            if stays_in(staying, extents, other, scope, name) { other == id }
+          }
+      }
+    }
+  }
+}
+
+// A variable has kept a former name that's allowed, or else has a reason not to.
+pub spec fn is_decided(
+  staying: [Text?],
+  former: [Text?],
+  layouts: [Layout],
+  extents: [Extent],
+  alphabet: Alphabet,
+  reserved: [Text],
+  id: Int,
+) -> Bool {
+  require 0 <= id < staying.size, former.size == staying.size, extents.size == staying.size
+
+  if former[id] is some(name) and alphabet.can_spell(name) and not reserved.has(name) {
+    staying[id] == name
+      or (staying[id] is none and is_forestalled(staying, layouts, extents, id, name))
+  } else {
+    staying[id] is none
+  }
+}
+
+// Some scope that needs a variable keeps this name, or needs one that claimed it first.
+pub spec fn is_forestalled(
+  staying: [Text?],
+  layouts: [Layout],
+  extents: [Extent],
+  id: Int,
+  name: Text,
+) -> Bool {
+  require 0 <= id < extents.size, staying.size == extents.size
+
+  any scope in extents[id].scopes {
+    scope < layouts.size
+      and (layouts[scope].kept.has(name) or any other in 0..staying.size {
+        stays_in(staying, extents, other, scope, name) and goes_before(extents, other, id)
+      })
+  }
+}
+
+pub spec fn stays_in(
+  staying: [Text?],
+  extents: [Extent],
+  id: Int,
+  scope: Size,
+  name: Text,
+) -> Bool {
+  require 0 <= id < staying.size, staying.size == extents.size
+
+  staying[id] == name and extents[id].scopes.has(scope)
+}
+
+pub spec fn goes_before(extents: [Extent], one: Int, other: Int) -> Bool {
+  require 0 <= one < extents.size, 0 <= other < extents.size
+
+  extents[one].count > extents[other].count
+    or (extents[one].count == extents[other].count and one < other)
+}
+
+// Each scope has taken just the names that it keeps, and those that stay there.
+spec fn are_taken(
+  taken: [Set<Text>],
+  staying: [Text?],
+  layouts: [Layout],
+  extents: [Extent],
+) -> Bool {
+  taken.size == layouts.size and staying.size == extents.size and every scope: Size {
+    every name: Text {
+      if scope < taken.size {
+        taken[scope].has(name)
+          == (layouts[scope].kept.has(name)
+            or any id in 0..staying.size { stays_in(staying, extents, id, scope, name) })
+      }
+    }
+  }
+}
+
+spec fn has_added(taken: [Set<Text>], before: [Set<Text>], scopes: [Size], added: Text) -> Bool {
+  taken.size == before.size and every scope: Size {
+    every name: Text {
+      if scope < taken.size {
+        taken[scope].has(name) == (before[scope].has(name) or (name == added and scopes.has(scope)))
+      }
+    }
+  }
 }

@@ -9,7 +9,8 @@ fn claimed(scopes: [Scope], former: Str = "a", reserved: [Text] = []) -> List<Te
   var former_names = List.filled(scopes.size, Map<Text, Text>())
   former_names[0]["rate"] = former
   former_names[1]["item"] = former
-  claim_names(layouts, find_extents(layouts, needs), former_names, Alphabet("ab"), reserved)
+  by_id = former_names_by_id(layouts, former_names)
+  claim_names(by_id, layouts, find_extents(layouts, needs), Alphabet("ab"), reserved)
 }
 
 fn nested(inner_uses: [Text]) -> List<Scope> {
