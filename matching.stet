@@ -208,3 +208,16 @@ pub spec fn are_former_names(
     }
   }
 }
+
+pub proof fn former_names_differ(
+  scopes: [Scope],
+  earlier: [Declared],
+  at: Int,
+  one: Text,
+  other: Text,
+) {
+  claim if former_name(scopes, earlier, at, one) is some(name)
+      and former_name(scopes, earlier, at, other) == name {
+    one == other
+  }
+}

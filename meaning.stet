@@ -1,10 +1,11 @@
 // Says what a name refers to before and after renaming, and proves that a renaming which is
 // consistent scope by scope keeps every meaning. None of this is compiled.
 
+import ./alphabet { Alphabet }
+import ./layout { Extent, Layout, are_extents_of, are_nested, are_numbered, is_laid_out }
 import ./name_table { Declared, original_in }
 import ./naming { is_unambiguous }
-import ./scope { Scope, is_around_dynamic, is_within }
-import ./layout { Layout, is_laid_out }
+import ./scope { Scope, is_around_dynamic, is_within, times_written }
 
 pub spec data Variable { scope: Int, name: Text }
 
@@ -50,7 +51,7 @@ pub spec fn is_renamable(scopes: [Scope], at: Int, name: Text) -> Bool {
     and not is_around_dynamic(scopes, variable.scope)
 }
 
-proof fn ids_are_renamable(scopes: [Scope], layouts: [Layout], at: Int, name: Text) {
+pub proof fn ids_are_renamable(scopes: [Scope], layouts: [Layout], at: Int, name: Text) {
   require 0 <= at < scopes.size and layouts.size == scopes.size
   require every i in 0..scopes.size { is_laid_out(scopes, layouts, i) }
   claim if layouts[at].has(name) { layouts[at].ids.has(name) == is_renamable(scopes, at, name) }
@@ -59,6 +60,67 @@ proof fn ids_are_renamable(scopes: [Scope], layouts: [Layout], at: Int, name: Te
   if scopes[at].parent is some(parent) and parent < at {
     ids_are_renamable(scopes, layouts, parent, name)
   }
+}
+
+// Wherever an id turns up, it's the same variable.
+pub proof fn id_is_one_variable(
+  scopes: [Scope],
+  layouts: [Layout],
+  variable: Variable,
+  at: Int,
+  name: Text,
+) {
+  require share_ids(layouts, scopes), 0 <= at < scopes.size, 0 <= variable.scope < scopes.size
+  require scopes[variable.scope].declares.has(variable.name), layouts[at].ids.has(name)
+  require layouts[at].ids.get(name) == layouts[variable.scope].ids.get(variable.name)
+  claim name == variable.name and meaning(scopes, at, name) == variable
+  decreases at
+
+  if not scopes[at].declares.has(name) and scopes[at].parent is some(parent) {
+    id_is_one_variable(scopes, layouts, variable, parent, name)
+  }
+}
+
+// Each of a scope's variables has a different id, which is its own if it declares the variable, and
+// is otherwise its parent's.
+pub spec fn share_ids(layouts: [Layout], scopes: [Scope]) -> Bool {
+  layouts.size == scopes.size and are_numbered(layouts) and every at, layout in layouts {
+    every name: Text {
+      if layout.ids.get(name) is some(id) {
+        (every other: Text {
+          if layout.ids.get(other) == id { other == name }
+        })
+          and (id >= layout.first_id) == scopes[at].declares.has(name)
+          and (id >= layout.first_id
+            or (scopes[at].parent is some(parent)
+              and parent < at
+              and layouts[parent].ids.get(name) == id))
+      }
+    }
+  }
+}
+
+// Each variable's extent has the number of times that it's written.
+pub spec fn are_counted(extents: [Extent], layouts: [Layout], scopes: [Scope]) -> Bool {
+  layouts.size == scopes.size and every at, scope in scopes {
+    every name in scope.declares {
+      if layouts[at].ids.get(name) is some(id) {
+        id < extents.size and extents[id].count == times_written(scopes, at, name)
+      }
+    }
+  }
+}
+
+// All that's known of a tree's layouts and extents, before any name is chosen.
+pub spec fn are_variables_of(layouts: [Layout], extents: [Extent], scopes: [Scope]) -> Bool {
+  share_ids(layouts, scopes)
+    and are_nested(layouts)
+    and are_extents_of(extents, layouts)
+    and are_counted(extents, layouts, scopes)
+    and every at, layout in layouts {
+      is_laid_out(scopes, layouts, at)
+        and every name: Text { layout.has(name) == (times_written(scopes, at, name) > 0) }
+    }
 }
 
 spec fn is_one_to_one(new_names: Map<Text, Text>) -> Bool {
@@ -165,31 +227,73 @@ pub spec fn spells(new_names: Map<Text, Text>, layout: Layout, chosen: [Text]) -
   }
 }
 
-// Joins what each stage claims into the facts that `shorten` needs.
-pub proof fn renaming_is_safe(
-  scopes: [Scope],
+pub spec fn is_spelled_out(
+  new_names: [Map<Text, Text>],
   layouts: [Layout],
   chosen: [Text],
+) -> Bool {
+  new_names.size == layouts.size
+    and every at, layout in layouts { spells(new_names[at], layout, chosen) }
+}
+
+// Each scope has consistent new names for just those that it needs. They're allowed names for the
+// variables that may be renamed, and the rest are left alone.
+pub spec fn is_faithful(
   new_names: [Map<Text, Text>],
-  entries: [Declared],
-) {
-  require layouts.size == scopes.size, new_names.size == scopes.size, entries.size == scopes.size
-  require every at in 0..scopes.size {
-    is_laid_out(scopes, layouts, at)
-      and is_unambiguous(chosen, layouts[at])
-      and spells(new_names[at], layouts[at], chosen)
-      and inverts(entries[at], scopes[at], new_names[at])
+  scopes: [Scope],
+  alphabet: Alphabet,
+  reserved: [Text],
+) -> Bool {
+  new_names.size == scopes.size and every at, scope in scopes {
+    is_consistent(scopes, new_names, at)
+      and (every name in scope.uses { new_names[at].has(name) })
+      and every name: Text {
+        new_names[at].has(name) == (times_written(scopes, at, name) > 0)
+          and if new_names[at].get(name) is some(written) {
+            if is_renamable(scopes, at, name) {
+              alphabet.can_spell(written) and not reserved.has(written)
+            } else {
+              written == name
+            }
+          }
+      }
   }
+}
 
-  claim every at in 0..scopes.size { is_consistent(scopes, new_names, at) }
+pub proof fn renaming_is_faithful(
+  scopes: [Scope],
+  layouts: [Layout],
+  extents: [Extent],
+  chosen: [Text],
+  new_names: [Map<Text, Text>],
+  alphabet: Alphabet,
+  reserved: [Text],
+) {
+  require are_variables_of(layouts, extents, scopes), is_spelled_out(new_names, layouts, chosen)
+  require every layout in layouts { is_unambiguous(chosen, layout) }
+  require every name in chosen { alphabet.can_spell(name) and not reserved.has(name) }
+  claim is_faithful(new_names, scopes, alphabet, reserved)
 
-  claim every at in 0..scopes.size {
+  prove every at in 0..scopes.size { is_consistent(scopes, new_names, at) }
+  prove every at in 0..scopes.size {
     every name: Text {
       if layouts[at].has(name) { layouts[at].ids.has(name) == is_renamable(scopes, at, name) }
     }
   } by {
     ids_are_renamable(scopes, layouts, at, name)
   }
+}
+
+// Joins what each stage claims into the facts that `shorten` needs.
+pub proof fn renaming_is_safe(
+  scopes: [Scope],
+  new_names: [Map<Text, Text>],
+  entries: [Declared],
+  alphabet: Alphabet,
+  reserved: [Text],
+) {
+  require is_faithful(new_names, scopes, alphabet, reserved), entries.size == scopes.size
+  require every at in 0..scopes.size { inverts(entries[at], scopes[at], new_names[at]) }
 
   claim every at in 0..scopes.size {
     every name: Text {

@@ -7,20 +7,14 @@ must only panic explicitly
 must terminate
 
 import ./alphabet as spelling
-import ./brevity {
-  are_brand_new, crowding, is_in_the_way, is_in_use_beside, renaming_is_frugal, renaming_is_ranked,
-  renaming_is_shortest, total_use,
-}
-import ./changes as history { list_changes }
-import ./layout { Layout, find_extents, lay_out }
-import ./matching { find_former_names }
-import ./meaning { inverts, is_renamable, meaning, meaning_after, renaming_is_safe, spells }
+import ./brevity { are_brand_new, crowding, is_fresh, is_in_the_way, is_in_use_beside, total_use }
+import ./changes as history { are_changes }
+import ./matching { former_name }
+import ./meaning { inverts, is_renamable, meaning, meaning_after, renaming_is_safe }
 import ./name_table { Declared, make_table }
-import ./naming { choose_names, is_unambiguous }
-import ./needs { find_needs }
-import ./rest { join_names, set_aside }
+import ./renaming { rename_afresh, rename_again }
 import ./scope as tree
-import ./staying { claim_names, former_names_by_id }
+import ./stability { is_taken_first }
 
 pub type Alphabet = spelling.Alphabet
 pub type Change = history.Change
@@ -45,6 +39,8 @@ pub fn shorten(
   reserved: [Text],
   earlier: read NameTable? = none,
 ) -> Renaming fails ScopeError uses nothing {
+  spec entries = entries_of(earlier)
+
   claim succeeds == tree.is_tree(scopes)
 
   // Every declaration and use has a new name, which refers to the variable that the old one did.
@@ -114,13 +110,36 @@ pub fn shorten(
     }
   }
 
-  // No renamed variable could take a shorter name, since each allowed one already stands for
-  // something else in a scope that needs the variable.
+  // A variable that may be renamed keeps a former name that's allowed, unless some scope needs it
+  // beside something else of that name, which is left alone or claimed the name first.
+  claim if succeeds {
+    every at, scope in scopes {
+      every name in scope.declares {
+        if is_renamable(scopes, at, name)
+            and former_name(scopes, entries, at, name) is some(former)
+            and alphabet.can_spell(former)
+            and not reserved.has(former) {
+          result.new_name(at, name) == former
+            or is_taken_first(scopes, entries, result.new_names, at, name, former)
+        }
+      }
+    }
+  }
+
+  // The list of changes is exact.
+  claim if succeeds {
+    are_changes(result.changes, scopes, entries, result.new_names)
+  }
+
+  // The next three are about fresh names, and treat a former name that stayed as a kept one.
+  //
+  // No variable with a fresh name could take a shorter one, since each that's allowed already
+  // stands for something else in a scope that needs the variable.
   claim if succeeds {
     every at, scope in scopes {
       every name in scope.declares {
         every shorter: Text {
-          if is_renamable(scopes, at, name)
+          if is_fresh(scopes, entries, result.new_names, at, name)
               and result.new_name(at, name) is some(written)
               and alphabet.has_shorter(shorter, written, reserved) {
             is_in_use_beside(scopes, result.new_names, at, name, shorter)
@@ -136,10 +155,10 @@ pub fn shorten(
     every long: Text {
       every short: Text {
         if alphabet.has_shorter(short, long, reserved)
-            and total_use(scopes, result.new_names, short)
-              < total_use(scopes, result.new_names, long) {
-          is_in_the_way(scopes, result.new_names, short, long)
-            or is_in_the_way(scopes, result.new_names, long, short)
+            and total_use(scopes, entries, result.new_names, short)
+              < total_use(scopes, entries, result.new_names, long) {
+          is_in_the_way(scopes, entries, result.new_names, short, long)
+            or is_in_the_way(scopes, entries, result.new_names, long, short)
         }
       }
     }
@@ -149,8 +168,10 @@ pub fn shorten(
   // crowded scope needs.
   claim if succeeds {
     every some_names: List<Text> {
-      if some_names.size > 0 and are_brand_new(scopes, result.new_names, some_names) {
-        any at in 0..scopes.size { some_names.size <= crowding(scopes, result.new_names, at) }
+      if some_names.size > 0 and are_brand_new(scopes, entries, result.new_names, some_names) {
+        any at in 0..scopes.size {
+          some_names.size <= crowding(scopes, entries, result.new_names, at)
+        }
       }
     }
   }
@@ -165,42 +186,28 @@ pub fn shorten(
     }
   }
 
+  // The table has each scope's parent, label and variables, and nothing else.
+  claim if succeeds {
+    result.originals.declared().size == scopes.size and every at, scope in scopes {
+      inverts(result.originals.declared()[at], scope, result.new_names[at])
+    }
+  }
+
   tree.check_tree(scopes)
-  needs = find_needs(scopes)
-  layouts = lay_out(scopes, needs)
-  extents = find_extents(layouts, needs)
-  former_names = earlier.map(table => find_former_names(scopes, table))
-  chosen = if former_names is some(former) {
-    staying = claim_names(former_names_by_id(layouts, former), layouts, extents, alphabet, reserved)
-    rest = set_aside(staying, layouts, extents)
-    join_names(staying, choose_names(rest.layouts, rest.extents, alphabet, reserved))
+  (new_names, changes) = if earlier is some(table) {
+    rename_again(scopes, table, alphabet, reserved)
   } else {
-    choose_names(layouts, extents, alphabet, reserved)
+    (rename_afresh(scopes, alphabet, reserved), List<Change>())
   }
 
-  new_names = layouts.map(layout => new_names_in(layout, chosen))
   declared = List.filled_by(scopes.size, at => declared_in(scopes[at], new_names[at]))
-  changes = if former_names is some(former) {
-    list_changes(scopes, former, new_names)
-  } else {
-    List<Change>()
-  }
-
-  proof renaming_is_safe(scopes, layouts, chosen, new_names, declared)
-  proof renaming_is_shortest(scopes, layouts, chosen, new_names, alphabet, reserved)
-  proof renaming_is_ranked(scopes, layouts, extents, chosen, new_names, alphabet, reserved)
-  proof renaming_is_frugal(scopes, layouts, chosen, new_names)
+  proof renaming_is_safe(scopes, new_names, declared, alphabet, reserved)
   Renaming { new_names, originals: make_table(declared), changes }
 }
 
-fn new_names_in(layout: Layout, chosen: [Text]) -> Map<Text, Text> {
-  proved require is_unambiguous(chosen, layout)
-  claim spells(result, layout, chosen)
-
-  var new_names = Map<Text, Text>()
-  for name in layout.kept { new_names[name] = name }
-  for name, id in layout.ids { new_names[name] = chosen[id] }
-  new_names
+// No table is like one with no scopes.
+spec fn entries_of(earlier: read NameTable?) -> [Declared] {
+  if earlier is some(table) { table.declared() } else { [] }
 }
 
 fn declared_in(scope: Scope, new_names: Map<Text, Text>) -> Declared {
