@@ -10,11 +10,12 @@ import ./alphabet as spelling
 import ./brevity { are_brand_new, crowding, is_fresh, is_in_the_way, is_in_use_beside, total_use }
 import ./changes as history { are_changes }
 import ./matching { former_name }
-import ./meaning { inverts, is_renamable, meaning, meaning_after, renaming_is_safe }
+import ./meaning { inverts, is_faithful, is_renamable, meaning, meaning_after, renaming_is_safe }
 import ./name_table { Declared, make_table }
 import ./renaming { rename_afresh, rename_again }
 import ./scope as tree
-import ./stability { is_taken_first }
+import ./stability { is_stable, is_taken_first }
+import ./unchanged { own_table_changes_nothing }
 
 pub type Alphabet = spelling.Alphabet
 pub type Change = history.Change
@@ -193,6 +194,12 @@ pub fn shorten(
     }
   }
 
+  // This sums up some of the above, for the proof about two releases.
+  claim if succeeds {
+    is_faithful(result.new_names, scopes, alphabet, reserved)
+      and (earlier is none or is_stable(result.new_names, scopes, entries, alphabet, reserved))
+  }
+
   tree.check_tree(scopes)
   (new_names, changes) = if earlier is some(table) {
     rename_again(scopes, table, alphabet, reserved)
@@ -203,6 +210,36 @@ pub fn shorten(
   declared = List.filled_by(scopes.size, at => declared_in(scopes[at], new_names[at]))
   proof renaming_is_safe(scopes, new_names, declared, alphabet, reserved)
   Renaming { new_names, originals: make_table(declared), changes }
+}
+
+// An unchanged script, with the same alphabet and reserved words, gets exactly the same names.
+pub proof fn unchanged_script_keeps_its_names(
+  scopes: [Scope],
+  alphabet: Alphabet,
+  reserved: [Text],
+  earlier: read NameTable?,
+) {
+  claim if shorten(scopes, alphabet, reserved, earlier) returns first {
+    if shorten(scopes, alphabet, reserved, first.originals) returns second {
+      second.changes.is_empty() and every at: Size {
+        every name: Text { second.new_name(at, name) == first.new_name(at, name) }
+      }
+    }
+  }
+
+  if shorten(scopes, alphabet, reserved, earlier) returns first {
+    if shorten(scopes, alphabet, reserved, first.originals) returns second {
+      own_table_changes_nothing(
+        scopes,
+        first.originals.declared(),
+        first.new_names,
+        second.new_names,
+        alphabet,
+        reserved,
+      )
+      prove if second.changes.first() is some(change) { change.new_name == change.former_name }
+    }
+  }
 }
 
 // No table is like one with no scopes.

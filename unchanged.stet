@@ -1,0 +1,197 @@
+// Proves that a script which is given its own table keeps all of its names. None of this is
+// compiled.
+
+import ./alphabet { Alphabet }
+import ./matching { earlier_turn_of, former_name, is_match, is_only_name, only_name, turn_of }
+import ./meaning { inverts, is_faithful, is_renamable, meaning }
+import ./name_table { Declared }
+import ./scope { Scope, is_tree }
+import ./stability { has_stayed, is_stable, is_taken_first }
+
+// The entries were made from these scopes and names.
+pub spec fn is_table_of(entries: [Declared], scopes: [Scope], names: [Map<Text, Text>]) -> Bool {
+  entries.size == scopes.size
+    and names.size == scopes.size
+    and every at, scope in scopes { inverts(entries[at], scope, names[at]) }
+}
+
+spec fn has_same_shape(entries: [Declared], scopes: [Scope]) -> Bool {
+  entries.size == scopes.size and every at, scope in scopes {
+    entries[at].parent == scope.parent and entries[at].label == scope.label
+  }
+}
+
+spec fn siblings_before(scopes: [Scope], parent: Size?, label: Text, end: Int) -> Int {
+  require 0 <= end <= scopes.size
+
+  scopes[..end].count(each => each.parent == parent and each.label == label)
+}
+
+proof fn siblings_agree(
+  scopes: [Scope],
+  entries: [Declared],
+  parent: Size?,
+  label: Text,
+  end: Int,
+) {
+  require has_same_shape(entries, scopes), 0 <= end <= scopes.size
+  claim siblings_before(scopes, parent, label, end)
+    == entries[..end].count(each => each.parent == parent and each.label == label)
+  decreases end
+
+  if end > 0 { siblings_agree(scopes, entries, parent, label, end - 1) }
+}
+
+proof fn siblings_add_up(scopes: [Scope], at: Int, end: Int) {
+  require 0 <= at < end <= scopes.size
+  claim turn_of(scopes, at) < siblings_before(scopes, scopes[at].parent, scopes[at].label, end)
+  decreases end
+
+  if at < end - 1 { siblings_add_up(scopes, at, end - 1) }
+}
+
+proof fn scope_matches_itself(scopes: [Scope], entries: [Declared], at: Int, was: Int) {
+  require is_tree(scopes),
+    has_same_shape(entries, scopes),
+    0 <= at < scopes.size,
+    0 <= was < scopes.size
+  claim is_match(scopes, entries, at, was) == (at == was)
+  decreases at
+
+  siblings_agree(scopes, entries, scopes[was].parent, scopes[was].label, was)
+  prove earlier_turn_of(entries, was) == turn_of(scopes, was)
+  if at != was { siblings_add_up(scopes, min(at, was), max(at, was)) }
+  if scopes[at].parent is some(parent) and entries[was].parent is some(before) {
+    scope_matches_itself(scopes, entries, parent, before)
+  }
+}
+
+proof fn former_name_is_own(
+  scopes: [Scope],
+  entries: [Declared],
+  names: [Map<Text, Text>],
+  alphabet: Alphabet,
+  reserved: [Text],
+  at: Int,
+  name: Text,
+) {
+  require is_tree(scopes),
+    is_table_of(entries, scopes, names),
+    is_faithful(names, scopes, alphabet, reserved)
+  require 0 <= at < scopes.size, scopes[at].declares.has(name)
+  claim former_name(scopes, entries, at, name) == names[at].get(name)
+
+  prove every was in 0..scopes.size { is_match(scopes, entries, at, was) == (at == was) } by {
+    scope_matches_itself(scopes, entries, at, was)
+  }
+
+  spec positions = range_list(0, entries.size)
+  prove is_match(scopes, entries, at, positions[at])
+  prove positions.find_where(each => is_match(scopes, entries, at, each)) == at
+  prove is_only_name(entries[at].originals, name, names[at][name])
+  prove only_name(entries[at].originals, name) == names[at][name]
+}
+
+// A variable is written everywhere as it is in the scope that declares it.
+proof fn name_is_from_home(
+  scopes: [Scope],
+  names: [Map<Text, Text>],
+  alphabet: Alphabet,
+  reserved: [Text],
+  at: Int,
+  name: Text,
+) {
+  require is_faithful(names, scopes, alphabet, reserved), 0 <= at < scopes.size
+  claim if names[at].has(name) and meaning(scopes, at, name) is some(variable) {
+    0 <= variable.scope < scopes.size
+      and scopes[variable.scope].declares.has(name)
+      and is_renamable(scopes, variable.scope, name) == is_renamable(scopes, at, name)
+      and names[variable.scope].get(name) == names[at].get(name)
+  }
+
+  decreases at
+
+  if scopes[at].parent is some(parent) and parent < at {
+    name_is_from_home(scopes, names, alphabet, reserved, parent, name)
+  }
+}
+
+// Whatever could stop a variable from claiming its name would have clashed with it the first time.
+pub proof fn own_table_changes_nothing(
+  scopes: [Scope],
+  entries: [Declared],
+  first: [Map<Text, Text>],
+  second: [Map<Text, Text>],
+  alphabet: Alphabet,
+  reserved: [Text],
+) {
+  require is_tree(scopes), is_table_of(entries, scopes, first)
+  require is_faithful(first, scopes, alphabet, reserved),
+    is_faithful(second, scopes, alphabet, reserved)
+  require is_stable(second, scopes, entries, alphabet, reserved)
+  claim every at, scope in scopes {
+    every name: Text {
+      if scope.declares.has(name) {
+        former_name(scopes, entries, at, name) == first[at].get(name)
+      }
+    }
+  } by {
+    former_name_is_own(scopes, entries, first, alphabet, reserved, at, name)
+  }
+
+  claim every at in 0..scopes.size {
+    every name: Text { second[at].get(name) == first[at].get(name) }
+  } by {
+    name_is_from_home(scopes, first, alphabet, reserved, at, name)
+    name_is_from_home(scopes, second, alphabet, reserved, at, name)
+    if meaning(scopes, at, name) is some(variable) and first[at].has(name) {
+      variable_keeps_its_name(
+        scopes, entries, first, second, alphabet, reserved, variable.scope, name,
+      )
+    }
+  }
+}
+
+proof fn variable_keeps_its_name(
+  scopes: [Scope],
+  entries: [Declared],
+  first: [Map<Text, Text>],
+  second: [Map<Text, Text>],
+  alphabet: Alphabet,
+  reserved: [Text],
+  home: Int,
+  name: Text,
+) {
+  require is_tree(scopes), is_table_of(entries, scopes, first)
+  require is_faithful(first, scopes, alphabet, reserved),
+    is_faithful(second, scopes, alphabet, reserved)
+  require is_stable(second, scopes, entries, alphabet, reserved)
+  require 0 <= home < scopes.size, scopes[home].declares.has(name)
+  claim second[home].get(name) == first[home].get(name)
+
+  former_name_is_own(scopes, entries, first, alphabet, reserved, home, name)
+  prove every at in 0..scopes.size {
+    every other: Text {
+      (if second[at].has(other)
+          and (not is_renamable(scopes, at, other)
+            or has_stayed(scopes, entries, second, at, other)) {
+        second[at].get(other) == first[at].get(other)
+      })
+        and if first[at].has(other) and meaning(scopes, at, other) is some(variable) {
+          0 <= variable.scope < scopes.size
+            and first[variable.scope].get(other) == first[at].get(other)
+            and second[variable.scope].get(other) == second[at].get(other)
+        }
+    }
+  } by {
+    name_is_from_home(scopes, first, alphabet, reserved, at, other)
+    name_is_from_home(scopes, second, alphabet, reserved, at, other)
+    if meaning(scopes, at, other) is some(variable) and first[at].has(other) {
+      former_name_is_own(scopes, entries, first, alphabet, reserved, variable.scope, other)
+    }
+  }
+
+  prove if is_taken_first(scopes, entries, second, home, name, first[home][name]) {
+    second[home].get(name) == first[home].get(name)
+  }
+}
