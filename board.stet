@@ -115,8 +115,7 @@ pub fn Board.first_free(edit self, scopes: [Size], from: Size = 0) -> Size {
 
   @searches += 1
   var rank = from
-  for at, scope in scopes {
-    invariant every done in scopes[..at] { @scopes[done].floor <= rank }
+  for scope in scopes {
     invariant rank >= from and are_taken(@scopes, scopes, from, rank)
 
     rank = max(rank, @scopes[scope].floor)
@@ -124,7 +123,6 @@ pub fn Board.first_free(edit self, scopes: [Size], from: Size = 0) -> Size {
 
   var limit = roomy_limit, effort = 0, crowded = @read_small(scopes, limit)
   loop {
-    invariant identical(@scopes, old @scopes)
     invariant every listed in crowded { scopes.has(listed) and @scopes[listed].index is not none }
 
     // No rank that one of the scopes has taken can be missed, and no other is passed over.
@@ -215,9 +213,7 @@ fn merge_pages(all: [Taken], crowded: [Size], number: Size) -> Page {
   claim is_page_of(result, all, crowded, number)
 
   var merged = Page()
-  for at, scope in crowded {
-    invariant is_page_of(merged, all, crowded[..at], number)
-
+  for scope in crowded {
     if all[scope].index is some(index) and index.pages.get(number) is some(page) {
       merged.add_all(page)
     }

@@ -322,12 +322,6 @@ proof fn variable_is_shortest(
   } by {
     id_is_one_variable(scopes, layouts, variable, at, other)
   }
-
-  prove every at, layout in layouts {
-    if layout.kept.has(shorter) or gives(chosen, layout, shorter) {
-      any other: Text { new_names[at].get(other) == shorter }
-    }
-  }
 }
 
 proof fn renaming_is_shortest(

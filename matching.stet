@@ -122,16 +122,6 @@ fn names_by_original(originals: Map<Text, Text>) -> Map<Text, Text> {
     if names.put(original, name) is not none { repeated.push(original) }
   }
 
-  prove every original: Text {
-    repeated.has(original) or names.get(original) == only_name(originals, original)
-  } by {
-    prove if names.get(original) is some(name) and not repeated.has(original) {
-      is_only_name(originals, original, name)
-    }
-
-    prove if only_name(originals, original) is some(name) { names.get(original) == name }
-  }
-
   for at, original in repeated {
     invariant every each: Text {
       repeated[at..].has(each) or names.get(each) == only_name(originals, each)

@@ -275,6 +275,8 @@ pub proof fn renaming_is_faithful(
   claim is_faithful(new_names, scopes, alphabet, reserved)
 
   prove every at in 0..scopes.size { is_consistent(scopes, new_names, at) }
+
+  // A name has an id just if it may be renamed, which follows from the same in the parent.
   prove every at in 0..scopes.size {
     every name: Text {
       if layouts[at].has(name) { layouts[at].ids.has(name) == is_renamable(scopes, at, name) }

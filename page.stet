@@ -11,7 +11,6 @@ pub type Page { words: [u64; word_count] }
 pub fn Page.new() -> Page {
   claim every offset: Offset { not result.has(offset) }
 
-  proof zero_has_no_bits()
   Page { words: [0; word_count] }
 }
 
@@ -38,7 +37,6 @@ pub fn Page.first_free(self, from: Offset) -> Size {
 
   var offset: Size = from
   while offset < page_size {
-    invariant from <= offset <= page_size and every passed in from..offset { @has(passed) }
     decreases page_size - offset
 
     bit = first_clear_bit(@words[offset / 64], offset % 64)

@@ -59,7 +59,6 @@ pub fn rename_again(
     joined_are_unambiguous(rest, staying, layouts, extents, rest_names, chosen, at)
   }
 
-  prove every name in chosen { alphabet.can_spell(name) and not reserved.has(name) }
   new_names = spell_out(layouts, chosen)
   proof renaming_is_faithful(scopes, layouts, extents, chosen, new_names, alphabet, reserved)
   proof renaming_is_stable(

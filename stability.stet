@@ -175,17 +175,6 @@ proof fn lost_name_is_not_chosen(
   require chosen.size == staying.size, staying.size == extents.size, 0 <= id < staying.size
   require every other, name in chosen { staying[other] is none or staying[other] == name }
   claim not is_forestalled(staying, layouts, extents, id, chosen[id])
-
-  prove every scope in extents[id].scopes {
-    scope < layouts.size
-      and layouts[scope].has_id(id)
-      and not layouts[scope].kept.has(chosen[id])
-      and every other in 0..staying.size {
-        if stays_in(staying, extents, other, scope, chosen[id]) {
-          layouts[scope].has_id(other) and other == id
-        }
-      }
-  }
 }
 
 // Of two variables with the same former name, the order of their ids is that of their scopes.
@@ -269,9 +258,6 @@ proof fn loss_has_reason(
     and meaning(scopes, at, name) == variable
   if former[id] is some(written) {
     ids_are_renamable(scopes, layouts, at, written)
-    prove if layouts[at].kept.has(written) {
-      new_names[at].get(written) == written and not is_renamable(scopes, at, written)
-    }
 
     prove every other: Text {
       if layouts[at].ids.get(other) is some(other_id)
@@ -281,12 +267,6 @@ proof fn loss_has_reason(
       }
     } by {
       rival_claims_before(scopes, earlier, layouts, extents, former, at, name, other)
-      prove new_names[at].get(other) == written
-        and has_stayed(scopes, earlier, new_names, at, other)
-    }
-
-    prove every other in 0..staying.size {
-      if stays_in(staying, extents, other, at, written) { layouts[at].has_id(other) }
     }
   }
 }
@@ -332,7 +312,6 @@ pub proof fn renaming_is_stable(
     ids_are_renamable(scopes, layouts, at, name)
   }
 
-  prove marks_stayed(staying, scopes, earlier, layouts, new_names)
   prove every home, layout in layouts {
     every name: Text {
       if scopes[home].declares.has(name)

@@ -12,12 +12,10 @@ pub fn former_names_by_id(layouts: [Layout], former_names: [Map<Text, Text>]) ->
 
   var names = List<Text?>()
   for at, layout in layouts {
-    invariant names.size == id_count(layouts[..at])
     invariant every i in 0..at { lists_names(names, layouts[i], former_names[i]) }
 
     names.grow_to(layout.end_id, none)
     for original, id in layout.ids {
-      invariant names.size == layout.end_id
       invariant every i in 0..at { lists_names(names, layouts[i], former_names[i]) }
       invariant every other: Text {
         if layout.ids.get(other) is some(done)
@@ -82,11 +80,7 @@ fn take_if_free(edit taken: [Set<Text>], scopes: [Size], name: Str) -> Bool {
   claim has_added(taken, old taken, if result { scopes } else { [] }, name)
 
   if scopes.any(scope => taken[scope].has(name)) { return false }
-  for at, scope in scopes {
-    invariant has_added(taken, old taken, scopes[..at], name)
-
-    taken[scope].add(name)
-  }
+  for scope in scopes { taken[scope].add(name) }
 
   true
 }

@@ -27,21 +27,6 @@ spec fn siblings_before(scopes: [Scope], parent: Size?, label: Text, end: Int) -
   scopes[..end].count(each => each.parent == parent and each.label == label)
 }
 
-proof fn siblings_agree(
-  scopes: [Scope],
-  entries: [Declared],
-  parent: Size?,
-  label: Text,
-  end: Int,
-) {
-  require has_same_shape(entries, scopes), 0 <= end <= scopes.size
-  claim siblings_before(scopes, parent, label, end)
-    == entries[..end].count(each => each.parent == parent and each.label == label)
-  decreases end
-
-  if end > 0 { siblings_agree(scopes, entries, parent, label, end - 1) }
-}
-
 proof fn siblings_add_up(scopes: [Scope], at: Int, end: Int) {
   require 0 <= at < end <= scopes.size
   claim turn_of(scopes, at) < siblings_before(scopes, scopes[at].parent, scopes[at].label, end)
@@ -58,8 +43,6 @@ proof fn scope_matches_itself(scopes: [Scope], entries: [Declared], at: Int, was
   claim is_match(scopes, entries, at, was) == (at == was)
   decreases at
 
-  siblings_agree(scopes, entries, scopes[was].parent, scopes[was].label, was)
-  prove earlier_turn_of(entries, was) == turn_of(scopes, was)
   if at != was { siblings_add_up(scopes, min(at, was), max(at, was)) }
   if scopes[at].parent is some(parent) and entries[was].parent is some(before) {
     scope_matches_itself(scopes, entries, parent, before)
@@ -87,9 +70,6 @@ proof fn former_name_is_own(
 
   spec positions = range_list(0, entries.size)
   prove is_match(scopes, entries, at, positions[at])
-  prove positions.find_where(each => is_match(scopes, entries, at, each)) == at
-  prove is_only_name(entries[at].originals, name, names[at][name])
-  prove only_name(entries[at].originals, name) == names[at][name]
 }
 
 // A variable is written everywhere as it is in the scope that declares it.

@@ -45,11 +45,8 @@ proof fn former_name_is_in_match(
     former_name(scopes, earlier, at, original) is none
   }
 
-  prove every was in 0..earlier.size { is_match(scopes, earlier, at, was) == (matches[at] == was) }
-
   if matches[at] is some(was) {
     spec positions = range_list(0, earlier.size)
     prove is_match(scopes, earlier, at, positions[was])
-    prove positions.find_where(each => is_match(scopes, earlier, at, each)) == was
   }
 }

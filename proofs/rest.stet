@@ -38,9 +38,6 @@ proof fn scope_is_renumbered(rest: Layout, layout: Layout, staying: [Text?], new
   claim has_new_ids(rest, layout, staying, new_ids) and rest.is_numbered()
 
   prove has_new_ids(rest, layout, staying, new_ids)
-  prove every new_id in rest.first_id..rest.end_id {
-    is_given(new_ids, staying, new_id) and rest.has_id(new_id)
-  }
 
   ids_are_counted(rest)
 }
@@ -92,7 +89,6 @@ proof fn rest_is_laid_out(rest: Rest, staying: [Text?], layouts: [Layout], exten
     )
   }
 
-  prove rest.extents.size == id_count(rest.layouts)
   prove every at, layout in rest.layouts { is_listed(rest.extents, at, layout) }
   prove every new_id, extent in rest.extents {
     is_given(rest.new_ids, staying, new_id) and every scope in extent.scopes {
@@ -118,6 +114,7 @@ pub proof fn joined_are_unambiguous(
   require is_unambiguous(rest_names, rest.layouts[at])
   claim is_unambiguous(chosen, layouts[at])
 
+  // A name that stayed is kept among the rest, and one that was chosen isn't, so the two differ.
   prove every name: Text {
     if layouts[at].ids.get(name) is some(id) {
       if staying[id] is none {
