@@ -147,6 +147,7 @@ pub fn promote_busier(
 
     long = groups[busy].rank
     skipped = [settled] + shadows_of_keepers(keepers, names[long], first_shadow)
+    spec board = kept
     found = groups[busy].find_exchange(groups, holders, extents, lengths, skipped, edit kept)
     if found is some(short) {
       idle = holders[short]
@@ -160,7 +161,18 @@ pub fn promote_busier(
       groups[idle].cast_shadow(extents, first_shadow, edit kept)
       has_changed = true
     } else if not has_changed {
-      proof group_is_stuck(groups, holders, current, extents, names, old kept, busy)
+      proof group_is_stuck(
+        groups,
+        holders,
+        current,
+        extents,
+        names,
+        skipped,
+        settled,
+        board,
+        old kept,
+        busy,
+      )
     }
 
     kept.add(settled, groups[busy].rank)

@@ -105,9 +105,23 @@ pub spec fn is_rest_of(rest: Layout, layout: Layout, staying: [Text?], new_ids: 
     and (every name: Text {
       rest.ids.get(name) == new_id_of(layout, staying, new_ids, name)
     })
+    and keeps_both(rest, layout, staying)
+}
+
+// It keeps just what the whole layout does, and the names that stay there.
+pub spec fn keeps_both(rest: Layout, layout: Layout, staying: [Text?]) -> Bool {
+  (every name: Text {
+    (if layout.kept.has(name) { rest.kept.has(name) })
+      and if layout.ids.get(name) is some(id)
+          and id < staying.size
+          and staying[id] is some(former) {
+            rest.kept.has(former)
+          }
+  })
     and every written: Text {
-      rest.kept.has(written)
-        == (layout.kept.has(written) or any name: Text { stays_as(layout, staying, name, written) })
+      if rest.kept.has(written) {
+        layout.kept.has(written) or any name: Text { stays_as(layout, staying, name, written) }
+      }
     }
 }
 

@@ -137,6 +137,34 @@ proof fn exchange_is_lighter(ranks: [Size], extents: [Extent], short: Size, long
   }
 }
 
+// A search skips the settled ranks, and the shadows of scopes that keep this one.
+spec fn are_skipped(skipped: [Size], settled: Size, rank: Size, kept: Board) -> Bool {
+  every scope in skipped {
+    scope == settled or (scope > settled and kept.holds(scope - settled - 1, rank))
+  }
+}
+
+// The shadows hide no exchange that the kept names allow.
+proof fn exchange_is_not_hidden(
+  groups: [Group],
+  extents: [Extent],
+  skipped: [Size],
+  settled: Size,
+  board: Board,
+  kept: Board,
+  busy: Size,
+  idle: Size,
+) {
+  require busy < groups.size, idle < groups.size, groups.all_distinct(group => group.rank)
+  require settled < Size.largest(), are_shadows(board, settled + 1, groups, extents)
+  require blocks_alike(extents, board, kept), are_skipped(skipped, settled, groups[busy].rank, kept)
+  claim if not board.holds(settled, groups[idle].rank)
+      and groups[busy].fits(groups[idle].rank, extents, kept)
+      and groups[idle].fits(groups[busy].rank, extents, kept) {
+    groups[busy].may_exchange(groups[idle], extents, skipped, board)
+  }
+}
+
 // A group that can't exchange with any that comes after it can't with any that's less busy.
 proof fn group_is_stuck(
   groups: [Group],
@@ -144,6 +172,9 @@ proof fn group_is_stuck(
   ranks: [Size],
   extents: [Extent],
   names: [Text],
+  skipped: [Size],
+  settled: Size,
+  board: Board,
   kept: Board,
   busy: Size,
 ) {
@@ -154,14 +185,24 @@ proof fn group_is_stuck(
 
   spec long = groups[busy].rank
 
+  require settled < Size.largest(), are_shadows(board, settled + 1, groups, extents)
+  require blocks_alike(extents, board, kept), are_skipped(skipped, settled, long, kept)
+  require every short in 0..long { board.holds(settled, short) == (holders[short] < busy) }
   require every short in 0..long {
+    names[short].char_count() == names[long].char_count()
+      or not groups[busy].may_exchange(groups[holders[short]], extents, skipped, board)
+  }
+
+  claim is_stuck(ranks, extents, names, kept, long)
+
+  prove every short in 0..long {
     names[short].char_count() == names[long].char_count()
       or holders[short] < busy
       or not (groups[busy].fits(short, extents, kept)
         and groups[holders[short]].fits(long, extents, kept))
+  } by {
+    exchange_is_not_hidden(groups, extents, skipped, settled, board, kept, busy, holders[short])
   }
-
-  claim is_stuck(ranks, extents, names, kept, long)
 }
 
 pub proof fn lower_is_lighter(lower: [Size], ranks: [Size], extents: [Extent]) {
