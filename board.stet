@@ -9,7 +9,7 @@ import ./page { Page, page_size }
 // reading them all.
 const roomy_limit = 64
 
-// About this many ranks can be read in the time that it takes to jump over one run of them.
+// About this many ranks can be read in the time that it takes to jump over one page of them.
 const reads_per_jump = 16
 
 pub type Board {
