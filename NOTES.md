@@ -1,7 +1,10 @@
 # Notes
 
 ## Open questions
-None.
+- **Is five times as long still "a few times"?** Here it is. That's the slowest tree that was tried
+  with an earlier table: 1.7 million variables in 30 modules, half of them new. The ratio keeps
+  growing slowly with the size of that shape, since each new variable has to rule out every shorter
+  name. Capping the search would stop that, but would break rule 6.
 
 ## Rules that must always hold
 These hold whatever earlier table I give. In 6 to 8, a former name that stays counts as a kept name,

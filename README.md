@@ -1,7 +1,7 @@
 # shortnames
 Renames the variables in a tree of scopes to very short names, for scripts and formulas that are sent over a narrow link. Unrelated variables share a name, and the names that are written most are the shortest. It knows no language: your parser lists the scopes, and your printer asks what to write.
 
-Add it with `stet add PATH_TO_THIS_FOLDER local/shortnames`. That and your release prove the package's indexes and lookups safe again, which takes up to about a minute on a machine that hasn't done it before.
+Add it with `stet add PATH_TO_THIS_FOLDER local/shortnames`. That and your release prove the package's indexes and lookups safe again, which takes up to about two minutes on a machine that hasn't done it before.
 
 ```stet
 import json
@@ -39,6 +39,7 @@ A scope is known by its position in the list.
 | `uses` | The names that it uses, once for each time they're written. Each means the nearest declaration. |
 | `exports` | Those of its declarations that have to keep their names. |
 | `is_dynamic` | Whether it looks names up as it runs, as `eval` does. Its variables, and those of all the scopes around it, keep their names. |
+| `label` | Any text that identifies it from one release to the next. It's empty by default. |
 
 Three kinds of language need more care:
 - **If a declaration only covers the code after it,** list it in the current scope all the same, unless its name has already been written in that block. Only then start a new scope there. Starting one at every declaration is costly (see Speed).
@@ -49,48 +50,109 @@ Three kinds of language need more care:
 |-|-|
 | `Alphabet(letters, digits)` | New names start with a letter, and go on with letters or digits. It fails with `NoLetters` if there are none. |
 | `shorten(scopes, alphabet, reserved)` | Returns a `Renaming`. It fails with a `ScopeError` if a parent isn't earlier, or an export isn't declared in its scope. |
+| `shorten(scopes, alphabet, reserved, earlier)` | The same, but variables keep the names that they have in an earlier release's `NameTable`. No table is refused. |
+| `renaming.changes` | Lists each variable that had a name in that table and is now written differently. A `Change` has its `scope` in this release, its `original`, its `former_name` and its `new_name`. They're in order of scope, and then of first declaration. |
 | `renaming.new_name(scope, name)` | Returns what to write for a name in that scope, or none if the scope doesn't need that name. |
 | `renaming.originals.original_name(scope, name)` | Returns the original of whatever a new name refers to there, or none if there's no such scope. An undeclared name comes back as it is. |
+
+## Keeping names from one release to the next
+If you send updates as patches, save each release's table and pass it to the next.
+
+```stet
+import json
+import local/shortnames { Alphabet, NameTable, Scope, shorten }
+
+fn main() {
+  alphabet = Alphabet("abcdefghijklmnopqrstuvwxyz")
+  first = shorten(
+    [
+      Scope { declares: ["rate", "pay"], uses: ["rate"] },
+      Scope { parent: 0, label: "pay", declares: ["price"], uses: ["price"] },
+    ],
+    alphabet,
+    [],
+  )
+  saved = json.encode(first.originals)  // rate is a, pay is b and price is a.
+
+  // The second release adds a function before pay, and pay starts to use rate.
+  scopes = [
+    Scope { declares: ["log", "rate", "pay"], uses: ["log", "log", "log", "rate"] },
+    Scope { parent: 0, label: "log", declares: ["line"] },
+    Scope { parent: 0, label: "pay", declares: ["price"], uses: ["price", "rate"] },
+  ]
+
+  second = shorten(scopes, alphabet, [], earlier: json.decode<NameTable>(saved))
+  for name in ["rate", "pay", "log"] {
+    Console.print(second.new_name(0, name) else panic("not in scope 0"))  // a, b, c
+  }
+
+  for change in second.changes {
+    Console.print("{change.original}: {change.former_name} to {change.new_name}")  // price: a to b
+  }
+
+  // Now save second.originals, which is all that the third release needs.
+}
+```
+
+A scope *matches* an earlier one if their parents match, or both are outermost, and they have the same label, and as many siblings with that label come before each. A variable's *former name* is the one that the earlier table gives for the same original in the matching scope. If it gives several there, the variable has none.
+
+Exported, undeclared and dynamically visible names are left alone, whatever the table says. The other variables claim their former names in turn: the most written first, and on a tie the one in the earlier scope. A claim fails only if the name can't be spelled or is reserved, or if a scope that needs the variable also needs something else of that name, which is left alone or has already claimed it. The rest get *fresh* names, as though those that stayed were kept names.
+
+**Choosing labels.** Use something that's the same in each release and differs among siblings, such as a function's name, a module's path, or the property that a callback is assigned to.
+- Don't use a line number or a hash of the code. A scope whose label or parent changes has no former names, and nor has anything inside it.
+- Siblings with the same label, or none, match by their order, so adding one shifts those after it. That's safe, but can change their names. Giving blocks their kind, such as `for`, limits the shift to that kind.
+- Tables that were saved before there were labels still serve, with every label empty. So scopes that you label for the first time lose their former names in that one release, and so does all that's inside them.
+
+**When to start afresh.** A name stays even if a shorter one is free or a busier variable wants it. That includes a long name that was once exported or in reach of a dynamic scope, if the alphabet can spell it. So the script slowly grows. Leave out the table when you're sending the whole script anyway, or when the patch would be large regardless, as after a new alphabet or a reorganization. Otherwise shorten both ways now and then, and start afresh once the saving is worth one large patch.
 
 ## What's proved
 A scope *needs* a name if it declares it, or if the name is used there or further in with the meaning that it has there. A name is *allowed* if the alphabet can spell it and it isn't reserved.
 
-For every call of `shorten` that returns, on a tree of any size:
+For every call of `shorten` that returns, on a tree of any size, with any earlier table or none:
 - It refuses a list only for the two reasons above.
 - Every declaration and use has a new name, and that refers to the same variable as before. `new_name` answers for just the names that a scope needs.
 - Exported and undeclared names are left alone, and an undeclared name that's used stays undeclared.
 - Whatever name a dynamic scope looks up, it finds the variable that it would have found before, or none if it would have found none.
 - Every variable that isn't exported, or in or around a dynamic scope, gets an allowed name, even if it had a reserved one. Nothing else is renamed.
 - In any scope, the table gives the original name of whatever a name refers to there.
-- Each allowed name that's shorter than a renamed variable's already stands for something else, in a scope that needs that variable.
-- A new name is longer than a less busy allowed one only if some scope keeps one of the two, and needs a variable that was given the other. The uses are counted from your own lists.
-- Leaving out those that are also kept somewhere, there are no more new names than the most crowded scope has renamed variables to tell apart.
+- The table has each scope's parent, label and variables, and nothing else.
+- A variable that may be renamed loses its former name only for the reasons above.
+- An unchanged script that's given its own table, with the same alphabet and reserved words, gets exactly the same names and lists no changes.
+- The list of changes has just the variables that have a former name and are now written differently, once each and in order.
+
+Three more rules are proved of the variables with fresh names, which are all the renamed ones if there's no table. A former name that stays counts here as a kept name.
+- Each allowed name that's shorter than such a variable's already stands for something else, in a scope that needs that variable.
+- A fresh name is longer than a less busy allowed one only if some scope keeps one of the two, and needs a variable that was given the other. A name is as busy as the total of those variables that were given it, counted from your own lists.
+- Leaving out those that are also kept somewhere, there are no more fresh names than the most crowded scope has such variables to tell apart.
 
 `Alphabet` is proved to spell just the names that start with one of your letters and go on with your letters or digits. The compiler checks that `shorten` reads nothing but its arguments, such as a clock or a random number.
 
 Every loop in the package is proved to end, and no index or lookup in it can panic. That doesn't limit its time or memory. The proofs assume that Stet's standard library does what it claims.
 
 ## What's checked as it runs
-- Five counters, and the totals of uses, panic if they overflow. None can before 2^56.
+- Six counters, and the totals of uses, panic if they overflow. None can before 2^56.
 - A table's parents are checked as it's read, and a damaged order is refused.
 
-`stet add` reports those as five unproved guards and one `panic`. It also lists six loops that may not end, because it counts them without using the claims that prove them.
+`stet add` reports those as six unproved guards and one `panic`. It also lists four loops that may not end, because it counts them without using the claims that prove them.
 
 ## What's only tested
 - That a name which is in use beside a variable really would be confused with it. The proofs about short names stop at "one scope needs both". tests/rules.tests goes on, on small generated trees, to make each change of name and see that some meaning changes.
 - That the same input gives the same names and the same table, and the same names from one run to the next.
 - Which of the equally short names a variable gets, and how well busy variables are gathered under one name. The output isn't always the smallest possible, since changing several names at once could still shorten it. Names are ranked by the total of all their variables, so an idle variable that shares a busy name can be shorter than a busy one beside it.
+- That fresh names are exactly those that you'd get by exporting the names that stayed. So if none stays, they're those of shortening afresh. And that labels change no name when there's no table.
 - The advice above on declarations that only cover the code after them, and on names that mustn't repeat (tests/blocks.tests).
-- Saving a table as JSON and reading it back, and which scope a `ScopeError` names.
+- Saving a table as JSON and reading it back, opening one that has no labels, and which scope a `ScopeError` names.
 
-The proved rules are tried too, against plain models: on small trees in tests/rules.tests, and those about short names on trees with hundreds of names in tests/large_trees.tests.
+The proved rules are tried too, against plain models: on small trees in tests/rules.tests, those about short names on trees with hundreds of names in tests/large_trees.tests, and those about former names on runs of releases and edited tables in tests/former_names.tests.
 
 ## Speed
 Speed is only tested. Time and memory usually grow with the number of names that each scope needs, added up over all scopes. A million variables in 200,000 functions take about 0.6 s, and 200,000 small formulas or nested scopes take less (test/large.stet). A few modules that export tens of thousands of short names add little to that (test/kept_names.stet).
 
-Two shapes are costly, and take four times as long when they're twice as large. `shorten` has no limit of its own, so set one if strangers supply the scripts.
+With an earlier table, a large tree usually takes up to twice as long, however wide or deep (test/next_release.stet). But names that stay count as kept, so they can make the second shape below. With 30 modules of thousands of variables each, where half of all variables are new, 340,000 variables take under four times as long as afresh, and 1.7 million five times.
+
+Two shapes are costly, and take up to four times as long when they're twice as large. `shorten` has no limit of its own, so set one if strangers supply the scripts.
 - **Many names that each pass through many scopes.** 2,000 nested variables that are all used at the bottom take 0.4 s. 8,000 that each use two earlier ones take 7 s and 3.8 GB.
-- **Dozens of scopes that each keep thousands of short names,** if each variable is used in a different set of them. 40,000 variables in 30 such scopes take 15 s.
+- **Dozens of scopes that each keep thousands of short names,** if each variable is used in a different set of them. 40,000 variables in 30 such scopes take 1 s, and 200,000 take 10 s.
 
 Names are chosen in rounds, until none needs exchanging. Large random trees took up to six. With an alphabet of two characters they took up to nine, and with a single one about thirty.
 
