@@ -1,10 +1,9 @@
 # Notes
 
 ## Open questions
-- **Is five times as long still "a few times"?** Here it is. That's the slowest tree that was tried
-  with an earlier table: 1.7 million variables in 30 modules, half of them new. The ratio keeps
-  growing slowly with the size of that shape, since each new variable has to rule out every shorter
-  name. Capping the search would stop that, but would break rule 6.
+- **May a slim copy keep an entry like `"a":"a"` when it hides an outer `"a":"rate"`?** Here it
+  does. Without it, a crash report in the inner scope would call that variable `rate`, which breaks
+  rule 5. So that entry does tell a report something. All other entries like it are left out.
 
 ## Rules that must always hold
 These hold whatever earlier table I give. In 6 to 8, a former name that stays counts as a kept name,
@@ -14,7 +13,7 @@ so those three speak only of the other variables.
 2. Exported names and undeclared names stay as they are, and nothing captures an undeclared name.
 3. Code that a dynamic scope runs finds the same variable by any name that it tries.
 4. A generated name is spelled from my alphabet, and is never a reserved word.
-5. The table gives me back the original of any name, at any place.
+5. The table gives me back the original of any name, at any place, and so does its slim copy.
 6. No renamed variable could, by itself, safely take a shorter name.
 7. A name is longer than a less busy one only if exchanging the two would confuse something. A name
    is as busy as the total of all its variables.
@@ -23,9 +22,13 @@ so those three speak only of the other variables.
 9. A variable that may be renamed loses its former name only if the alphabet can't spell it, it's
    reserved, or a scope that needs the variable also needs something else of that name, which is
    left alone or claimed it first. The most written claim first, and on a tie the earlier scope's.
-10. An unchanged script, with the same alphabet and reserved words, gets exactly the same names.
+10. An unchanged script, with its full table and the same alphabet and reserved words, gets exactly
+    the same names.
 11. The list of changes has just the variables that have a former name and are now written
     differently, in order of scope and then of first declaration.
+12. Asking for a slim copy changes nothing in the names, the list of changes or the full table.
+13. Every variable that's written differently from its original is in the slim copy.
+14. A slim copy of a slim copy is the same again.
 
 ## Other rules
 - The same input always gives the same names.
@@ -38,6 +41,15 @@ so those three speak only of the other variables.
 - If no former name stays, the names are exactly those of shortening afresh.
 - A table holds nothing about variables that are gone. It's saved without its empty labels, so a
   script that has no labels gets the same file as it did before there were any.
+- Any table has a slim copy, which is saved in the same form. It has every scope, at the same
+  position and with the same parent, and no labels.
+- A slim copy leaves out an entry just if it gives a name as its own original, and the name would
+  come back as it is without it. The other entries are as they were, in the same order.
+- A slim copy serves as an earlier table as any edited one does. Its labels are empty, and a
+  variable that it doesn't list has no former name.
+- Making a slim copy takes no more than a few times as long as saving the table, whatever its shape.
+- The search for a free name is never capped. Five times as long as afresh is fine for dozens of
+  large modules in which half the variables are new.
 - No tree is refused for its cost, and no table that opens is refused.
 - Importers prove the package's guards again.
 - Reserved words only limit generated names. An exported, undeclared or dynamically visible name is
