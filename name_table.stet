@@ -46,6 +46,19 @@ pub fn NameTable.original_name(self, scope: Size, name: Str) -> Text? {
   }
 }
 
+// Returns a smaller table that gives the same original for every name in every scope, for crash
+// reports. It has no labels, and lists a name as its own original only where that hides an outer
+// variable that was renamed. The next release needs the full table.
+pub fn NameTable.slim_copy(self) -> NameTable {
+  make_table(@scopes.map(scope => Declared {
+    parent: scope.parent,
+    originals: scope.originals.filter(
+      (name, original) => name != original
+        or (scope.parent is some(parent) and @original_name(parent, name) != name)
+    ),
+  }))
+}
+
 internal fn NameTable.declared(self) -> [Declared] { @scopes }
 
 pub spec fn original_in(scopes: [Declared], at: Int, name: Text) -> Text {
