@@ -2,6 +2,7 @@
 // the renaming, so it can be saved by itself as JSON.
 
 import json { Json }
+import ./slimming { slim }
 
 // The variables that one scope declares, from their new names to their original ones. Those that
 // were left alone are here too, since they can hide an outer variable that was renamed.
@@ -49,15 +50,7 @@ pub fn NameTable.original_name(self, scope: Size, name: Str) -> Text? {
 // Returns a smaller table that gives the same original for every name in every scope, for crash
 // reports. It has no labels, and lists a name as its own original only where that hides an outer
 // variable that was renamed. The next release needs the full table.
-pub fn NameTable.slim_copy(self) -> NameTable {
-  make_table(@scopes.map(scope => Declared {
-    parent: scope.parent,
-    originals: scope.originals.filter(
-      (name, original) => name != original
-        or (scope.parent is some(parent) and @original_name(parent, name) != name)
-    ),
-  }))
-}
+pub fn NameTable.slim_copy(self) -> NameTable { make_table(slim(@scopes)) }
 
 internal fn NameTable.declared(self) -> [Declared] { @scopes }
 

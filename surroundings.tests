@@ -1,0 +1,27 @@
+import json
+
+test "the innermost entry decides, whichever scopes are indexed" {
+  scopes = json.decode<List<Declared>>(
+    `[{"originals":{"a":"rate","b":"total"}},{"parent":0,"originals":{"a":"a","c":"item"}},`
+      + `{"parent":1,"originals":{"a":"step","b":"b"}}]`
+  )
+
+  renamed: List<Text> = ["a b", "b c", "a c"]
+  var around = Surroundings.new()
+  for at, scope in scopes {
+    if each(true, false) { around.enter_and_index(scopes, at, scope) } else { around.enter(at) }
+    expect around.renamed_names(scopes) == renamed[at]
+  }
+
+  for at in reverse each(0..3)..3 {
+    around.return_to(at)
+    expect around.renamed_names(scopes) == renamed[at]
+  }
+
+  around.return_to(none)
+  expect around.renamed_names(scopes) == ""
+}
+
+fn Surroundings.renamed_names(self, scopes: [Declared]) -> Text {
+  "a b c d".words().filter(name => @is_renamed(scopes, name)).join(" ")
+}

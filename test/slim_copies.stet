@@ -1,0 +1,111 @@
+// Makes slim copies of very wide and very deep tables. Each is timed against saving the table, so
+// the machine's speed doesn't matter.
+
+import json { Json }
+import random
+import shortnames { Alphabet, NameTable, Scope, shorten }
+
+// Copying waits for memory far more than saving does, so each limit is about twice what a quiet
+// machine needs. Looking names up through the parents would be thousands of times slower.
+const usual_limit = 8
+const hiding_limit = 15
+
+const count = 200_000
+
+// A table as it's saved.
+data Entry { parent: Size?, originals: Map<Text, Text> }
+data Saved is Json { scopes: List<Entry> }
+
+type Problem = wrong_entries(shape: Text) | too_slow(shape: Text)
+
+// A busy machine can hold up any one run, so a table is only slow if it is five times running.
+fn check_time(shape: Str, full: NameTable, max_slowdown: Int) {
+  for _ in 0..5 {
+    start = Clock.monotonic()
+    saved = json.encode(full)
+    middle = Clock.monotonic()
+    slim = full.slim_copy()
+    (saving, time) = (middle - start, Clock.monotonic() - middle)
+    sizes = "{json.encode(slim).size} of {saved.size} bytes"
+    Console.print("{shape}: {time}, and saving {saving}, for {sizes}")
+    if time <= saving * max_slowdown { return }
+  }
+
+  fail Problem.too_slow(shape)
+}
+
+fn entries_of(table: NameTable) -> List<Entry> { json.decode<Saved>(json.encode(table)).scopes }
+
+fn check(shape: Str, take scopes: List<Entry>, entries_left: Int, max_slowdown: Int = usual_limit) {
+  full = json.decode<NameTable>(json.encode(Saved { scopes }))
+  if entries_of(full.slim_copy()).sum(scope => scope.originals.size) != entries_left {
+    fail Problem.wrong_entries(shape)
+  }
+
+  check_time(shape, full, max_slowdown)
+}
+
+// Each scope is inside the one before, and exports a name of its own.
+fn check_hooks() {
+  scopes = List.filled_by(count, at => Scope {
+    parent: Size.of(at - 1),
+    declares: ["item", "hook{at}"],
+    exports: ["hook{at}"],
+  })
+
+  full = shorten(scopes, Alphabet("abc"), []).originals
+  slim = full.slim_copy()
+  originals = Map<Text, Text>.of_pairs([("a", "item")])
+  if entries_of(slim) != scopes.map(scope => Entry { parent: scope.parent, originals })
+      or slim.original_name(count - 1, "hook0") != "hook0" {
+    fail Problem.wrong_entries("hooks")
+  }
+
+  check_time("hooks", full, usual_limit)
+}
+
+fn short_name(number: Size) -> Text { number.to_radix(36, 1) }
+
+// Entries for a run of short names, which stand for longer ones.
+fn renamed(from: Size, size: Size) -> Map<Text, Text> {
+  Map.of_pairs(List.filled_by(size, n => (short_name(from + n), "variable_{from + n}")))
+}
+
+// The same names, but each is its own original.
+fn own(from: Size, size: Size) -> Map<Text, Text> {
+  Map.of_pairs(List.filled_by(size, n => (short_name(from + n), short_name(from + n))))
+}
+
+fn main() {
+  check_hooks()
+
+  globals: List<Entry> = [Entry { parent: none, originals: renamed(0, count) }]
+  functions = List.filled_by(count, n => Entry {
+    parent: 0,
+    originals: if n % 2 == 0 { renamed(0, 5) } else { own(count + n, 5) },
+  })
+
+  check("bundle", globals + functions, count + count / 2 * 5)
+  check("crowd", globals + [Entry { parent: 0, originals: own(count - 1, 2) }], count + 1)
+
+  // Each scope hides a different global, from ever further away.
+  chain = List.filled_by(count, n => Entry { parent: n, originals: own(n, 1) })
+  check("hiding chain", globals + chain, 2 * count, hiding_limit)
+
+  // Two chains take turns in the list, and only one of them is inside the globals.
+  beside = Entry { parent: none, originals: Map() }
+  check("two chains", globals + [beside] + chain, count * 3 / 2, hiding_limit)
+
+  // Every global is hidden at once, and only the first of two scopes has to say so.
+  hiding = List.filled_by(2, n => Entry { parent: n, originals: own(0, count) })
+  check("all hidden", globals + hiding, 2 * count, hiding_limit)
+
+  // Each scope's parent is anywhere before it, and one in ten exports something.
+  var rng = random.new(1)
+  scattered = List.filled_by(count, at => Entry {
+    parent: if at == 0 { none } else { rng.below(at) },
+    originals: if at % 10 == 0 { own(count + at, 3) } else { renamed(rng.below(50), 3) },
+  })
+
+  check("scattered", scattered, count / 10 * 9 * 3)
+}
