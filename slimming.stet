@@ -13,8 +13,10 @@ import ./surroundings { Surroundings }
 const indexing_cost = 2
 
 pub fn slim(scopes: [Declared]) -> List<Declared> {
-  // Copying whole maps and thinning them is about twice as fast as filling new ones.
-  var copies = scopes.map(scope => Declared { parent: scope.parent, originals: scope.originals })
+  // New names are short, so most own names are too long to hide one. Dropping those first leaves
+  // little for the walk, which is slow if the scopes are scattered.
+  longest = longest_new_name(scopes)
+  var copies = scopes.map(scope => without_long_own_names(scope, longest))
   own = copies.map(count_own_names)
   within = totals_within(scopes, own)
 
@@ -37,6 +39,26 @@ pub fn slim(scopes: [Declared]) -> List<Declared> {
   }
 
   copies
+}
+
+// The size in bytes of the longest name that stands for some other one.
+fn longest_new_name(scopes: [Declared]) -> Size {
+  var longest: Size = 0
+  for scope in scopes {
+    for name, original in scope.originals {
+      if name != original { longest = max(longest, name.size) }
+    }
+  }
+
+  longest
+}
+
+// It drops the label too.
+fn without_long_own_names(scope: Declared, longest: Size) -> Declared {
+  // Copying a whole map and thinning it is about twice as fast as filling a new one.
+  var originals = copy scope.originals
+  originals.retain((name, original) => name != original or name.size <= longest)
+  Declared { parent: scope.parent, originals }
 }
 
 fn count_own_names(scope: Declared) -> Count {

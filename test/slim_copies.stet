@@ -100,12 +100,19 @@ fn main() {
   hiding = List.filled_by(2, n => Entry { parent: n, originals: own(0, count) })
   check("all hidden", globals + hiding, 2 * count, hiding_limit)
 
-  // Each scope's parent is anywhere before it, and one in ten exports something.
+  // Each scope's parent is anywhere before it, and each exports something.
   var rng = random.new(1)
-  scattered = List.filled_by(count, at => Entry {
+  var scattered = List.filled_by(count, at => Entry {
     parent: if at == 0 { none } else { rng.below(at) },
-    originals: if at % 10 == 0 { own(count + at, 3) } else { renamed(rng.below(50), 3) },
+    originals: Map.of_pairs([("a", "item"), ("hook{at}", "hook{at}")]),
   })
+
+  check("scattered hooks", scattered, count)
+
+  // The same tree, but one scope in ten exports short names, and the rest have more variables.
+  for at, edit scope in scattered {
+    scope.originals = if at % 10 == 0 { own(100 + at % 100, 3) } else { renamed(rng.below(50), 3) }
+  }
 
   check("scattered", scattered, count / 10 * 9 * 3)
 }

@@ -107,3 +107,8 @@ test "it's left out if the renamed one is already hidden, or isn't around it" {
   slim = scopes.map(scope => "\{{scope.0}{scope.2}}").join(",")
   expect slimmed("\{\"scopes\":[{full}]}") == "\{\"scopes\":[{slim}]}"
 }
+
+test "a long own name is kept too, if it hides a renamed variable" {
+  saved = `{"scopes":[{"originals":{"total":"a"}},{"parent":0,"originals":{"total":"total"}}]}`
+  expect slimmed(saved) == saved
+}
