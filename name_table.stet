@@ -2,7 +2,7 @@
 // the renaming, so it can be saved by itself as JSON.
 
 import json { Json }
-import ./slimming { slim }
+import ./slimming { is_slim_copy, slim }
 
 // The variables that one scope declares, from their new names to their original ones. Those that
 // were left alone are here too, since they can hide an outer variable that was renamed.
@@ -50,7 +50,11 @@ pub fn NameTable.original_name(self, scope: Size, name: Str) -> Text? {
 // Returns a smaller table that gives the same original for every name in every scope, for crash
 // reports. It has no labels, and lists a name as its own original only where that hides an outer
 // variable that was renamed. The next release needs the full table.
-pub fn NameTable.slim_copy(self) -> NameTable { make_table(slim(@scopes)) }
+pub fn NameTable.slim_copy(self) -> NameTable {
+  claim is_slim_copy(result.declared(), @declared())
+
+  make_table(slim(@scopes))
+}
 
 internal fn NameTable.declared(self) -> [Declared] { @scopes }
 
@@ -64,4 +68,25 @@ pub spec fn original_in(scopes: [Declared], at: Int, name: Text) -> Text {
   } else {
     name
   }
+}
+
+// Whether a slim copy keeps an entry. Either the variable was renamed, or without the entry its
+// name would be taken for an outer variable that was.
+pub spec fn is_needed(scopes: [Declared], at: Int, name: Text, original: Text) -> Bool {
+  name != original or original_in(scopes, parent_of(scopes, at), name) != name
+}
+
+// An outermost scope's is -1, where every name is its own original.
+pub spec fn parent_of(scopes: [Declared], at: Int) -> Int {
+  claim -1 <= result < max(at, 0)
+
+  if 0 <= at < scopes.size and scopes[at].parent is some(parent) and parent < at {
+    parent
+  } else {
+    -1
+  }
+}
+
+pub spec fn are_in_order(scopes: [Declared]) -> Bool {
+  every at, scope in scopes { scope.parent is not some(parent) or parent < at }
 }

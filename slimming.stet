@@ -4,15 +4,20 @@
 // "a":"rate". Looking for that through the parents would take quadratic time in a deep tree, so
 // this walks the tree once instead.
 
-import ./depth_first { depth_first }
-import ./name_table { Declared }
+part proofs/slimming
+
+import ./depth_first { depth_first, reached }
+import ./name_table { Declared, are_in_order, is_needed, original_in, parent_of }
 import ./needs { Count, add_count }
-import ./surroundings { Surroundings }
+import ./surroundings { Surroundings, needs_entry }
 
 // Indexing an entry costs about as much as this many lookups.
 const indexing_cost = 2
 
 pub fn slim(scopes: [Declared]) -> List<Declared> {
+  proved require are_in_order(scopes)
+  claim is_slim_copy(result, scopes)
+
   // New names are short, so most own names are too long to hide one. Dropping those first leaves
   // little for the walk, which is slow if the scopes are scattered.
   longest = longest_new_name(scopes)
@@ -20,19 +25,38 @@ pub fn slim(scopes: [Declared]) -> List<Declared> {
   own = copies.map(count_own_names)
   within = totals_within(scopes, own)
 
-  var around = Surroundings.new()
-  for at in depth_first(scopes, within.map(count => count > 0)) {
-    around.return_to(scopes[at].parent)
-    if own[at] > 0 {
-      copies[at].originals.retain(
-        (name, original) => name != original or around.is_renamed(scopes, name)
-      )
+  var around = Surroundings.new(scopes)
+  order = depth_first(scopes, within.map(count => count > 0))
+  spec trimmed = copies
+  prove every at in 0..scopes.size {
+    if own[at] == 0 { is_slim_scope(copies[at], scopes, at) }
+  } by {
+    trimmed_is_slim(copies[at], scopes, at, longest)
+  }
+
+  for turn, at in order {
+    invariant identical(around.scopes, scopes)
+    invariant around.at == reached(order, turn) and copies.size == scopes.size
+    invariant every other in 0..scopes.size {
+      if own[other] == 0 or order[..turn].has(other) {
+        is_slim_scope(copies[other], scopes, other)
+      } else {
+        identical(copies[other], trimmed[other])
+      }
     }
+
+    around.return_to(scopes[at].parent)
+    if own[at] > 0 { keep_needed(edit copies[at].originals, around) }
+    prove is_slim_scope(copies[at], scopes, at) by {
+      trimmed_is_slim(trimmed[at], scopes, at, longest)
+    }
+
+    proof slim_scope_has(copies[at], scopes, at)
 
     // Each own name further in asks one question. Taking the cheaper way to answer them means that
     // no scope costs more than a few lookups for each of its entries.
     if within[at] - own[at] > indexing_cost * scopes[at].originals.size {
-      around.enter_and_index(scopes, at, copies[at])
+      around.enter_and_index(at, copies[at])
     } else {
       around.enter(at)
     }
@@ -41,8 +65,21 @@ pub fn slim(scopes: [Declared]) -> List<Declared> {
   copies
 }
 
+// The walk has to be just outside the scope that has these entries.
+fn keep_needed(edit originals: Map<Text, Text>, around: Surroundings) {
+  claim every at: Int {
+    if around.at == parent_of(around.scopes, at) {
+      identical(originals.entry_list(), needed_entries(old originals, around.scopes, at))
+    }
+  }
+
+  originals.retain((name, original) => name != original or around.is_renamed(name))
+}
+
 // The size in bytes of the longest name that stands for some other one.
 fn longest_new_name(scopes: [Declared]) -> Size {
+  claim every scope in scopes { has_no_longer(scope, result) }
+
   var longest: Size = 0
   for scope in scopes {
     for name, original in scope.originals {
@@ -55,6 +92,8 @@ fn longest_new_name(scopes: [Declared]) -> Size {
 
 // It drops the label too.
 fn without_long_own_names(scope: Declared, longest: Size) -> Declared {
+  claim is_trimmed(result, scope, longest)
+
   // Copying a whole map and thinning it is about twice as fast as filling a new one.
   var originals = copy scope.originals
   originals.retain((name, original) => name != original or name.size <= longest)
@@ -62,15 +101,51 @@ fn without_long_own_names(scope: Declared, longest: Size) -> Declared {
 }
 
 fn count_own_names(scope: Declared) -> Count {
+  claim if result == 0 {
+    every name, original in scope.originals { name != original }
+  }
+
   scope.originals.count((name, original) => name == original)
 }
 
 // Adds to each scope's count those of all the scopes inside it.
 fn totals_within(scopes: [Declared], counts: [Count]) -> List<Count> {
+  proved require are_in_order(scopes) and counts.size == scopes.size
+  claim result.size == scopes.size and every at, scope in scopes {
+    result[at] >= counts[at] and (scope.parent is not some(parent) or result[parent] >= result[at])
+  }
+
   var totals = copy counts
   for at, scope in reverse scopes {
+    invariant totals.size == scopes.size and every i in 0..scopes.size { totals[i] >= counts[i] }
+    invariant every i in at..scopes.size {
+      scopes[i].parent is not some(parent) or totals[parent] >= totals[i]
+    }
+
     if scope.parent is some(parent) { add_count(edit totals[parent], totals[at]) }
   }
 
   totals
+}
+
+// It has the same scopes with no labels, and just the entries that are needed, in the same order.
+pub spec fn is_slim_copy(copies: [Declared], scopes: [Declared]) -> Bool {
+  copies.size == scopes.size
+    and every at in 0..scopes.size { is_slim_scope(copies[at], scopes, at) }
+}
+
+spec fn is_slim_scope(thin: Declared, scopes: [Declared], at: Int) -> Bool {
+  require 0 <= at < scopes.size
+
+  thin.parent == scopes[at].parent
+    and thin.label == ""
+    and identical(thin.originals.entry_list(), needed_entries(scopes[at].originals, scopes, at))
+}
+
+spec fn needed_entries(
+  originals: Map<Text, Text>,
+  scopes: [Declared],
+  at: Int,
+) -> [MapEntry<Text, Text>] {
+  originals.entry_list().filter(entry => is_needed(scopes, at, entry.key, entry.value))
 }

@@ -7,21 +7,21 @@ test "the innermost entry decides, whichever scopes are indexed" {
   )
 
   renamed: List<Text> = ["a b", "b c", "a c"]
-  var around = Surroundings.new()
+  var around = Surroundings.new(scopes)
   for at, scope in scopes {
-    if each(true, false) { around.enter_and_index(scopes, at, scope) } else { around.enter(at) }
-    expect around.renamed_names(scopes) == renamed[at]
+    if each(true, false) { around.enter_and_index(at, scope) } else { around.enter(at) }
+    expect around.renamed_names() == renamed[at]
   }
 
   for at in reverse each(0..3)..3 {
     around.return_to(at)
-    expect around.renamed_names(scopes) == renamed[at]
+    expect around.renamed_names() == renamed[at]
   }
 
   around.return_to(none)
-  expect around.renamed_names(scopes) == ""
+  expect around.renamed_names() == ""
 }
 
-fn Surroundings.renamed_names(self, scopes: [Declared]) -> Text {
-  "a b c d".words().filter(name => @is_renamed(scopes, name)).join(" ")
+fn Surroundings.renamed_names(self) -> Text {
+  "a b c d".words().filter(name => @is_renamed(name)).join(" ")
 }

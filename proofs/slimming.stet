@@ -1,0 +1,80 @@
+// Proves that dropping long own names first changes nothing, and what follows from being a slim
+// copy.
+
+part of slimming
+
+spec fn has_no_longer(scope: Declared, longest: Int) -> Bool {
+  every name, original in scope.originals { name == original or name.size <= longest }
+}
+
+spec fn is_trimmed(thin: Declared, scope: Declared, longest: Int) -> Bool {
+  entries = scope.originals.entry_list()
+  thin.parent == scope.parent
+    and thin.label == ""
+    and identical(
+      thin.originals.entry_list(),
+      entries.filter(entry => entry.key != entry.value or entry.key.size <= longest),
+    )
+}
+
+proof fn long_names_are_own(scopes: [Declared], at: Int, name: Text, longest: Int) {
+  require name.size > longest, every scope in scopes { has_no_longer(scope, longest) }
+  claim original_in(scopes, at, name) == name
+  decreases max(at + 1, 0)
+
+  if at >= 0 {
+    long_names_are_own(scopes, parent_of(scopes, at), name, longest)
+  }
+}
+
+proof fn trimmed_is_slim(thin: Declared, scopes: [Declared], at: Int, longest: Int) {
+  require 0 <= at < scopes.size, is_trimmed(thin, scopes[at], longest)
+  require every scope in scopes { has_no_longer(scope, longest) }
+  claim identical(
+    needed_entries(thin.originals, scopes, at),
+    needed_entries(scopes[at].originals, scopes, at),
+  )
+
+  claim if (every name, original in thin.originals { name != original }) {
+    is_slim_scope(thin, scopes, at)
+  }
+
+  prove every name: Text {
+    if name.size > longest { original_in(scopes, parent_of(scopes, at), name) == name }
+  } by {
+    long_names_are_own(scopes, parent_of(scopes, at), name, longest)
+  }
+
+  stricter_filter_decides(
+    scopes[at].originals.entry_list(),
+    entry => entry.key != entry.value or entry.key.size <= longest,
+    entry => is_needed(scopes, at, entry.key, entry.value),
+  )
+}
+
+proof fn stricter_filter_decides<T: Exact>(
+  items: [T],
+  loose: fn(T) -> Bool,
+  strict: fn(T) -> Bool,
+) {
+  require every item in items { loose(item) or not strict(item) }
+  claim identical(items.filter(loose).filter(strict), items.filter(strict))
+  decreases items.size
+
+  if items.last() is some(last) {
+    earlier = items[..items.size - 1]
+    stricter_filter_decides(earlier, loose, strict)
+    prove identical(items, earlier + [last])
+    filter_join(earlier, [last], loose)
+    filter_join(earlier, [last], strict)
+    filter_join(earlier.filter(loose), [last].filter(loose), strict)
+  }
+}
+
+proof fn slim_scope_has(thin: Declared, scopes: [Declared], at: Int) {
+  require 0 <= at < scopes.size, is_slim_scope(thin, scopes, at)
+  claim every name: Text {
+    thin.originals.get(name)
+      == if needs_entry(scopes, at, name) { scopes[at].originals.get(name) } else { none }
+  }
+}
