@@ -2,7 +2,9 @@
 // the renaming, so it can be saved by itself as JSON.
 
 import json { Json }
-import ./slimming { is_slim_copy, slim }
+import ./slimming {
+  is_slim_copy, slim, slim_copy_gives_the_same, slim_scope_has, slimming_again_changes_nothing,
+}
 
 // The variables that one scope declares, from their new names to their original ones. Those that
 // were left alone are here too, since they can hide an outer variable that was renamed.
@@ -53,7 +55,37 @@ pub fn NameTable.original_name(self, scope: Size, name: Str) -> Text? {
 pub fn NameTable.slim_copy(self) -> NameTable {
   claim is_slim_copy(result.declared(), @declared())
 
+  // No crash report reads differently, whatever scope and name it asks about.
+  claim every at: Size {
+    every name: Text { result.original_name(at, name) == @original_name(at, name) }
+  } by {
+    slim_copy_gives_the_same(result.declared(), @scopes, at, name)
+  }
+
+  // No renamed variable is lost, even if an outer entry would give the same answer.
+  claim every at, scope in @declared() {
+    every name: Text {
+      if scope.originals.get(name) is some(original) and original != name {
+        result.declared()[at].originals.get(name) == original
+      }
+    }
+  } by {
+    slim_scope_has(result.declared()[at], @scopes, at)
+  }
+
   make_table(slim(@scopes))
+}
+
+pub proof fn slim_copy_of_slim_copy_is_the_same(full: NameTable) {
+  claim if full.slim_copy() returns once {
+    if once.slim_copy() returns twice { identical(twice, once) }
+  }
+
+  if full.slim_copy() returns once {
+    if once.slim_copy() returns twice {
+      slimming_again_changes_nothing(twice.scopes, once.scopes, full.scopes)
+    }
+  }
 }
 
 internal fn NameTable.declared(self) -> [Declared] { @scopes }

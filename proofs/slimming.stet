@@ -71,10 +71,40 @@ proof fn stricter_filter_decides<T: Exact>(
   }
 }
 
-proof fn slim_scope_has(thin: Declared, scopes: [Declared], at: Int) {
+pub proof fn slim_scope_has(thin: Declared, scopes: [Declared], at: Int) {
   require 0 <= at < scopes.size, is_slim_scope(thin, scopes, at)
   claim every name: Text {
     thin.originals.get(name)
       == if needs_entry(scopes, at, name) { scopes[at].originals.get(name) } else { none }
+  }
+}
+
+pub proof fn slim_copy_gives_the_same(copies: [Declared], scopes: [Declared], at: Int, name: Text) {
+  require is_slim_copy(copies, scopes)
+  claim original_in(copies, at, name) == original_in(scopes, at, name)
+  decreases max(at + 1, 0)
+
+  if 0 <= at < scopes.size {
+    slim_scope_has(copies[at], scopes, at)
+    slim_copy_gives_the_same(copies, scopes, parent_of(scopes, at), name)
+  }
+}
+
+pub proof fn slimming_again_changes_nothing(twice: [Declared], once: [Declared], full: [Declared]) {
+  require is_slim_copy(once, full), is_slim_copy(twice, once)
+  claim identical(twice, once)
+
+  maps_go_by_entries()
+  prove every at in 0..once.size { identical(twice[at], once[at]) } by {
+    prove every name: Text {
+      original_in(once, parent_of(once, at), name) == original_in(full, parent_of(full, at), name)
+    } by {
+      slim_copy_gives_the_same(once, full, parent_of(full, at), name)
+    }
+
+    filter_all(
+      once[at].originals.entry_list(),
+      entry => is_needed(once, at, entry.key, entry.value),
+    )
   }
 }
