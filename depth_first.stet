@@ -20,6 +20,7 @@ pub fn depth_first(scopes: [Declared], is_wanted: [Bool]) -> List<Size> {
   var next = List<Size>.filled(outside + 1, outside)
   spec var walk = List<Size>()
   for at, scope in scopes {
+    // The ring spells out a walk of the wanted scopes so far.
     invariant next.size == outside + 1 and is_walk(walk, scopes) and is_ring(next, walk)
     invariant every other: Size { walk.has(other) == (other < at and is_wanted[other]) }
 

@@ -2,9 +2,7 @@
 // the renaming, so it can be saved by itself as JSON.
 
 import json { Json }
-import ./slimming {
-  is_slim_copy, slim, slim_copy_gives_the_same, slim_scope_has, slimming_again_changes_nothing,
-}
+import ./slimming { is_slim_copy, slim, slim_copy_gives_the_same, slimming_again_changes_nothing }
 
 // The variables that one scope declares, from their new names to their original ones. Those that
 // were left alone are here too, since they can hide an outer variable that was renamed.
@@ -69,8 +67,6 @@ pub fn NameTable.slim_copy(self) -> NameTable {
         result.declared()[at].originals.get(name) == original
       }
     }
-  } by {
-    slim_scope_has(result.declared()[at], @scopes, at)
   }
 
   make_table(slim(@scopes))

@@ -9,7 +9,7 @@ part proofs/slimming
 import ./depth_first { depth_first, reached }
 import ./name_table { Declared, are_in_order, is_needed, original_in, parent_of }
 import ./needs { Count, add_count }
-import ./surroundings { Surroundings, needs_entry }
+import ./surroundings { Surroundings }
 
 // Indexing an entry costs about as much as this many lookups.
 const indexing_cost = 2
@@ -35,7 +35,6 @@ pub fn slim(scopes: [Declared]) -> List<Declared> {
   }
 
   for turn, at in order {
-    invariant identical(around.scopes, scopes)
     invariant around.at == reached(order, turn) and copies.size == scopes.size
     invariant every other in 0..scopes.size {
       if own[other] == 0 or order[..turn].has(other) {
@@ -50,8 +49,6 @@ pub fn slim(scopes: [Declared]) -> List<Declared> {
     prove is_slim_scope(copies[at], scopes, at) by {
       trimmed_is_slim(trimmed[at], scopes, at, longest)
     }
-
-    proof slim_scope_has(copies[at], scopes, at)
 
     // Each own name further in asks one question. Taking the cheaper way to answer them means that
     // no scope costs more than a few lookups for each of its entries.
@@ -117,7 +114,7 @@ fn totals_within(scopes: [Declared], counts: [Count]) -> List<Count> {
 
   var totals = copy counts
   for at, scope in reverse scopes {
-    invariant totals.size == scopes.size and every i in 0..scopes.size { totals[i] >= counts[i] }
+    // Children come after their parents, so each total is complete by the time that it's passed on.
     invariant every i in at..scopes.size {
       scopes[i].parent is not some(parent) or totals[parent] >= totals[i]
     }

@@ -64,18 +64,7 @@ proof fn stricter_filter_decides<T: Exact>(
   if items.last() is some(last) {
     earlier = items[..items.size - 1]
     stricter_filter_decides(earlier, loose, strict)
-    prove identical(items, earlier + [last])
-    filter_join(earlier, [last], loose)
-    filter_join(earlier, [last], strict)
     filter_join(earlier.filter(loose), [last].filter(loose), strict)
-  }
-}
-
-pub proof fn slim_scope_has(thin: Declared, scopes: [Declared], at: Int) {
-  require 0 <= at < scopes.size, is_slim_scope(thin, scopes, at)
-  claim every name: Text {
-    thin.originals.get(name)
-      == if needs_entry(scopes, at, name) { scopes[at].originals.get(name) } else { none }
   }
 }
 
@@ -85,7 +74,6 @@ pub proof fn slim_copy_gives_the_same(copies: [Declared], scopes: [Declared], at
   decreases max(at + 1, 0)
 
   if 0 <= at < scopes.size {
-    slim_scope_has(copies[at], scopes, at)
     slim_copy_gives_the_same(copies, scopes, parent_of(scopes, at), name)
   }
 }

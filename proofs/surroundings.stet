@@ -17,7 +17,7 @@ spec fn Surroundings.is_sound(self) -> Bool {
     }
 }
 
-pub spec fn needs_entry(scopes: [Declared], at: Int, name: Text) -> Bool {
+spec fn needs_entry(scopes: [Declared], at: Int, name: Text) -> Bool {
   0 <= at < scopes.size
     and scopes[at].originals.get(name) is some(original)
     and is_needed(scopes, at, name, original)
