@@ -9,6 +9,7 @@ import shortnames { Alphabet, NameTable, Scope, shorten }
 // machine needs. Looking names up through the parents would be thousands of times slower.
 const usual_limit = 8
 const hiding_limit = 15
+const worst_limit = 25
 
 const count = 200_000
 
@@ -115,4 +116,8 @@ fn main() {
   }
 
   check("scattered", scattered, count / 10 * 9 * 3)
+
+  // The slowest shape that's known. Every scope has to be visited, and each is far from the last.
+  for edit scope in scattered { scope.originals = Map.of_pairs([("a", "item"), ("b", "b")]) }
+  check("scattered short exports", scattered, count, worst_limit)
 }
