@@ -4,6 +4,10 @@
 - **May a slim copy keep an entry like `"a":"a"` when it hides an outer `"a":"rate"`?** Here it
   does. Without it, a crash report in the inner scope would call that variable `rate`, which breaks
   rule 5. So that entry does tell a report something. All other entries like it are left out.
+- **Are 7 and 12 times as long as saving still "a few times" for a slim copy?** Here they are. Most
+  tables take two to four times. The two slow ones have 200,000 scopes that each keep a short name:
+  a chain in which each hides a different renamed variable, and a tree with random parents. Both
+  take about a tenth of a second or less, most of it spent waiting for memory.
 
 ## Rules that must always hold
 These hold whatever earlier table I give. In 6 to 8, a former name that stays counts as a kept name,

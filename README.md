@@ -53,10 +53,11 @@ Three kinds of language need more care:
 | `shorten(scopes, alphabet, reserved, earlier)` | The same, but variables keep the names that they have in an earlier release's `NameTable`. No table is refused. |
 | `renaming.changes` | Lists each variable that had a name in that table and is now written differently. A `Change` has its `scope` in this release, its `original`, its `former_name` and its `new_name`. They're in order of scope, and then of first declaration. |
 | `renaming.new_name(scope, name)` | Returns what to write for a name in that scope, or none if the scope doesn't need that name. |
-| `renaming.originals.original_name(scope, name)` | Returns the original of whatever a new name refers to there, or none if there's no such scope. An undeclared name comes back as it is. |
+| `renaming.originals.original_name(scope, name)` | Returns the original of whatever a new name refers to there, or none if there's no such scope. A name that isn't listed, such as an undeclared one, comes back as it is. |
+| `table.slim_copy()` | Returns a smaller `NameTable` for crash reports, which gives the same originals. Any table has one, including one that was read back. |
 
 ## Keeping names from one release to the next
-If you send updates as patches, save each release's table and pass it to the next.
+If you send updates as patches, save each release's full table and pass it to the next.
 
 ```stet
 import json
@@ -105,6 +106,34 @@ Exported, undeclared and dynamically visible names are left alone, whatever the 
 
 **When to start afresh.** A name stays even if a shorter one is free or a busier variable wants it. That includes a long name that was once exported or in reach of a dynamic scope, if the alphabet can spell it. So the script slowly grows. Leave out the table when you're sending the whole script anyway, or when the patch would be large regardless, as after a new alphabet or a reorganization. Otherwise shorten both ways now and then, and start afresh once the saving is worth one large patch.
 
+## Which table is for what
+| Table | What it's for | Where it goes |
+|-|-|-|
+| The full one, `renaming.originals` | The next release's `earlier` table. It serves for crash reports too. | Keep it. |
+| Its `slim_copy()` | Crash reports. It's saved, opened and looked up in the same way. | Send it with the script. |
+
+```stet
+import json
+import local/shortnames { Alphabet, NameTable, Scope, shorten }
+
+fn main() {
+  scopes = [Scope { label: "billing", declares: ["tax_rate", "invoice"], exports: ["invoice"] }]
+  full = shorten(scopes, Alphabet("abc"), []).originals  // Save this one for the next release.
+
+  sent = json.encode(full.slim_copy())
+  Console.print(sent)  // {"scopes":[{"originals":{"a":"tax_rate"}}]}
+
+  slim = json.decode<NameTable>(sent)
+  for name in ["a", "invoice"] {
+    Console.print(slim.original_name(0, name) else panic("no such scope"))  // tax_rate, invoice
+  }
+}
+```
+
+A slim copy has every scope, but no labels. It leaves out entries like `"invoice":"invoice"`, unless the name would then be taken for an outer variable that was renamed. So `"a":"a"` stays if the scope around it gives `rate` for `a`.
+
+If you pass a slim copy as `earlier`, it isn't refused and the new names are safe. But labelled scopes won't match, and a variable that it doesn't list has no former name. Those variables can get other names without appearing in `changes`.
+
 ## What's proved
 A scope *needs* a name if it declares it, or if the name is used there or further in with the meaning that it has there. A name is *allowed* if the alphabet can spell it and it isn't reserved.
 
@@ -115,9 +144,9 @@ For every call of `shorten` that returns, on a tree of any size, with any earlie
 - Whatever name a dynamic scope looks up, it finds the variable that it would have found before, or none if it would have found none.
 - Every variable that isn't exported, or in or around a dynamic scope, gets an allowed name, even if it had a reserved one. Nothing else is renamed.
 - In any scope, the table gives the original name of whatever a name refers to there.
-- The table has each scope's parent, label and variables, and nothing else.
+- The full table has each scope's parent, label and variables, and nothing else.
 - A variable that may be renamed loses its former name only for the reasons above.
-- An unchanged script that's given its own table, with the same alphabet and reserved words, gets exactly the same names and lists no changes.
+- An unchanged script that's given its own full table, with the same alphabet and reserved words, gets exactly the same names and lists no changes.
 - The list of changes has just the variables that have a former name and are now written differently, once each and in order.
 
 Three more rules are proved of the variables with fresh names, which are all the renamed ones if there's no table. A former name that stays counts here as a kept name.
@@ -125,12 +154,21 @@ Three more rules are proved of the variables with fresh names, which are all the
 - A fresh name is longer than a less busy allowed one only if some scope keeps one of the two, and needs a variable that was given the other. A name is as busy as the total of those variables that were given it, counted from your own lists.
 - Leaving out those that are also kept somewhere, there are no more fresh names than the most crowded scope has such variables to tell apart.
 
+For the slim copy of any table, including an edited one:
+- It gives the same answer as that table, for every name in every scope.
+- It has the same scopes with the same parents, and no labels.
+- It leaves out just the entries that give a name as its own original where the name would come back as it is without them. The others are as they were, and in the same order.
+- Every variable that `shorten` writes differently from its original is in the slim copy of its table.
+- A slim copy of it is the same again.
+
+The compiler checks that making one changes neither the table nor the renaming.
+
 `Alphabet` is proved to spell just the names that start with one of your letters and go on with your letters or digits. The compiler checks that `shorten` reads nothing but its arguments, such as a clock or a random number.
 
 Every loop in the package is proved to end, and no index or lookup in it can panic. That doesn't limit its time or memory. The proofs assume that Stet's standard library does what it claims.
 
 ## What's checked as it runs
-- Six counters, and the totals of uses, panic if they overflow. None can before 2^56.
+- Six counters, and the totals of uses and of a table's entries, panic if they overflow. None can before 2^56.
 - A table's parents are checked as it's read, and a damaged order is refused.
 
 `stet add` reports those as six unproved guards and one `panic`. It also lists four loops that may not end, because it counts them without using the claims that prove them.
@@ -143,7 +181,7 @@ Every loop in the package is proved to end, and no index or lookup in it can pan
 - The advice above on declarations that only cover the code after them, and on names that mustn't repeat (tests/blocks.tests).
 - Saving a table as JSON and reading it back, opening one that has no labels, and which scope a `ScopeError` names.
 
-The proved rules are tried too, against plain models: on small trees in tests/rules.tests, those about short names on trees with hundreds of names in tests/large_trees.tests, and those about former names on runs of releases and edited tables in tests/former_names.tests.
+The proved rules are tried too, against plain models: on small trees in tests/rules.tests, those about short names on trees with hundreds of names in tests/large_trees.tests, and those about former names on runs of releases and edited tables in tests/former_names.tests. Those about slim copies are tried in tests/slim_rules.tests.
 
 ## Speed
 Speed is only tested. Time and memory usually grow with the number of names that each scope needs, added up over all scopes. A million variables in 200,000 functions take about 0.6 s, and 200,000 small formulas or nested scopes take less (test/large.stet). A few modules that export tens of thousands of short names add little to that (test/kept_names.stet).
@@ -155,5 +193,7 @@ Two shapes are costly, and take up to four times as long when they're twice as l
 - **Dozens of scopes that each keep thousands of short names,** if each variable is used in a different set of them. 40,000 variables in 30 such scopes take 1 s, and 200,000 take 10 s.
 
 Names are chosen in rounds, until none needs exchanging. Large random trees took up to six. With an alphabet of two characters they took up to nine, and with a single one about thirty.
+
+A slim copy takes time in proportion to the table's size, however wide or deep the tree is. That's usually two to four times as long as saving the table (test/slim_copies.stet). It's slower if nearly every scope has a variable that keeps a name as short as the new ones. A chain of 200,000 scopes that each hide a different renamed variable takes about 7 times as long as saving (0.06 s). With 200,000 such scopes under random parents, so that the list doesn't follow the script's order, it's about 12 times (0.1 s).
 
 `new_name` is one lookup, and `original_name` is one for each scope that it looks in.

@@ -5,7 +5,8 @@ import json { Json }
 import ./slimming { is_slim_copy, slim, slim_copy_gives_the_same, slimming_again_changes_nothing }
 
 // The variables that one scope declares, from their new names to their original ones. Those that
-// were left alone are here too, since they can hide an outer variable that was renamed.
+// were left alone are here too, since they can hide an outer variable that was renamed. A slim copy
+// has only those of them that do.
 pub data Declared { parent: Size?, label: Text = "", originals: Map<Text, Text> }
 
 // An empty label isn't written, so a table with no labels is saved as it was before there were any.

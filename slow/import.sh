@@ -24,4 +24,5 @@ check_example() {
 
 check_example 1 "b a round customer "
 check_example 2 "a b c price: a to b "
+check_example 3 '{"scopes":[{"originals":{"a":"tax_rate"}}]} tax_rate invoice '
 echo "import: passed."
