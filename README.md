@@ -171,7 +171,7 @@ Every loop in the package is proved to end, and no index or lookup in it can pan
 - Six counters, and the totals of uses and of a table's entries, panic if they overflow. None can before 2^56.
 - A table's parents are checked as it's read, and a damaged order is refused.
 
-`stet add` reports those as six unproved guards and one `panic`. It also lists four loops that may not end, because it counts them without using the claims that prove them.
+`stet add` reports those as six unproved guards and one `panic`. It also lists five loops that may not end, because it counts them without using the claims that prove them.
 
 ## What's only tested
 - That a name which is in use beside a variable really would be confused with it. The proofs about short names stop at "one scope needs both". tests/rules.tests goes on, on small generated trees, to make each change of name and see that some meaning changes.
@@ -194,6 +194,6 @@ Two shapes are costly, and take up to four times as long when they're twice as l
 
 Names are chosen in rounds, until none needs exchanging. Large random trees took up to six. With an alphabet of two characters they took up to nine, and with a single one about thirty.
 
-A slim copy takes time in proportion to the table's size, however wide or deep the tree is. That's usually two to four times as long as saving the table (test/slim_copies.stet). It's slower if nearly every scope has a variable that keeps a name as short as the new ones. A chain of 200,000 scopes that each hide a different renamed variable takes about 7 times as long as saving (0.06 s). With 200,000 such scopes under random parents, so that the list doesn't follow the script's order, it's about 12 times (0.1 s).
+A slim copy takes time in proportion to the table's size, however wide or deep the tree is. That's usually two to four times as long as saving the table (test/slim_copies.stet). It's slower if a large share of the variables keep names that are as short as the new ones. A chain of 200,000 scopes that each hide a different renamed variable takes about 7 times as long as saving (0.06 s). 200,000 scopes that each keep a short name, and have random parents so that the list doesn't follow the script's order, take about 12 times (0.1 s).
 
 `new_name` is one lookup, and `original_name` is one for each scope that it looks in.
