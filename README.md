@@ -132,40 +132,40 @@ fn main() {
 
 A slim copy has every scope, but no labels. It leaves out entries like `"invoice":"invoice"`, unless the name would then be taken for an outer variable that was renamed. So `"a":"a"` stays if the scope around it gives `rate` for `a`.
 
-If you pass a slim copy as `earlier`, it isn't refused and the new names are safe. But labelled scopes won't match, and a variable that it doesn't list has no former name. Those variables can get other names without appearing in `changes`.
+If you pass a slim copy as `earlier`, it isn't refused and the new names are safe. But labelled scopes won't match, unlabelled ones can match the wrong sibling, and a variable that it doesn't list has no former name. So `changes` can miss a name that changed, or list one that didn't.
 
 ## What's proved
-A scope *needs* a name if it declares it, or if the name is used there or further in with the meaning that it has there. A name is *allowed* if the alphabet can spell it and it isn't reserved.
+A scope *needs* a name if it declares it, or if the name is used there or further in with the meaning that it has there. A name is *allowed* if the alphabet can spell it and it isn't reserved. A variable *may be renamed* unless it's exported, or declared in or around a dynamic scope.
 
 For every call of `shorten` that returns, on a tree of any size, with any earlier table or none:
-- It refuses a list only for the two reasons above.
+- It refuses a list of scopes just if a parent isn't earlier, or an export isn't declared in its scope.
 - Every declaration and use has a new name, and that refers to the same variable as before. `new_name` answers for just the names that a scope needs.
 - Exported and undeclared names are left alone, and an undeclared name that's used stays undeclared.
 - Whatever name a dynamic scope looks up, it finds the variable that it would have found before, or none if it would have found none.
-- Every variable that isn't exported, or in or around a dynamic scope, gets an allowed name, even if it had a reserved one. Nothing else is renamed.
+- Every variable that may be renamed gets an allowed name, even if it had a reserved one. Nothing else is renamed.
 - In any scope, the table gives the original name of whatever a name refers to there.
 - The full table has each scope's parent, label and variables, and nothing else.
-- A variable that may be renamed loses its former name only for the reasons above.
+- A variable that may be renamed loses its former name only if that name isn't allowed, or a scope that needs the variable also needs something else of that name, which is left alone or claimed it first.
 - An unchanged script that's given its own full table, with the same alphabet and reserved words, gets exactly the same names and lists no changes.
-- The list of changes has just the variables that have a former name and are now written differently, once each and in order.
+- The list of changes has just the variables that have a former name and are now written differently, once each and in order. One with no former name is never listed, even if it was written differently in the last release, as it can be when its scope's label changes.
 
-Three more rules are proved of the variables with fresh names, which are all the renamed ones if there's no table. A former name that stays counts here as a kept name.
-- Each allowed name that's shorter than such a variable's already stands for something else, in a scope that needs that variable.
-- A fresh name is longer than a less busy allowed one only if some scope keeps one of the two, and needs a variable that was given the other. A name is as busy as the total of those variables that were given it, counted from your own lists.
-- Leaving out those that are also kept somewhere, there are no more fresh names than the most crowded scope has such variables to tell apart.
+Three more rules are proved of the variables with fresh names. With no earlier table, those are all the variables that may be renamed. A name is *kept* if it's left alone, or is a former name that stays. These rules don't promise the smallest output, and a script whose names are already very short can come out longer.
+- A variable's fresh name is longer than another allowed name only if that one already stands for something else, in a scope that needs the variable.
+- A fresh name is longer than a less busy allowed one only if some scope keeps one of the two, and needs a variable that was given the other. A name's busyness is how often your lists declare or use all the variables that have it as a fresh name.
+- There are no more different fresh names than the most crowded scope needs, which is one for each of its variables with a fresh name, including the outer ones that it needs. Names that are also kept somewhere aren't counted.
 
 For the slim copy of any table, including an edited one:
 - It gives the same answer as that table, for every name in every scope.
 - It has the same scopes with the same parents, and no labels.
-- It leaves out just the entries that give a name as its own original where the name would come back as it is without them. The others are as they were, and in the same order.
+- It leaves out every entry like `"a":"a"`, unless that hides an outer variable that was renamed to `a`. The other entries are as they were, and in the same order.
 - Every variable that `shorten` writes differently from its original is in the slim copy of its table.
 - A slim copy of it is the same again.
 
-The compiler checks that making one changes neither the table nor the renaming.
+The compiler checks that making a slim copy changes neither the table nor the renaming.
 
-`Alphabet` is proved to spell just the names that start with one of your letters and go on with your letters or digits. The compiler checks that `shorten` reads nothing but its arguments, such as a clock or a random number.
+`Alphabet` is proved to spell just the names that start with one of your letters and go on with your letters or digits. The compiler checks that `shorten` reads only its arguments, and never a clock or a random number.
 
-Every loop in the package is proved to end, and no index or lookup in it can panic. That doesn't limit its time or memory. The proofs assume that Stet's standard library does what it claims.
+Every loop in the package, apart from the demo, is proved to end, and no index or lookup in it can panic. That doesn't limit its time or memory. The proofs assume that Stet's standard library does what it claims.
 
 ## What's checked as it runs
 - Six counters, and the totals of uses and of a table's entries, panic if they overflow. None can before 2^56.
@@ -194,6 +194,6 @@ Two shapes are costly, and take up to four times as long when they're twice as l
 
 Names are chosen in rounds, until none needs exchanging. Large random trees took up to six. With an alphabet of two characters they took up to nine, and with a single one about thirty.
 
-A slim copy takes time in proportion to the table's size, however wide or deep the tree is. That's usually two to four times as long as saving the table (test/slim_copies.stet). It's slower if a large share of the variables keep names that are as short as the new ones. A chain of 200,000 scopes that each hide a different renamed variable takes about 7 times as long as saving (0.06 s). 200,000 scopes that each keep a short name, and have random parents so that the list doesn't follow the script's order, take about 12 times (0.1 s).
+A slim copy takes time in proportion to the table's size, however wide or deep the tree is. That's usually two to four times as long as saving the table (test/slim_copies.stet). It's slower if a large share of the variables keep names that are as short as the new ones. A chain of 200,000 scopes that each hide a different renamed variable takes about 7 times as long as saving (0.06 s). 200,000 scopes that each keep a short name, and have random parents so that the list doesn't follow the script's order, take about 12 times (0.1 s). The exception is a deep table that was edited to have huge names, where the time grows with the depth times their length.
 
 `new_name` is one lookup, and `original_name` is one for each scope that it looks in.
