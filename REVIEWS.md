@@ -39,3 +39,47 @@ None of these breaks a rule about names on a real script, but each could hurt so
    copy 2.3 s. At twice the depth and length it takes 9.5 s, or nearly 400 times as long as saving.
    NOTES.md promises a few times, whatever the shape. With names of 1,000 bytes it's four times, so
    this only matters if strangers supply the tables.
+
+## 2027-01-09, at f550c30: no bug found
+I looked where the review above didn't, through a caller that isn't committed:
+- Real code. I described 336 packages of Go's standard library, 636,000 names in all, as README.md
+  advises, renamed them, and had Go's type checker read the result. Every use meant what it did
+  before, as long as initializers were handled as in 1 below. No package took more than 0.05 s.
+- How short the output is. Over those packages, it's within 0.01% of giving each variable, busiest
+  first, the first name that's free. The worst package was 1.6% longer.
+- 300 releases in a row of four of those packages, with 20 random edits each. The names were safe
+  at every tenth, where I checked, and took at most 0.5% more room than starting afresh at the end.
+- Rules that are only tested, on 500 trees with hundreds to thousands of variables, and up to 250
+  reserved words. Fresh names were those of exporting the names that stayed. Nothing depended on
+  the process, on labels without a table, or on the order of uses, reserved words or a table's keys.
+- 400 random shapes, afresh and with an earlier table, varying the depth, the skew, the kept names
+  and the alphabet (up to 3,000 letters). I then made nine of the slowest eight times as large. The
+  worst is README.md's second costly shape: 330,000 variables in 489 scopes took 14 s with letters
+  and digits, and 25 to 39 s with `ab`. The others took 6 s or less.
+- Tables as other tools write them: sorted, indented, escaped, with CR LF or a byte order mark, or
+  inside a record of the caller's. Also each error's message, 200 tasks sharing one table, and the
+  demo's functions on other scripts.
+
+### For the owner to decide
+In each of these, the package's answer is right for the scopes or the table that it was given.
+
+1. **README.md's advice on declarations doesn't mention initializers, and following it to the letter
+   can change what a script does.** It says to start a new scope only if the name "has already been
+   written in that block". The letters are a to z. The outermost scope declares `total` and `rate`,
+   and uses `total` twice. A function in it begins with Go's `rate := rate * 2`. Nothing comes before
+   that, so its one scope both declares and uses `rate`. The line becomes `a := a * 2`, where the
+   outer `a` is `total`. It compiles, and with `total` at 100 and `rate` at 3 it gives 200 for 6.
+   Counting the initializer as written first, in the scope before the new one, gives `a := b * 2`,
+   which is right. Parameters such as `hash func() hash.Hash` need the same. When I took names in
+   the order of the text, 60 of the 336 packages no longer compiled. tests/blocks.tests has no
+   initializers.
+2. **The advice on hoisting misses a `var` that has the name of a `catch` parameter.** Take the
+   JavaScript `var total; total = 1; try {} catch (err) { var err } return err`. Listed as advised,
+   the use inside the `catch` means its parameter. So `var err` is written `var a`, and `return err`
+   is `return b`, which nothing declares. I saw those names, but didn't run them as JavaScript.
+3. **A misspelled field in an edited table is ignored.** With `"parnet":0` for `"parent":0`, or
+   `"lable"` for `"label"`, the table opens. That scope's variables then lose their former names,
+   and `changes` lists nothing.
+4. **The demo joins tokens that it shouldn't.** It writes `let _tmp` as `let_tmp`, `let été` as
+   `letété`, and `x - - x` as `a--a`. Its own script has none of those, but README.md offers it as a
+   minifier to start from.
