@@ -1,14 +1,5 @@
 # Notes
 
-## Open questions
-- **May a slim copy keep an entry like `"a":"a"` when it hides an outer `"a":"rate"`?** Here it
-  does. Without it, a crash report in the inner scope would call that variable `rate`, which breaks
-  rule 5. So that entry does tell a report something. All other entries like it are left out.
-- **Are 7 and 12 times as long as saving still "a few times" for a slim copy?** Here they are. Most
-  tables take two to four times. The two slow ones have 200,000 scopes that each keep a short name:
-  a chain in which each hides a different renamed variable, and a tree with random parents. Both
-  take about a tenth of a second or less, most of it spent waiting for memory.
-
 ## Rules that must always hold
 These hold whatever earlier table I give. In 6 to 8, a former name that stays counts as a kept name,
 so those three speak only of the other variables.
@@ -48,10 +39,13 @@ so those three speak only of the other variables.
 - Any table has a slim copy, which is saved in the same form. It has every scope, at the same
   position and with the same parent, and no labels.
 - A slim copy leaves out an entry just if it gives a name as its own original, and the name would
-  come back as it is without it. The other entries are as they were, in the same order.
+  come back as it is without it. So `"a":"a"` stays where it hides an outer `"a":"rate"`. The other
+  entries are as they were, in the same order.
 - A slim copy serves as an earlier table as any edited one does. Its labels are empty, and a
   variable that it doesn't list has no former name.
 - Making a slim copy takes no more than a few times as long as saving the table, whatever its shape.
+  Among 200,000 scopes that each keep a short name, 7 times is fine for a chain in which each hides
+  a different renamed variable, and 12 times for a tree with random parents.
 - The search for a free name is never capped. Five times as long as afresh is fine for dozens of
   large modules in which half the variables are new.
 - No tree is refused for its cost, and no table that opens is refused.
