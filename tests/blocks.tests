@@ -1,80 +1,118 @@
 // Follows the README's advice for a language like C or Go, where a declaration only covers the code
 // after it, and a block can't declare a name twice.
+//
+// A script is a list of words. Braces make a block, and `let x` declares x from the next `;` in
+// that block. What comes before the `;` is its initializer or type.
 
 import shortnames { Alphabet, Scope, shorten }
 
-data Statement { name: Text, is_declaration: Bool = false }
+fn is_name(word: Str) -> Bool { word[0].is_letter() and word != "let" }
 
-fn declare(name: Str) -> Statement { Statement { name, is_declaration: true } }
+fn is_declaration(script: [Text], at: Size) -> Bool { at > 0 and script[at - 1] == "let" }
 
-// Adds the scopes of a block inside the last one, and returns the scope of each statement.
-fn describe(block: [Statement], edit scopes: List<Scope>) -> List<Size> {
-  scopes.push(Scope { parent: scopes.size - 1 })
-  var places = List<Size>(), declared = List<Text>(), written = Set<Text>()
-  for statement in block {
-    name = statement.name
-    if statement.is_declaration {
-      if written.has(name) {
-        scopes.push(Scope { parent: scopes.size - 1, uses: declared })
-      }
+data Block { scope: Size, declared: List<Text> = [], written: Set<Text> = Set() }
 
-      scopes[scopes.size - 1].declares.push(name)
-      declared.push(name)
-    } else {
-      scopes[scopes.size - 1].uses.push(name)
-    }
-
-    written.add(name)
-    places.push(scopes.size - 1)
+// Lists a declaration, and returns the scope that it's in.
+fn Block.declare(edit self, name: Str, edit scopes: List<Scope>) -> Size {
+  if @written.has(name) {
+    scopes.push(Scope { parent: @scope, uses: @declared })
+    @scope = scopes.size - 1
   }
 
-  places
+  scopes[@scope].declares.push(name)
+  @declared.push(name)
+  @written.add(name)
+  @scope
 }
 
-// Returns the globals and the block, under their new names.
-fn renamed(globals: [Text], block: [Statement]) -> (List<Text>, List<Statement>) {
-  var scopes: List<Scope> = [Scope { declares: globals }]
-  places = describe(block, edit scopes)
-  renaming = shorten(scopes, Alphabet("ab"), [])
-  (
-    globals.map(name => renaming.new_name(0, name) else panic("no new name")),
-    List.filled_by(block.size, at => Statement {
-      ..block[at],
-      name: renaming.new_name(places[at], block[at].name) else panic("no new name"),
-    }),
-  )
+// Returns the scopes, and which of them each name is listed in.
+fn describe(script: [Text]) -> (List<Scope>, Map<Size, Size>) {
+  var scopes: List<Scope> = [Scope {}], places = Map<Size, Size>()
+  var block = Block { scope: 0 }, around = List<Block>()
+  for at, word in script {
+    if word == "\{" {
+      scopes.push(Scope { parent: block.scope })
+      around.push(replace(edit block, Block { scope: scopes.size - 1 }))
+    } else if word == "}" {
+      inner = replace(edit block, around.pop() else panic("unmatched brace"))
+      block.written.add_all(inner.written)
+    } else if is_declaration(script, at) {
+      places[at] = block.declare(word, edit scopes)
+    } else if is_name(word) {
+      scopes[block.scope].uses.push(word)
+      block.written.add(word)
+      places[at] = block.scope
+    }
+  }
+
+  (scopes, places)
 }
 
-fn declares_each_once(block: [Statement]) -> Bool {
-  names = block.filter(statement => statement.is_declaration).map(statement => statement.name)
-  Set.of(names).size == names.size
+fn words_of(source: Str) -> List<Text> { source.words().map(word => Text(word)) }
+
+fn renamed(script: [Text], letters: Str) -> List<Text> {
+  (scopes, places) = describe(script)
+  renaming = shorten(scopes, Alphabet(letters), [])
+  var written = copy script
+  for at, scope in places {
+    written[at] = renaming.new_name(scope, script[at]) else panic("no new name")
+  }
+
+  written
 }
 
-// The statement that declares what the one at a position names, or else the global.
-fn resolve(globals: [Text], block: [Statement], at: Size) -> (Int?, Int?) {
-  name = block[at].name
-  local = block[..=at].find_where(statement => statement == declare(name))
-  (local, if local is none { globals.find(name) } else { none })
+fn declares_each_once(script: [Text]) -> Bool {
+  var blocks: List<Set<Text>> = [Set()]
+  for at, word in script {
+    if word == "\{" { blocks.push(Set()) }
+    if word == "}" { _ = blocks.pop() }
+    if is_declaration(script, at) and not blocks[blocks.size - 1].add(word) { return false }
+  }
+
+  true
 }
+
+// The position of the declaration that the name at a position means, or none if it's undeclared.
+fn resolve(script: [Text], at: Size) -> Size? {
+  if is_declaration(script, at) { return at }
+
+  // This reads backward, past the blocks that have closed and the statements that haven't ended.
+  var closed = 0, has_ended = false
+  for before, word in reverse script[..at] {
+    if word == "}" {
+      closed += 1
+    } else if closed > 0 {
+      if word == "\{" { closed -= 1 }
+    } else if word is "\{" | ";" {
+      has_ended = word == ";"
+    } else if has_ended and word == script[at] and is_declaration(script, before) {
+      return before
+    }
+  }
+
+  none
+}
+
+fn meanings(script: [Text]) -> List<Size?> {
+  List.filled_by(script.size, at => if is_name(script[at]) { resolve(script, at) } else { none })
+}
+
+// Some of these are undeclared, and some are used as globals before they're declared again.
+const names: List<Text> = ["rate", "total", "width", "height", "a", "b"]
+const globals = "let rate ; let total ; let width ;"
 
 test "a block doesn't declare a name again when its first variable is finished with" {
-  block = [declare("width"), Statement { name: "width" }, declare("height")]
-  expect declares_each_once(renamed([], block).1)
+  expect declares_each_once(renamed(words_of("let width ; width let height ;"), "ab"))
 }
 
 test "any block still declares each name once, and means what it did" (steps: List<(u8, Bool)>) {
-  // Some of these are undeclared, and some are used as globals before they're declared again.
-  words: List<Text> = ["rate", "total", "width", "height", "a", "b"]
-  globals = words[..3]
-  var block = List<Statement>()
-  for (choice, is_declaration) in steps {
-    name = words[choice % words.size]
-    block.push(Statement { name, is_declaration: is_declaration and not block.has(declare(name)) })
+  var script = words_of(globals + " \{"), declared = Set<Text>()
+  for (choice, declares) in steps {
+    name = names[choice % names.size]
+    script.append(if declares and declared.add(name) { ["let", name, ";"] } else { [name] })
   }
 
-  (new_globals, new_block) = renamed(globals, block)
-  expect declares_each_once(new_block)
-  for at in 0..block.size {
-    expect resolve(new_globals, new_block, at) == resolve(globals, block, at)
-  }
+  written = renamed(script, "ab")
+  expect declares_each_once(written)
+  expect meanings(written) == meanings(script)
 }
