@@ -116,3 +116,22 @@ test "any block still declares each name once, and means what it did" (steps: Li
   expect declares_each_once(written)
   expect meanings(written) == meanings(script)
 }
+
+const a_to_z = "abcdefghijklmnopqrstuvwxyz"
+
+fn minified(source: Str) -> Text { renamed(words_of(source), a_to_z).join(" ") }
+
+test "an initializer reads the outer variable that its declaration hides" {
+  expect minified(`let total ; let rate ; total total { let rate = rate * 2 ; rate }`)
+    == `let a ; let b ; a a { let a = b * 2 ; a }`
+}
+
+test "a parameter's type means the outer variable of the same name" {
+  expect minified(`let total ; let hash ; total total { let hash hash .Hash ; hash }`)
+    == `let a ; let b ; a a { let a b .Hash ; a }`
+}
+
+test "a declaration starts no scope if its name hasn't been written" {
+  (scopes, _) = describe(words_of(`let total ; let rate ; total total { let rate = 2 ; rate }`))
+  expect scopes.size == 2
+}
