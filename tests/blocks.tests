@@ -4,6 +4,7 @@
 // A script is a list of words. Braces make a block, and `let x` declares x from the next `;` in
 // that block. What comes before the `;` is its initializer or type.
 
+import random
 import shortnames { Alphabet, Scope, shorten }
 
 fn is_name(word: Str) -> Bool { word[0].is_letter() and word != "let" }
@@ -134,4 +135,36 @@ test "a parameter's type means the outer variable of the same name" {
 test "a declaration starts no scope if its name hasn't been written" {
   (scopes, _) = describe(words_of(`let total ; let rate ; total total { let rate = 2 ; rate }`))
   expect scopes.size == 2
+}
+
+// A statement may declare several names, as a list of parameters does, and have uses and functions
+// before, between and after them.
+fn add_block(edit script: List<Text>, edit rng: random.Rng, depth: Size, may_redeclare: Bool) {
+  var declared = Set<Text>()
+  script.push("\{")
+  for _ in 0..rng.below(5) {
+    for _ in 0..=rng.below(4) {
+      name = names[rng.below(names.size)]
+      if depth > 0 and rng.below(5) == 0 {
+        add_block(edit script, edit rng, depth - 1, may_redeclare)
+      } else if rng.below(2) == 0 and (declared.add(name) or may_redeclare) {
+        script.append(["let", name])
+      } else {
+        script.push(name)
+      }
+    }
+
+    script.push(";")
+  }
+
+  script.push("}")
+}
+
+test "any script means what it did, whatever its declarations have in them" (seed: u64) {
+  var rng = random.new(seed), script = words_of(globals)
+  may_redeclare = each(false, true)
+  add_block(edit script, edit rng, 3, may_redeclare)
+  written = renamed(script, "ab")
+  expect meanings(written) == meanings(script)
+  expect may_redeclare or declares_each_once(written)
 }
