@@ -24,6 +24,7 @@ so those three speak only of the other variables.
 12. Asking for a slim copy changes nothing in the names, the list of changes or the full table.
 13. Every variable that's written differently from its original is in the slim copy.
 14. A slim copy of a slim copy is the same again.
+15. A script that's described as README.md advises means the same after renaming.
 
 ## Other rules
 - The same input always gives the same names.

@@ -30,7 +30,7 @@ fn main() {
 demo/main.stet is a whole minifier for a tiny language, which you can start from.
 
 ## Describing your scopes
-A scope is known by its position in the list.
+A scope is known by its position in the list. When you print a name, ask for its new name in the scope where you listed it.
 
 | Field of `Scope` | What it holds |
 |-|-|
@@ -42,7 +42,7 @@ A scope is known by its position in the list.
 | `label` | Any text that identifies it from one release to the next. It's empty by default. |
 
 Three kinds of language need more care:
-- **If a declaration only covers the code after it,** list it in the current scope all the same, unless its name has already been written in that block. Only then start a new scope there. Starting one at every declaration is costly (see Speed).
+- **If a declaration only covers the code after it,** take it where it comes into effect, and not where its name is written. So first list all that it doesn't cover, such as its own initializer and type, or for a parameter in Go, the types of all the function's parameters and results. Then see whether its name has already been written in that block, counting what you've just listed and any inner blocks. If so, declare it in a new scope, which is inside the current one and holds the rest of the block. If not, declare it in the current scope, since starting one at every declaration is costly (see Speed). So `rate := rate * 2` and the parameter `hash hash.Hash` each use a name in one scope and declare it in the next, while `rate := 2` needs no new scope.
 - **If it's hoisted,** like JavaScript's `var`, declare it in the scope that it's hoisted to, and also list it as a use where it's written.
 - **If two variables mustn't have the same name,** like those of one block in C or Go, but are in different scopes, list the outer one as a use in the inner one's scope. Otherwise they may be given the same name.
 

@@ -11,7 +11,13 @@ fn is_name(word: Str) -> Bool { word[0].is_letter() and word != "let" }
 
 fn is_declaration(script: [Text], at: Size) -> Bool { at > 0 and script[at - 1] == "let" }
 
-data Block { scope: Size, declared: List<Text> = [], written: Set<Text> = Set() }
+data Block {
+  scope: Size,
+  declared: List<Text> = [],
+  written: Set<Text> = Set(),
+  // The positions of the declarations that haven't taken effect yet.
+  waiting: List<Size> = [],
+}
 
 // Lists a declaration, and returns the scope that it's in.
 fn Block.declare(edit self, name: Str, edit scopes: List<Scope>) -> Size {
@@ -37,8 +43,12 @@ fn describe(script: [Text]) -> (List<Scope>, Map<Size, Size>) {
     } else if word == "}" {
       inner = replace(edit block, around.pop() else panic("unmatched brace"))
       block.written.add_all(inner.written)
+    } else if word == ";" {
+      for position in replace(edit block.waiting, []) {
+        places[position] = block.declare(script[position], edit scopes)
+      }
     } else if is_declaration(script, at) {
-      places[at] = block.declare(word, edit scopes)
+      block.waiting.push(at)
     } else if is_name(word) {
       scopes[block.scope].uses.push(word)
       block.written.add(word)
