@@ -1,0 +1,68 @@
+// Follows the README's advice for a language like JavaScript, where `var` is hoisted.
+//
+// A script is a list of words. Square brackets make a function, and braces a block. `let x`
+// declares x for its whole block, as `catch (x)` does. `var x` declares x for its whole function,
+// and also stands for an initializer, which assigns to whatever x means where it's written.
+
+import shortnames { Alphabet, Scope, shorten }
+
+fn is_name(word: Str) -> Bool { word[0].is_letter() and word is not "let" | "var" }
+
+fn follows(script: [Text], at: Size, keyword: Str) -> Bool { at > 0 and script[at - 1] == keyword }
+
+// Returns the scopes, and which of them each word is written in.
+fn describe(script: [Text]) -> (List<Scope>, List<Size>) {
+  var scopes: List<Scope> = [Scope {}], is_function: List<Bool> = [true]
+  var places = List<Size>(), current: Size = 0
+  for at, word in script {
+    places.push(current)
+    if word is "[" | "\{" {
+      scopes.push(Scope { parent: current })
+      is_function.push(word == "[")
+      current = scopes.size - 1
+    } else if word is "]" | "}" {
+      current = scopes[current].parent else panic("unmatched bracket")
+    } else if follows(script, at, "let") {
+      scopes[current].declares.push(word)
+    } else if is_name(word) {
+      scopes[current].uses.push(word)
+    }
+  }
+
+  for at, name in script {
+    if not follows(script, at, "var") { continue }
+    var scope = places[at]
+    while not is_function[scope] {
+      scope = scopes[scope].parent else panic("the outermost scope is a function")
+    }
+
+    scopes[scope].declares.push(name)
+  }
+
+  (scopes, places)
+}
+
+fn renamed(script: [Text], letters: Str) -> List<Text> {
+  (scopes, places) = describe(script)
+  renaming = shorten(scopes, Alphabet(letters), [])
+  var written = copy script
+  for at, edit word in written {
+    if is_name(word) {
+      word = renaming.new_name(places[at], word) else panic("no new name")
+    }
+  }
+
+  written
+}
+
+test "a var is written like the catch parameter around it, and like the function's variable" {
+  body = each(`var err = 5`, `{ var err = 5 }`, `{ let err var err = 5 }`)
+  source = "var total ; total = 1 ; total = 2 ; \{ } \{ let err {body} } err"
+  script = source.words().map(word => Text(word))
+  written = renamed(script, "abcdefghijklmnopqrstuvwxyz")
+  (total, err) = (written[1], written[written.size - 1])
+  expect err != total
+  for at, word in script {
+    if word == "err" { expect written[at] == err }
+  }
+}
