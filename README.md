@@ -43,7 +43,7 @@ A scope is known by its position in the list. When you print a name, ask for its
 
 Three kinds of language need more care:
 - **If a declaration only covers the code after it,** take it where it comes into effect, and not where its name is written. So first list all that it doesn't cover, such as its own initializer and type, or for a parameter in Go, the types of all the function's parameters and results. Then see whether its name has already been written in that block, counting what you've just listed and any inner blocks. If so, declare it in a new scope, which is inside the current one and holds the rest of the block. If not, declare it in the current scope, since starting one at every declaration is costly (see Speed). So `rate := rate * 2` and the parameter `hash hash.Hash` each use a name in one scope and declare it in the next, while `rate := 2` needs no new scope.
-- **If it's hoisted,** like JavaScript's `var`, declare it in the scope that it's hoisted to, and also list it as a use where it's written.
+- **If it's hoisted,** like JavaScript's `var`, declare it in the scope that it's hoisted to, and also list it as a use where it's written. In each scope that it's hoisted out of, list any declaration of the same name as a use instead, so that they're all written alike. So in `catch (err) { var err = 5 }`, only the function declares `err`, and the `catch` just uses it.
 - **If two variables mustn't have the same name,** like those of one block in C or Go, but are in different scopes, list the outer one as a use in the inner one's scope. Otherwise they may be given the same name.
 
 | Call | What it does |
@@ -178,7 +178,7 @@ Every loop in the package, apart from the demo, is proved to end, and no index o
 - That the same input gives the same names and the same table, and the same names from one run to the next.
 - Which of the equally short names a variable gets, and how well busy variables are gathered under one name. The output isn't always the smallest possible, since changing several names at once could still shorten it. Names are ranked by the total of all their variables, so an idle variable that shares a busy name can be shorter than a busy one beside it.
 - That fresh names are exactly those that you'd get by exporting the names that stayed. So if none stays, they're those of shortening afresh. And that labels change no name when there's no table.
-- The advice above on declarations that only cover the code after them, and on names that mustn't repeat (tests/blocks.tests).
+- The advice above on declarations that only cover the code after them and on names that mustn't repeat (tests/blocks.tests), and on hoisting (tests/hoisting.tests). It's tried on generated scripts in two toy languages.
 - Saving a table as JSON and reading it back, opening one that has no labels, and which scope a `ScopeError` names.
 
 The proved rules are tried too, against plain models: on small trees in tests/rules.tests, those about short names on trees with hundreds of names in tests/large_trees.tests, and those about former names on runs of releases and edited tables in tests/former_names.tests. Those about slim copies are tried in tests/slim_rules.tests.

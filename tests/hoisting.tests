@@ -34,7 +34,10 @@ fn describe(script: [Text]) -> (List<Scope>, List<Size>) {
     if not follows(script, at, "var") { continue }
     var scope = places[at]
     while not is_function[scope] {
-      scope = scopes[scope].parent else panic("the outermost scope is a function")
+      edit passed = scopes[scope]
+      passed.uses.append(passed.declares.filter(declared => declared == name))
+      passed.declares.retain(declared => declared != name)
+      scope = passed.parent else panic("the outermost scope is a function")
     }
 
     scopes[scope].declares.push(name)
