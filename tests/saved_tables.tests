@@ -1,7 +1,9 @@
 // Opens tables that were saved, and perhaps edited since.
 
 import json
-import shortnames { NameTable }
+import random
+import shortnames { Alphabet, NameTable, Scope, shorten }
+import ./trees { random_scope, some_words, words }
 
 // This is how the README opens one.
 fn open(saved: Str) -> NameTable { json.decode<NameTable>(saved) }
@@ -34,4 +36,39 @@ test "a null parent, a byte order mark and a field beside the scopes do no harm"
   )
 
   expect json.encode(open(saved)) == `{"scopes":[{"originals":{"a":"rate"}}]}`
+}
+
+fn random_table(edit rng: random.Rng) -> Text {
+  names = words + ["parent", "label", "originals", "scopes", "parnet"]
+  scopes = List.filled_by(4, at => Scope {
+    ..random_scope(edit rng, names, at),
+    label: if rng.below(2) == 0 { "" } else { names[rng.below(names.size)] },
+  })
+
+  json.encode(shorten(scopes, Alphabet("ab"), []).originals)
+}
+
+test "a table opens as it was saved, even if it's been indented or sorted" (seed: u64) {
+  var rng = random.new(seed)
+  saved = random_table(edit rng)
+  sorted = try json.sort_keys(saved)
+  expect json.encode(open(each(saved, json.pretty(saved, "\t")))) == saved
+  expect json.equals(json.encode(open(each(sorted, json.pretty(sorted)))), saved)
+}
+
+test "any other field in any scope is refused by name" (seed: u64, odd_name: Text) {
+  var rng = random.new(seed), edited = try json.Tree.read_json(random_table(edit rng))
+  plain_name = some_words(edit rng, ["parent", "l", "abel", "s", "note", "_", "-", "2"], 4).join("")
+  (scope, field) = (rng.below(4), each(plain_name, odd_name))
+  if field is "parent" | "label" | "originals" { return }
+
+  values: List<Text> = ["0", "null", `""`, "[]", `{"a":"rate"}`]
+  value = try json.Tree.read_json(values[rng.below(values.size)])
+  expect edited.put_at(["scopes", "{scope}", field], value)
+  if rng.below(2) == 0 { edited.sort() }
+
+  // A message escapes odd characters and shortens a long name, but the path has it exactly.
+  e = try refusal(edited.json())
+  expect e.path == "scopes[{scope}].{field}"
+  expect "{e}".contains(field) or field != plain_name
 }
