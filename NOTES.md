@@ -37,6 +37,9 @@ so those three speak only of the other variables.
 - If no former name stays, the names are exactly those of shortening afresh.
 - A table holds nothing about variables that are gone. It's saved without its empty labels, so a
   script that has no labels gets the same file as it did before there were any.
+- The reason for refusing a scope's field has the first 100 bytes of its name, with any control
+  characters escaped or replaced.
+- Opening a table ignores any field beside `scopes`, and saving it again leaves that out.
 - Any table has a slim copy, which is saved in the same form. It has every scope, at the same
   position and with the same parent, and no labels.
 - A slim copy leaves out an entry just if it gives a name as its own original, and the name would

@@ -22,7 +22,7 @@ fn main() {
 
   // Keep the table, to explain a crash in the short version later.
   saved = json.encode(renaming.originals)
-  originals = json.decode<NameTable>(saved)
+  originals = NameTable.open(saved)
   Console.print(originals.original_name(2, "a") else panic("no such scope"))  // customer
 }
 ```
@@ -54,6 +54,7 @@ Three kinds of language need more care:
 | `renaming.changes` | Lists each variable that had a name in that table and is now written differently. A `Change` has its `scope` in this release, its `original`, its `former_name` and its `new_name`. They're in order of scope, and then of first declaration. |
 | `renaming.new_name(scope, name)` | Returns what to write for a name in that scope, or none if the scope doesn't need that name. |
 | `renaming.originals.original_name(scope, name)` | Returns the original of whatever a new name refers to there, or none if there's no such scope. A name that isn't listed, such as an undeclared one, comes back as it is. |
+| `NameTable.open(saved)` | Opens a table that `json.encode` saved, even if it's since been indented or sorted. It fails with a `json.Error` if the table is damaged, or if a scope has any field but `parent`, `label` and `originals`, which the message then names. Don't use `json.decode`, which skips a misspelled field without a word. |
 | `table.slim_copy()` | Returns a smaller `NameTable` for crash reports, which gives the same originals. Any table has one, including one that was read back. |
 
 ## Keeping names from one release to the next
@@ -82,7 +83,7 @@ fn main() {
     Scope { parent: 0, label: "pay", declares: ["price"], uses: ["price", "rate"] },
   ]
 
-  second = shorten(scopes, alphabet, [], earlier: json.decode<NameTable>(saved))
+  second = shorten(scopes, alphabet, [], earlier: NameTable.open(saved))
   for name in ["rate", "pay", "log"] {
     Console.print(second.new_name(0, name) else panic("not in scope 0"))  // a, b, c
   }
@@ -123,7 +124,7 @@ fn main() {
   sent = json.encode(full.slim_copy())
   Console.print(sent)  // {"scopes":[{"originals":{"a":"tax_rate"}}]}
 
-  slim = json.decode<NameTable>(sent)
+  slim = NameTable.open(sent)
   for name in ["a", "invoice"] {
     Console.print(slim.original_name(0, name) else panic("no such scope"))  // tax_rate, invoice
   }
@@ -179,7 +180,7 @@ Every loop in the package, apart from the demo, is proved to end, and no index o
 - Which of the equally short names a variable gets, and how well busy variables are gathered under one name. The output isn't always the smallest possible, since changing several names at once could still shorten it. Names are ranked by the total of all their variables, so an idle variable that shares a busy name can be shorter than a busy one beside it.
 - That fresh names are exactly those that you'd get by exporting the names that stayed. So if none stays, they're those of shortening afresh. And that labels change no name when there's no table.
 - The advice above on declarations that only cover the code after them and on names that mustn't repeat (tests/blocks.tests), and on hoisting (tests/hoisting.tests). It's tried on generated scripts in two toy languages.
-- Saving a table as JSON and reading it back, opening one that has no labels, and which scope a `ScopeError` names.
+- Saving a table as JSON and reading it back, opening one that has no labels, refusing one that has a stray field (tests/saved_tables.tests), and which scope a `ScopeError` names.
 
 The proved rules are tried too, against plain models: on small trees in tests/rules.tests, those about short names on trees with hundreds of names in tests/large_trees.tests, and those about former names on runs of releases and edited tables in tests/former_names.tests. Those about slim copies are tried in tests/slim_rules.tests.
 

@@ -18,6 +18,20 @@ pub type NameTable { scopes: List<Declared> }
 
 pub NameTable is Json
 
+// A table as it's read. Fields beside the scopes change no answer, so they're let through.
+data Saved { scopes: List<Declared>, others: json.Unknown }
+  where every at, scope in scopes { scope.parent is not some(parent) or parent < at }
+
+Saved is Json
+
+// Opens a table that `json.encode` saved. Unlike `json.decode`, it refuses a scope that has an
+// unknown field, since skipping a misspelled parent or label would give wrong names.
+pub fn NameTable.open(text: [u8]) -> NameTable fails json.Error {
+  // By default the message hides an unknown name, in case it's a secret.
+  saved = json.decode_strict<Saved>(text) catch e { fail e.with_logged_path("{e.path}") }
+  make_table(take saved.scopes)
+}
+
 pub fn make_table(take scopes: List<Declared>) -> NameTable {
   proved require every at, scope in scopes { scope.parent is not some(parent) or parent < at }
   claim identical(result.declared(), old scopes)

@@ -16,10 +16,11 @@ test "a table is written as it was read" {
 test "a table whose parents are out of order is refused" {
   damaged = saved.replace(`"parent":0`, each(`"parent":1`, `"parent":7`, `"parent":-1`))
   expect json.decode<NameTable>(damaged) fails json.Error { .. }
+  expect NameTable.open(damaged) fails json.Error { .. }
 }
 
 test "a table with no labels opens with every label empty" {
-  expect json.decode<NameTable>(saved).scopes.all(scope => scope.label == "")
+  expect NameTable.open(saved).scopes.all(scope => scope.label == "")
 }
 
 test "a label is saved, and so is a scope that declares nothing" {

@@ -73,7 +73,7 @@ fn main() {
 
   // The table stays at home, and is read when a crash report names a scope and a variable.
   saved = json.encode(renaming.originals)
-  originals = json.decode<NameTable>(saved)
+  originals = NameTable.open(saved)
   for scope in 0..parsed.scopes.size {
     original = originals.original_name(scope, "a") else panic("the table has every scope")
     Console.print("in scope {scope}, a was {original}")

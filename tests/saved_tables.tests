@@ -5,25 +5,22 @@ import random
 import shortnames { Alphabet, NameTable, Scope, shorten }
 import ./trees { random_scope, some_words, words }
 
-// This is how the README opens one.
-fn open(saved: Str) -> NameTable { json.decode<NameTable>(saved) }
-
 fn refusal(saved: Str) -> json.Error? {
-  _ = open(saved) catch e { return e }
+  _ = NameTable.open(saved) catch e { return e }
   none
 }
 
 test "a misspelled field is refused by name" {
   saved =
     `{"scopes":[{"originals":{"c":"rate"}},{"parent":0,"label":"pay","originals":{"a":"tax"}}]}`
-  expect open(saved).original_name(1, "c") == "rate"
+  expect NameTable.open(saved).original_name(1, "c") == "rate"
 
   (right, wrong) = each(("parent", "parnet"), ("label", "lable"), ("originals", "orignals"))
   expect refusal(saved.replace(right, wrong)) is some(e) and "{e}".contains(wrong)
 }
 
 test "a variable may be named like a misspelled field" {
-  names = open(`{"scopes":[{"originals":{"parnet":"lable"},"label":""}]}`)
+  names = NameTable.open(`{"scopes":[{"originals":{"parnet":"lable"},"label":""}]}`)
   expect names.original_name(0, "parnet") == "lable"
   expect json.encode(names) == `{"scopes":[{"originals":{"parnet":"lable"}}]}`
 }
@@ -35,7 +32,7 @@ test "a null parent, a byte order mark and a field beside the scopes do no harm"
     `{"release":{"number":3},"scopes":[{"originals":{"a":"rate"}}]}`,
   )
 
-  expect json.encode(open(saved)) == `{"scopes":[{"originals":{"a":"rate"}}]}`
+  expect json.encode(NameTable.open(saved)) == `{"scopes":[{"originals":{"a":"rate"}}]}`
 }
 
 fn random_table(edit rng: random.Rng) -> Text {
@@ -52,8 +49,8 @@ test "a table opens as it was saved, even if it's been indented or sorted" (seed
   var rng = random.new(seed)
   saved = random_table(edit rng)
   sorted = try json.sort_keys(saved)
-  expect json.encode(open(each(saved, json.pretty(saved, "\t")))) == saved
-  expect json.equals(json.encode(open(each(sorted, json.pretty(sorted)))), saved)
+  expect json.encode(NameTable.open(each(saved, json.pretty(saved, "\t")))) == saved
+  expect json.equals(json.encode(NameTable.open(each(sorted, json.pretty(sorted)))), saved)
 }
 
 test "any other field in any scope is refused by name" (seed: u64, odd_name: Text) {
@@ -67,8 +64,13 @@ test "any other field in any scope is refused by name" (seed: u64, odd_name: Tex
   expect edited.put_at(["scopes", "{scope}", field], value)
   if rng.below(2) == 0 { edited.sort() }
 
-  // A message escapes odd characters and shortens a long name, but the path has it exactly.
   e = try refusal(edited.json())
-  expect e.path == "scopes[{scope}].{field}"
   expect "{e}".contains(field) or field != plain_name
+
+  // An odd name is given as it's saved, but std shortens it and replaces control characters.
+  name = json.quote(field).trim_prefix(`"`).trim_suffix(`"`)
+  shown = try e.path.strip_prefix("scopes[{scope}].")
+  if not name.chars.any(c => c.is_unsafe_to_print()) {
+    expect shown == if name.size <= 100 { name } else { "{name.first_bytes(100)}..." }
+  }
 }
