@@ -21,3 +21,21 @@ test "eval keeps the names that it can see" {
 }
 
 test "braces have to match" { expect parse(each("\{", "}")) fails UnmatchedBrace {} }
+
+fn minified(source: Str) -> Text {
+  parsed = parse(source)
+  write(parsed.tokens, shorten(parsed.scopes, Alphabet("abcdefghijklmnopqrstuvwxyz"), keywords))
+}
+
+test "a name may begin with an underscore or a letter of any language" {
+  name = each("_tmp", "été", "名")
+  expect minified("let {name} = 1 ; print ( {name} )") == "let a=1;print(a)"
+}
+
+test "names that are left alone stay apart from keywords" {
+  expect minified("export _tmp ; _tmp in été") == "export _tmp;_tmp in été"
+}
+
+test "two operators stay apart" {
+  expect minified("let x = - 1 ; x - - x") == "let a= -1;a- -a"
+}
