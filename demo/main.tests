@@ -39,3 +39,41 @@ test "names that are left alone stay apart from keywords" {
 test "two operators stay apart" {
   expect minified("let x = - 1 ; x - - x") == "let a= -1;a- -a"
 }
+
+// Each of these lists holds one kind of token.
+const names: List<Text> = ["x", "Total2", "_", "_tmp", "été", "Ωμέγα", "имя", "名", "𐐷", "letter"]
+const numbers: List<Text> = ["0", "42", "1.5", "٣"]
+const operators: List<Text> = ["-", "+", "=", "==", "<", "/", "*", ".", ":", "!", "×", "→", "()"]
+const separators: List<Text> = ["(", ")", "[", "]", "\{", "}", ",", ";"]
+
+test "there's one space between two words or two operators, and no others" (choices: List<u16>) {
+  words = names + keywords + numbers
+  all = words + operators + separators
+  var tokens = List<Text>(), depth = 0
+  for choice in choices {
+    token = all[choice % all.size]
+    if token == "\{" { depth += 1 }
+    if token == "}" {
+      if depth == 0 { continue }
+      depth -= 1
+    }
+
+    tokens.push(token)
+  }
+
+  tokens.grow_by(depth, "}")
+  parsed = parse(tokens.join("  "))
+  renaming = shorten(parsed.scopes, Alphabet("ab"), keywords)
+  var expected = ""
+  for at, token in tokens {
+    if at > 0 and [words, operators].any(kind => kind.has(tokens[at - 1]) and kind.has(token)) {
+      expected.push(' ')
+    }
+
+    new_name = renaming.new_name(parsed.tokens[at].scope, token)
+    expect (new_name is not none) == names.has(token)
+    expected.add(new_name else token)
+  }
+
+  expect write(parsed.tokens, renaming) == expected
+}
