@@ -25,6 +25,7 @@ so those three speak only of the other variables.
 13. Every variable that's written differently from its original is in the slim copy.
 14. A slim copy of a slim copy is the same again.
 15. A script that's described as README.md advises means the same after renaming.
+16. The demo never runs two words, or two operators, together.
 
 ## Other rules
 - The same input always gives the same names.
@@ -64,3 +65,7 @@ so those three speak only of the other variables.
 - A character that's repeated in an alphabet counts once, and earlier characters are used first.
 - Names are compared exactly. For a language that ignores case, fold the names and the reserved
   words first, and give an alphabet of one case.
+- In the demo, a name begins with an underscore or a letter of any language, and a number with a
+  digit of any. Names, keywords and numbers are words. Every other token is an operator, apart from
+  a single bracket, comma or semicolon, so `-1` and `.5` are operators. One space is written between
+  two words or two operators, and no others.

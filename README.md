@@ -180,6 +180,7 @@ Every loop in the package, apart from the demo, is proved to end, and no index o
 - Which of the equally short names a variable gets, and how well busy variables are gathered under one name. The output isn't always the smallest possible, since changing several names at once could still shorten it. Names are ranked by the total of all their variables, so an idle variable that shares a busy name can be shorter than a busy one beside it.
 - That fresh names are exactly those that you'd get by exporting the names that stayed. So if none stays, they're those of shortening afresh. And that labels change no name when there's no table.
 - The advice above on declarations that only cover the code after them and on names that mustn't repeat (tests/blocks.tests), and on hoisting (tests/hoisting.tests). It's tried on generated scripts in two toy languages.
+- That the demo keeps two words, or two operators, apart (demo/main.tests).
 - Saving a table as JSON and reading it back, opening one that has no labels, refusing one that has a stray field (tests/saved_tables.tests), and which scope a `ScopeError` names.
 
 The proved rules are tried too, against plain models: on small trees in tests/rules.tests, those about short names on trees with hundreds of names in tests/large_trees.tests, and those about former names on runs of releases and edited tables in tests/former_names.tests. Those about slim copies are tried in tests/slim_rules.tests.

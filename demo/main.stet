@@ -5,6 +5,7 @@
 
 import json
 import shortnames { Alphabet, NameTable, Renaming, Scope, shorten }
+import unicode
 
 const keywords: List<Text> = ["let", "export", "eval", "for", "in", "if"]
 
@@ -18,16 +19,29 @@ const script = """
   export greeting = \{ let customer = ask ( ) ; print ( customer ) } ;
   """
 
+// A word is a name, a keyword or a number. Only punctuation can't run into another of its kind.
+type Kind = word | operator | punctuation
+
 data Token { text: Text, scope: Size, is_name: Bool }
 
 data Parsed { tokens: List<Token>, scopes: List<Scope> }
 
 data UnmatchedBrace {}
 
+fn starts_like_name(text: Str) -> Bool {
+  text.chars.first() is some(first) and (first == '_' or unicode.is_letter(first))
+}
+
+fn kind_of(text: Str) -> Kind {
+  if text is "(" | ")" | "[" | "]" | "\{" | "}" | "," | ";" { return :punctuation }
+  is_number = text.chars.first() is some(first) and unicode.is_digit(first)
+  if is_number or starts_like_name(text) { :word } else { :operator }
+}
+
 fn parse(source: Str) -> Parsed {
   var tokens = List<Token>(), scopes: List<Scope> = [Scope {}], current: Size = 0, previous = ""
   for text in source.words() {
-    is_name = text[0].is_letter() and not keywords.has(text)
+    is_name = starts_like_name(text) and not keywords.has(text)
     tokens.push(Token { text, scope: current, is_name })
     if is_name {
       edit scope = scopes[current]
@@ -50,11 +64,11 @@ fn parse(source: Str) -> Parsed {
 }
 
 fn write(tokens: [Token], renaming: Renaming) -> Text {
-  var out = "", is_after_word = false
+  var out = "", previous = Kind.punctuation
   for token in tokens {
-    is_word = token.text[0].is_letter() or token.text[0].is_digit()
-    if is_word and is_after_word { out.push(' ') }
-    is_after_word = is_word
+    kind = kind_of(token.text)
+    if kind == previous and kind != :punctuation { out.push(' ') }
+    previous = kind
     if token.is_name {
       out.add(renaming.new_name(token.scope, token.text) else panic("parse listed every name"))
     } else {
