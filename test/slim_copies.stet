@@ -77,8 +77,24 @@ fn own(from: Size, size: Size) -> Map<Text, Text> {
   Map.of_pairs(List.filled_by(size, n => (short_name(from + n), short_name(from + n))))
 }
 
+// At the end of a long chain are two huge names, which are slow to look up. One is its own
+// original.
+fn check_huge_names(depth: Size, length: Size) {
+  originals = Map<Text, Text>.of_pairs(List.filled_by(20, n => ("n{n}", "v{n}")))
+  (new_name, own_name) = ("p".repeat(length), "q".repeat(length))
+  var scopes = List.filled_by(depth, at => Entry { parent: Size.of(at - 1), originals })
+  scopes.push(Entry {
+    parent: depth - 1,
+    originals: Map.of_pairs([(new_name, "rate"), (own_name, own_name)]),
+  })
+
+  check("huge names, {depth} deep", scopes, depth * 20 + 1)
+}
+
 fn main() {
   check_hooks()
+  check_huge_names(20_000, 1_000_000)
+  check_huge_names(40_000, 2_000_000)
 
   globals: List<Entry> = [Entry { parent: none, originals: renamed(0, count) }]
   functions = List.filled_by(count, n => Entry {
