@@ -91,6 +91,31 @@ fn check_huge_names(depth: Size, length: Size) {
   check("huge names, {depth} deep", scopes, depth * 20 + 1)
 }
 
+// A chain of any depth and width, with names of any length, and own names of any other length at
+// its end. The chain and the own names each take about the same room, whatever is drawn.
+fn check_drawn(edit rng: random.Rng) {
+  room = 3_000_000
+  (width, length, own_length) = (1 << rng.below(9), 1 << rng.below(11), 16 << rng.below(17))
+  (depth, own_count) = (room / width / (length + 12), room / 2 / (own_length + 6))
+
+  // Either each scope hides the last one's names, or all are different.
+  step = width * rng.below(2)
+  var scopes = List.filled_by(depth, at => Entry {
+    parent: Size.of(at - 1),
+    originals: Map.of_pairs(
+      List.filled_by(width, n => (short_name(at * step + n).pad_start(length, '_'), "v"))
+    ),
+  })
+
+  // The first own name hides a variable of the outermost scope, and the rest aren't needed.
+  own_names = List.filled_by(own_count, n => "{n}".pad_start(own_length, '#'))
+  scopes[0].originals[own_names[0]] = "rate"
+  scopes.push(Entry { parent: depth - 1, originals: Map.of(own_names, name => (name, name)) })
+
+  shape = "{depth} by {width} names of {length}, and {own_count} of {own_length}"
+  check(shape, scopes, depth * width + 2, hiding_limit)
+}
+
 fn main() {
   check_hooks()
   check_huge_names(20_000, 1_000_000)
@@ -136,4 +161,6 @@ fn main() {
   // The slowest shape that's known. Every scope has to be visited, and each is far from the last.
   for edit scope in scattered { scope.originals = Map.of_pairs([("a", "item"), ("b", "b")]) }
   check("scattered short exports", scattered, count, worst_limit)
+
+  for _ in 0..40 { check_drawn(edit rng) }
 }
