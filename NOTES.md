@@ -48,9 +48,9 @@ so those three speak only of the other variables.
   entries are as they were, in the same order.
 - A slim copy serves as an earlier table as any edited one does. Its labels are empty, and a
   variable that it doesn't list has no former name.
-- Making a slim copy takes no more than a few times as long as saving the table, whatever its shape.
-  Among 200,000 scopes that each keep a short name, 7 times is fine for a chain in which each hides
-  a different renamed variable, and 12 times for a tree with random parents.
+- Making a slim copy takes no more than a few times as long as saving the table, whatever its shape
+  and however long its names. Among 200,000 scopes that each keep a short name, 7 times is fine for
+  a chain in which each hides a different renamed variable, and 12 times for random parents.
 - The search for a free name is never capped. Five times as long as afresh is fine for dozens of
   large modules in which half the variables are new.
 - No tree is refused for its cost, and no table that opens is refused.

@@ -169,7 +169,7 @@ The compiler checks that making a slim copy changes neither the table nor the re
 Every loop in the package, apart from the demo, is proved to end, and no index or lookup in it can panic. That doesn't limit its time or memory. The proofs assume that Stet's standard library does what it claims.
 
 ## What's checked as it runs
-- Six counters, and the totals of uses and of a table's entries, panic if they overflow. None can before 2^56.
+- Six counters, and the totals of uses and of the sizes of a table's entries, panic if they overflow. None can before 2^56.
 - A table's parents are checked as it's read, and a damaged order is refused.
 
 `stet add` reports those as six unproved guards and one `panic`. It also lists five loops that may not end, because it counts them without using the claims that prove them.
@@ -196,6 +196,6 @@ Two shapes are costly, and take up to four times as long when they're twice as l
 
 Names are chosen in rounds, until none needs exchanging. Large random trees took up to six. With an alphabet of two characters they took up to nine, and with a single one about thirty.
 
-A slim copy takes time in proportion to the table's size, however wide or deep the tree is. That's usually two to four times as long as saving the table (test/slim_copies.stet). It's slower if a large share of the variables keep names that are as short as the new ones. A chain of 200,000 scopes that each hide a different renamed variable takes about 7 times as long as saving (0.06 s). 200,000 scopes that each keep a short name, and have random parents so that the list doesn't follow the script's order, take about 12 times (0.1 s). The exception is a deep table that was edited to have huge names, where the time grows with the depth times their length.
+A slim copy takes time in proportion to the table's size, however wide or deep the tree is, and however long its names are. That's usually two to six times as long as saving the table (test/slim_copies.stet). It's slower if a large share of the variables keep names that are as short as the new ones. A chain of 200,000 scopes that each hide a different renamed variable takes about 7 times as long as saving (0.06 s). 200,000 scopes that each keep a short name, and have random parents so that the list doesn't follow the script's order, take about 12 times (0.1 s).
 
 `new_name` is one lookup, and `original_name` is one for each scope that it looks in.

@@ -14,6 +14,9 @@ import ./surroundings { Surroundings }
 // Indexing an entry costs about as much as this many lookups.
 const indexing_cost = 2
 
+// A lookup reads the whole name, so this many bytes of it cost about as much as another lookup.
+const bytes_per_lookup = 128
+
 pub fn slim(scopes: [Declared]) -> List<Declared> {
   proved require are_in_order(scopes)
   claim is_slim_copy(result, scopes)
@@ -22,11 +25,11 @@ pub fn slim(scopes: [Declared]) -> List<Declared> {
   // little for the walk, which is slow if the scopes are scattered.
   longest = longest_new_name(scopes)
   var copies = scopes.map(scope => without_long_own_names(scope, longest))
-  own = copies.map(count_own_names)
+  own = copies.map(cost_of_own_names)
   within = totals_within(scopes, own)
 
   var around = Surroundings.new(scopes)
-  order = depth_first(scopes, within.map(count => count > 0))
+  order = depth_first(scopes, within.map(cost => cost > 0))
   spec trimmed = copies
   prove every at in 0..scopes.size {
     if own[at] == 0 { is_slim_scope(copies[at], scopes, at) }
@@ -51,8 +54,8 @@ pub fn slim(scopes: [Declared]) -> List<Declared> {
     }
 
     // Each own name further in asks one question. Taking the cheaper way to answer them means that
-    // no scope costs more than a few lookups for each of its entries.
-    if within[at] - own[at] > indexing_cost * scopes[at].originals.size {
+    // no scope costs more than looking up its own entries a few times.
+    if is_worth_indexing(scopes[at], within[at] - own[at]) {
       around.enter_and_index(at, copies[at])
     } else {
       around.enter(at)
@@ -97,12 +100,30 @@ fn without_long_own_names(scope: Declared, longest: Size) -> Declared {
   Declared { parent: scope.parent, originals }
 }
 
-fn count_own_names(scope: Declared) -> Count {
+// Costs are counted in lookups of a short name.
+fn lookup_cost(name: Str) -> Count { 1 + name.size / bytes_per_lookup }
+
+fn cost_of_own_names(scope: Declared) -> Count {
   claim if result == 0 {
     every name, original in scope.originals { name != original }
   }
 
-  scope.originals.count((name, original) => name == original)
+  var cost: Count = 0
+  for name, original in scope.originals {
+    if name == original { add_count(edit cost, lookup_cost(name)) }
+  }
+
+  cost
+}
+
+// Whether indexing a scope costs less than searching it for each name that will be asked about.
+fn is_worth_indexing(scope: Declared, searching_cost: Count) -> Bool {
+  // Most scopes can be ruled out without reading their names.
+  if searching_cost <= indexing_cost * scope.originals.size { return false }
+
+  var cost: Count = 0
+  for name, _ in scope.originals { add_count(edit cost, indexing_cost * lookup_cost(name)) }
+  cost < searching_cost
 }
 
 // Adds to each scope's count those of all the scopes inside it.
