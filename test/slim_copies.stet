@@ -103,7 +103,7 @@ fn check_drawn(edit rng: random.Rng) {
   var scopes = List.filled_by(depth, at => Entry {
     parent: Size.of(at - 1),
     originals: Map.of_pairs(
-      List.filled_by(width, n => (short_name(at * step + n).pad_start(length, '_'), "v"))
+      List.filled_by(width, n => (short_name(at * step + n).pad_start(length, '_'), "V"))
     ),
   })
 
