@@ -1,5 +1,11 @@
 # Notes
 
+## Open questions
+- **May `json.decode<NameTable>` go on skipping a scope's unknown fields?** Here it does, and
+  README.md shows `NameTable.open`, which refuses them. `json.decode` could be made to refuse one,
+  but its message couldn't name the field, and it would be slower. So a program that still calls it
+  has to change that call.
+
 ## Rules that must always hold
 These hold whatever earlier table I give. In 6 to 8, a former name that stays counts as a kept name,
 so those three speak only of the other variables.
