@@ -54,6 +54,15 @@ test "an undeclared name can be given to a variable that's out of its way" {
   expect renamed(scopes) == ["b: a", "a: b"]
 }
 
+test "a name that's already short can come out longer" {
+  scopes = [
+    Scope { declares: ["a"], uses: ["b"] },
+    Scope { parent: 0, declares: ["b"], uses: ["b", "b", "a"] },
+  ]
+
+  expect renamed(scopes, "ab") == ["aa: b", "a: a a aa"]
+}
+
 test "reserved words are skipped, though an undeclared one is kept" {
   scope = Scope { declares: ["x", "y", "z"], uses: ["b"] }
   expect renamed([scope], "ab", ["b", "aa", "while"]) == ["a ba ab: b"]
@@ -67,6 +76,14 @@ test "a name that a scope doesn't need has no new name there" {
 
 test "a list that isn't a tree is refused" {
   expect shorten([Scope { parent: 0 }], Alphabet("ab"), []) fails :parent_not_earlier(0)
+}
+
+test "a list with several faults is refused for the first" {
+  expect renamed([Scope { exports: ["x", "y"] }, Scope { parent: 1 }]) fails :export_not_declared(
+    0,
+    "x",
+  )
+  expect renamed([Scope {}, Scope { parent: 1, exports: ["x"] }]) fails :parent_not_earlier(1)
 }
 
 test "an exported name is kept, but not another variable of that name" {

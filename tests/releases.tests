@@ -3,6 +3,8 @@
 import json
 import shortnames { Alphabet, Change, NameTable, Renaming, Scope, shorten }
 
+const a_to_z = "abcdefghijklmnopqrstuvwxyz"
+
 fn first(scopes: [Scope], letters: Str = "abc") -> Renaming {
   shorten(scopes, Alphabet(letters), [])
 }
@@ -110,7 +112,7 @@ test "a dynamic scope gets its originals back, and they stay once it's ordinary 
   expect names(two, 0, "rate total count") == "rate total count"
   expect changes(two) == ["0 rate: a to rate", "0 total: b to total", "0 count: c to count"]
 
-  three = next(two, [scope], "abcdefghijklmnopqrstuvwxyz")
+  three = next(two, [scope], a_to_z)
   expect names(three, 0, "rate total count") == "rate total count" and three.changes.is_empty()
 }
 
@@ -141,6 +143,24 @@ test "an edited table serves as far as it can" {
   renaming = shorten(scopes, Alphabet("abc"), [], earlier)
   expect names(renaming, 0, "rate total") == "c a" and names(renaming, 1, "item") == "a"
   expect changes(renaming) == ["1 item: c to a"]
+}
+
+test "a former name may have a digit, but only one of the alphabet's, and not at its start" {
+  earlier = NameTable.open(`{"scopes":[{"originals":{"a1":"rate","1a":"total"}}]}`)
+  scopes = [Scope { declares: ["rate", "total"] }]
+
+  with_digit = shorten(scopes, Alphabet("ab", digits: "1"), [], earlier)
+  expect names(with_digit, 0, "rate total") == "a1 a"
+  expect changes(with_digit) == ["0 total: 1a to a"]
+  expect changes(shorten(scopes, Alphabet("ab"), [], earlier))
+    == ["0 rate: a1 to a", "0 total: 1a to b"]
+}
+
+test "originals and labels only match in the same case" {
+  earlier = NameTable.open(`{"scopes":[{"label":"pay","originals":{"c":"rate"}}]}`)
+  (label, expected) = each(("pay", "a c"), ("Pay", "a b"))
+  renaming = shorten([Scope { label, declares: ["Rate", "rate"] }], Alphabet(a_to_z), [], earlier)
+  expect names(renaming, 0, "Rate rate") == expected and renaming.changes.is_empty()
 }
 
 test "a name that stays isn't confused with a new variable's original" {

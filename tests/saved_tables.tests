@@ -10,6 +10,21 @@ fn refusal(saved: Str) -> json.Error? {
   none
 }
 
+test "a table that's cut short, doubled, missing a field or repeats a name is refused" {
+  saved = `{"scopes":[{"originals":{"a":"rate"}}]}`
+  expect NameTable.open(saved).original_name(0, "a") == "rate"
+
+  damaged = each(
+    saved.trim_suffix("}"),
+    saved + saved,
+    `{}`,
+    `{"scopes":[{}]}`,
+    `{"scopes":[{"originals":{"a":"rate","a":"tax"}}]}`,
+  )
+
+  expect NameTable.open(damaged) fails json.Error { .. }
+}
+
 test "a misspelled field is refused by name" {
   saved =
     `{"scopes":[{"originals":{"c":"rate"}},{"parent":0,"label":"pay","originals":{"a":"tax"}}]}`

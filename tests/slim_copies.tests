@@ -78,6 +78,22 @@ test "a slim copy serves as an earlier table, with fewer former names" {
   expect renaming.new_name(1, "item") == item and renaming.changes.is_empty()
 }
 
+test "with a slim copy as the earlier table, an unlabelled scope can match the wrong sibling" {
+  scopes = [
+    Scope {},
+    Scope { parent: 0, label: "f", declares: ["x", "y"], uses: ["y"] },
+    Scope { parent: 0, declares: ["x"] },
+  ]
+
+  alphabet = Alphabet("abcdefghijklmnopqrstuvwxyz")
+  first = shorten(scopes, alphabet, [])
+  expect first.new_name(2, "x") == "a"
+
+  (earlier, x) = each((first.originals, "a"), (first.originals.slim_copy(), "b"))
+  again = shorten(scopes, alphabet, [], earlier)
+  expect again.new_name(2, "x") == x and again.changes.is_empty()
+}
+
 test "a variable with its own name is kept if it hides one that was renamed" {
   inner = Scope { parent: 1, declares: ["a"], exports: if each(true, false) { ["a"] } else { [] } }
   slim = table_of([Scope { declares: ["rate"] }, Scope { parent: 0 }, inner]).slim_copy()
