@@ -1,18 +1,22 @@
 // Takes a tree through each stage of renaming, with or without an earlier release's table.
 
 import ./alphabet { Alphabet }
-import ./brevity { afresh_is_renaming, is_brief, renaming_is_brief, rest_is_renaming }
 import ./changes { Change, are_changes, list_changes }
 import ./layout { Extent, Layout, find_extents, lay_out }
 import ./matching { find_former_names }
-import ./meaning { are_variables_of, is_faithful, is_spelled_out, renaming_is_faithful, spells }
 import ./name_table { NameTable }
 import ./naming { choose_names, is_unambiguous }
 import ./needs { find_needs }
-import ./rest { joined_are_unambiguous, set_aside }
+import ./reclaiming { claim_names, former_names_by_id }
 import ./scope { Scope, is_tree }
-import ./stability { is_stable, renaming_is_stable }
-import ./staying { claim_names, former_names_by_id }
+import ./setting_aside { joined_are_unambiguous, set_aside }
+import ./proofs/promises/brevity {
+  afresh_is_renaming, is_brief, renaming_is_brief, rest_is_renaming,
+}
+import ./proofs/promises/former_names_stay { is_stable, renaming_is_stable }
+import ./proofs/promises/meaning {
+  are_variables_of, is_faithful, is_spelled_out, renaming_is_faithful, spells,
+}
 
 // Returns what to write for each name that each scope needs.
 pub fn rename_afresh(

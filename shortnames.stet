@@ -7,15 +7,19 @@ must only panic explicitly
 must terminate
 
 import ./alphabet as spelling
-import ./brevity { are_brand_new, crowding, is_fresh, is_in_the_way, is_in_use_beside, total_use }
 import ./changes as history { are_changes }
 import ./matching { former_name }
-import ./meaning { inverts, is_faithful, is_renamable, meaning, meaning_after, renaming_is_safe }
 import ./name_table { Declared, make_table }
 import ./renaming { rename_afresh, rename_again }
 import ./scope as tree
-import ./stability { is_stable, is_taken_first }
-import ./unchanged { own_table_changes_nothing }
+import ./proofs/promises/brevity {
+  are_brand_new, crowding, is_fresh, is_in_the_way, is_in_use_beside, total_use,
+}
+import ./proofs/promises/former_names_stay { is_stable, is_taken_first }
+import ./proofs/promises/meaning {
+  inverts, is_faithful, is_renamable, meaning, meaning_after, renaming_is_safe,
+}
+import ./proofs/promises/unchanged_script { own_table_changes_nothing }
 
 pub type Alphabet = spelling.Alphabet
 pub type Change = history.Change

@@ -1,17 +1,17 @@
 // Says what it is for former names to stay, in terms of the user's scopes and table, and proves it
-// from what's known of ids. None of this is compiled.
+// from what's known of ids.
 
-import ./alphabet { Alphabet }
-import ./layout { Extent, Layout }
-import ./matching { are_former_names, former_name, former_names_differ }
+import ../../alphabet { Alphabet }
+import ../../layout { Extent, Layout }
+import ../../matching { are_former_names, former_name, former_names_differ }
+import ../../name_table { Declared }
+import ../../naming { is_unambiguous }
+import ../../reclaiming { goes_before, is_decided, is_forestalled, lists_names, stays_in }
+import ../../scope { Scope, times_written }
 import ./meaning {
   Variable, are_variables_of, id_is_one_variable, ids_are_renamable, is_renamable, is_spelled_out,
   meaning,
 }
-import ./name_table { Declared }
-import ./naming { is_unambiguous }
-import ./scope { Scope, times_written }
-import ./staying { goes_before, is_decided, is_forestalled, lists_names, stays_in }
 
 // Whether a name refers to a variable that may be renamed, and is still written as it was in the
 // earlier release.

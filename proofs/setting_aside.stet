@@ -1,6 +1,6 @@
 // Proves that the rest can be named like any other variables, and that the names then fit together.
 
-part of rest
+part of setting_aside
 
 // A scope has just the new ids of those of its variables that are among the rest.
 spec fn has_new_ids(rest: Layout, layout: Layout, staying: [Text?], new_ids: [Size]) -> Bool {

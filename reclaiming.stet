@@ -1,4 +1,4 @@
-// Decides which variables keep the names that they had in an earlier release.
+// Lets variables claim the names that they had in an earlier release, and decides which stay.
 
 import ./alphabet { Alphabet }
 import ./layout { Extent, Layout, are_extents_of, are_numbered, id_count }

@@ -1,20 +1,20 @@
 // Says what it is for names to be short, in terms of the user's scopes, and proves it from what's
-// known of ids. None of this is compiled.
+// known of ids.
 
-import ./alphabet { Alphabet }
-import ./layout { Extent, Layout, are_numbered, id_count }
+import ../../alphabet { Alphabet }
+import ../../layout { Extent, Layout, are_numbered, id_count }
+import ../../name_table { Declared }
+import ../../naming {
+  are_few, are_ranked, are_shortest, gives, is_blocked, is_kept, is_kept_beside, is_unambiguous,
+  total_named,
+}
+import ../../scope { Scope, times_written }
+import ../../setting_aside { Rest, stays_as }
+import ./former_names_stay { has_stayed, marks_stayed }
 import ./meaning {
   Variable, are_counted, are_variables_of, id_is_one_variable, ids_are_renamable, is_renamable,
   is_spelled_out, meaning, share_ids,
 }
-import ./name_table { Declared }
-import ./naming {
-  are_few, are_ranked, are_shortest, gives, is_blocked, is_kept, is_kept_beside, is_unambiguous,
-  total_named,
-}
-import ./rest { Rest, stays_as }
-import ./scope { Scope, times_written }
-import ./stability { has_stayed, marks_stayed }
 
 // Whether a scope that needs one of home's variables also needs something that's now written this
 // way.

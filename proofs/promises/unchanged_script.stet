@@ -1,12 +1,11 @@
-// Proves that a script which is given its own table keeps all of its names. None of this is
-// compiled.
+// Proves that a script which is given its own table keeps all of its names.
 
-import ./alphabet { Alphabet }
-import ./matching { earlier_turn_of, former_name, is_match, is_only_name, only_name, turn_of }
+import ../../alphabet { Alphabet }
+import ../../matching { earlier_turn_of, former_name, is_match, is_only_name, only_name, turn_of }
+import ../../name_table { Declared }
+import ../../scope { Scope, is_tree }
+import ./former_names_stay { has_stayed, is_stable, is_taken_first }
 import ./meaning { inverts, is_faithful, is_renamable, meaning }
-import ./name_table { Declared }
-import ./scope { Scope, is_tree }
-import ./stability { has_stayed, is_stable, is_taken_first }
 
 // The entries were made from these scopes and names.
 pub spec fn is_table_of(entries: [Declared], scopes: [Scope], names: [Map<Text, Text>]) -> Bool {

@@ -1,11 +1,11 @@
 // Says what a name refers to before and after renaming, and proves that a renaming which is
-// consistent scope by scope keeps every meaning. None of this is compiled.
+// consistent scope by scope keeps every meaning.
 
-import ./alphabet { Alphabet }
-import ./layout { Extent, Layout, are_extents_of, are_nested, are_numbered, is_laid_out }
-import ./name_table { Declared, original_in }
-import ./naming { is_unambiguous }
-import ./scope { Scope, is_around_dynamic, is_within, times_written }
+import ../../alphabet { Alphabet }
+import ../../layout { Extent, Layout, are_extents_of, are_nested, are_numbered, is_laid_out }
+import ../../name_table { Declared, original_in }
+import ../../naming { is_unambiguous }
+import ../../scope { Scope, is_around_dynamic, is_within, times_written }
 
 pub spec data Variable { scope: Int, name: Text }
 

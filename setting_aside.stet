@@ -1,11 +1,11 @@
 // Sets aside the variables whose former names stay, so that the rest can be named as though those
 // were kept names.
 
-part proofs/rest
+part proofs/setting_aside
 
 import ./layout { Extent, Layout, are_extents_of, are_nested, are_numbered, id_count, is_listed }
 import ./naming { is_unambiguous }
-import ./staying { can_all_stay, stays_in }
+import ./reclaiming { can_all_stay, stays_in }
 
 pub data Rest {
   // The rest's ids count up from 0. For each old id, and the end of them all, this has how many of
