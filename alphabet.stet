@@ -71,23 +71,3 @@ internal fn Alphabet.has_name(self, name: Str) -> Bool {
   chars = name.char_list()
   chars.size > 0 and @first_set.has(chars[0]) and chars[1..].all(char => @later_set.has(char))
 }
-
-// Whether a name starts with one of the letters, and goes on with letters or digits.
-pub spec fn Alphabet.can_spell(self, name: Text) -> Bool {
-  opaque
-  chars = utf8_chars(name)
-  chars.size > 0
-    and is_among(chars[0], @first)
-    and every char in chars[1..] { is_among(char, @later) }
-}
-
-// Whether a name can be spelled, isn't reserved, and has fewer characters than another.
-pub spec fn Alphabet.has_shorter(self, name: Text, than: Text, reserved: [Text]) -> Bool {
-  @can_spell(name) and not reserved.has(name) and name.char_count() < than.char_count()
-}
-
-spec fn is_among(point: Int, chars: [Char]) -> Bool {
-  chars.find_where(char => code(char) == point) is not none
-}
-
-spec fn code(char: Char) -> Int { Int(u32(char)) }

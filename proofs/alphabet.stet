@@ -1,7 +1,27 @@
-// Proves that positions and the names that an alphabet can spell match one to one, and that a
-// shorter name has an earlier position.
+// Says which names an alphabet can spell. Proves that those and their positions match one to one,
+// and that a shorter name has an earlier position.
 
 part of alphabet
+
+// Whether a name starts with one of the letters, and goes on with letters or digits.
+pub spec fn Alphabet.can_spell(self, name: Text) -> Bool {
+  opaque
+  chars = utf8_chars(name)
+  chars.size > 0
+    and is_among(chars[0], @first)
+    and every char in chars[1..] { is_among(char, @later) }
+}
+
+// Whether a name can be spelled, isn't reserved, and has fewer characters than another.
+pub spec fn Alphabet.has_shorter(self, name: Text, than: Text, reserved: [Text]) -> Bool {
+  @can_spell(name) and not reserved.has(name) and name.char_count() < than.char_count()
+}
+
+spec fn is_among(point: Int, chars: [Char]) -> Bool {
+  chars.find_where(char => code(char) == point) is not none
+}
+
+spec fn code(char: Char) -> Int { Int(u32(char)) }
 
 // The code points of the name at a position.
 spec fn Alphabet.spelling_at(self, position: Int) -> [Int] {
