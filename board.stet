@@ -304,35 +304,3 @@ fn Index.add(edit self, rank: Size) {
   page.add(rank % page_size)
   if page.first_free(0) == page_size { @full.add(number * page_size, (number + 1) * page_size) }
 }
-
-pub spec fn Board.scope_count(self) -> Int { @scopes.size }
-
-pub spec fn Board.holds(self, scope: Size, rank: Size) -> Bool {
-  scope < @scopes.size and @scopes[scope].holds(rank)
-}
-
-// Whether a rank is taken in one or another of these scopes.
-pub spec fn Board.blocks(self, scopes: [Size], rank: Size) -> Bool {
-  any scope in scopes { @holds(scope, rank) }
-}
-
-pub spec fn Board.is_first_free(self, scopes: [Size], from: Size, rank: Size) -> Bool {
-  rank >= from and not @blocks(scopes, rank) and every earlier: Size {
-    if from <= earlier < rank { @blocks(scopes, earlier) }
-  }
-}
-
-pub spec fn Board.holds_same_as(self, before: Board) -> Bool {
-  every scope: Size {
-    every rank: Size { @holds(scope, rank) == before.holds(scope, rank) }
-  }
-}
-
-// One rank has been taken in these scopes, and nothing else has changed.
-pub spec fn Board.has_added(self, before: Board, scopes: [Size], added: Size) -> Bool {
-  @scope_count() == before.scope_count() and every scope: Size {
-    every rank: Size {
-      @holds(scope, rank) == (before.holds(scope, rank) or (rank == added and scopes.has(scope)))
-    }
-  }
-}

@@ -134,91 +134,3 @@ fn mark_kept(names: [Text], keepers: Map<Text, List<Size>>, scope_count: Size) -
 
   board
 }
-
-// No two of a scope's variables have the same name, and none is named like something that it keeps.
-pub spec fn is_unambiguous(chosen: [Text], layout: Layout) -> Bool {
-  every one: Text {
-    if layout.ids.get(one) is some(id) {
-      id < chosen.size and not layout.kept.has(chosen[id]) and every other: Text {
-        if layout.ids.get(other) is some(other_id) and chosen.get(other_id) == chosen[id] {
-          other_id == id
-        }
-      }
-    }
-  }
-}
-
-// Each allowed name that's shorter than a variable's is in use in some scope that needs the
-// variable.
-pub spec fn are_shortest(
-  chosen: [Text],
-  layouts: [Layout],
-  alphabet: Alphabet,
-  reserved: [Text],
-) -> Bool {
-  every id, name in chosen {
-    every shorter: Text {
-      if alphabet.has_shorter(shorter, name, reserved) { is_blocked(chosen, layouts, id, shorter) }
-    }
-  }
-}
-
-pub spec fn is_blocked(chosen: [Text], layouts: [Layout], id: Int, name: Text) -> Bool {
-  opaque
-  any layout in layouts {
-    layout.has_id(id) and (layout.kept.has(name) or gives(chosen, layout, name))
-  }
-}
-
-// Whether one of a scope's variables is given this name.
-pub spec fn gives(chosen: [Text], layout: Layout, name: Text) -> Bool {
-  any id in 0..chosen.size { layout.has_id(id) and chosen[id] == name }
-}
-
-// A name is longer than a less busy one only if one of the two is kept beside the other.
-pub spec fn are_ranked(
-  chosen: [Text],
-  layouts: [Layout],
-  extents: [Extent],
-  alphabet: Alphabet,
-  reserved: [Text],
-) -> Bool {
-  every long in chosen {
-    every short: Text {
-      if alphabet.has_shorter(short, long, reserved)
-          and total_named(chosen, extents, short, chosen.size)
-            < total_named(chosen, extents, long, chosen.size) {
-        is_kept_beside(chosen, layouts, short, long) or is_kept_beside(chosen, layouts, long, short)
-      }
-    }
-  }
-}
-
-// How often a name is written, for the variables with ids below an end.
-pub spec fn total_named(chosen: [Text], extents: [Extent], name: Text, end: Int) -> Int {
-  claim result >= 0 and (result == 0 or chosen.has(name))
-  decreases max(end, 0)
-
-  if not (0 < end <= chosen.size and end <= extents.size) { return 0 }
-  total_named(chosen, extents, name, end - 1)
-    + if chosen[end - 1] == name { extents[end - 1].count } else { 0 }
-}
-
-pub spec fn is_kept_beside(chosen: [Text], layouts: [Layout], kept: Text, given: Text) -> Bool {
-  opaque
-  any layout in layouts { layout.kept.has(kept) and gives(chosen, layout, given) }
-}
-
-// Of the chosen names that no scope keeps, there are no more than some one scope has variables.
-pub spec fn are_few(chosen: [Text], layouts: [Layout]) -> Bool {
-  every some_names: List<Text> {
-    if some_names.all_distinct(name => name)
-        and every name in some_names { chosen.has(name) and not is_kept(layouts, name) } {
-      some_names.is_empty() or any layout in layouts { some_names.size <= layout.ids.size }
-    }
-  }
-}
-
-pub spec fn is_kept(layouts: [Layout], name: Text) -> Bool {
-  any layout in layouts { layout.kept.has(name) }
-}
