@@ -67,75 +67,3 @@ pub fn Rest.join_names(self, staying: [Text?], rest_names: [Text]) -> List<Text>
 
   List.filled_by(staying.size, id => staying[id] else rest_names[@new_ids[id]])
 }
-
-pub spec fn Rest.is_of(self, staying: [Text?], layouts: [Layout], extents: [Extent]) -> Bool {
-  @new_ids.size == staying.size + 1
-    and @has_renumbered(staying, extents)
-    and @layouts.size == layouts.size
-    and every at, layout in layouts { is_rest_of(@layouts[at], layout, staying, @new_ids) }
-}
-
-// Each of the rest so far has its extent under its new id.
-pub spec fn Rest.has_renumbered(self, staying: [Text?], extents: [Extent]) -> Bool {
-  are_new_ids(@new_ids, staying)
-    and staying.size == extents.size
-    and @new_ids.last() == @extents.size
-    and every id in 0..@new_ids.size - 1 {
-      if staying[id] is none { @extents.get(@new_ids[id]) == extents[id] }
-    }
-}
-
-// The new ids so far are in the order of the old ones, with no repeats and no gaps.
-pub spec fn are_new_ids(new_ids: [Size], staying: [Text?]) -> Bool {
-  0 < new_ids.size <= staying.size + 1
-    and new_ids[0] == 0
-    and (every later in 0..new_ids.size {
-      every id in 0..later { new_ids[id] + Int(staying[id] is none) <= new_ids[later] }
-    })
-    and every new_id in 0..new_ids[new_ids.size - 1] { is_given(new_ids, staying, new_id) }
-}
-
-pub spec fn is_given(new_ids: [Size], staying: [Text?], new_id: Int) -> Bool {
-  any id in 0..min(new_ids.size - 1, staying.size) { staying[id] is none and new_ids[id] == new_id }
-}
-
-pub spec fn is_rest_of(rest: Layout, layout: Layout, staying: [Text?], new_ids: [Size]) -> Bool {
-  new_ids.get(layout.first_id) == rest.first_id
-    and new_ids.get(layout.end_id) == rest.end_id
-    and (every name: Text {
-      rest.ids.get(name) == new_id_of(layout, staying, new_ids, name)
-    })
-    and keeps_both(rest, layout, staying)
-}
-
-// It keeps just what the whole layout does, and the names that stay there.
-pub spec fn keeps_both(rest: Layout, layout: Layout, staying: [Text?]) -> Bool {
-  (every name: Text {
-    (if layout.kept.has(name) { rest.kept.has(name) })
-      and if layout.ids.get(name) is some(id)
-          and id < staying.size
-          and staying[id] is some(former) {
-            rest.kept.has(former)
-          }
-  })
-    and every written: Text {
-      if rest.kept.has(written) {
-        layout.kept.has(written) or any name: Text { stays_as(layout, staying, name, written) }
-      }
-    }
-}
-
-pub spec fn new_id_of(layout: Layout, staying: [Text?], new_ids: [Size], name: Text) -> Size? {
-  id = try layout.ids.get(name)
-  if id < staying.size and staying[id] is none { new_ids.get(id) } else { none }
-}
-
-pub spec fn stays_as(layout: Layout, staying: [Text?], name: Text, written: Text) -> Bool {
-  layout.ids.get(name) is some(id) and id < staying.size and staying[id] == written
-}
-
-pub spec fn Rest.has_joined(self, chosen: [Text], staying: [Text?], rest_names: [Text]) -> Bool {
-  chosen.size == staying.size < @new_ids.size and every id, name in chosen {
-    if staying[id] is none { rest_names.get(@new_ids[id]) == name } else { staying[id] == name }
-  }
-}
