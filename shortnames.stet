@@ -6,6 +6,8 @@ pub module
 must only panic explicitly
 must terminate
 
+part proofs/shortnames
+
 import ./alphabet as spelling
 import ./changes as history { are_changes }
 import ./matching { former_name }
@@ -214,70 +216,6 @@ pub fn shorten(
   declared = List.filled_by(scopes.size, at => declared_in(scopes[at], new_names[at]))
   proof renaming_is_safe(scopes, new_names, declared, alphabet, reserved)
   Renaming { new_names, originals: make_table(declared), changes }
-}
-
-// An unchanged script, with the same alphabet and reserved words, gets exactly the same names.
-pub proof fn unchanged_script_keeps_its_names(
-  scopes: [Scope],
-  alphabet: Alphabet,
-  reserved: [Text],
-  earlier: read NameTable?,
-) {
-  claim if shorten(scopes, alphabet, reserved, earlier) returns first {
-    if shorten(scopes, alphabet, reserved, first.originals) returns second {
-      second.changes.is_empty() and every at: Size {
-        every name: Text { second.new_name(at, name) == first.new_name(at, name) }
-      }
-    }
-  }
-
-  if shorten(scopes, alphabet, reserved, earlier) returns first {
-    if shorten(scopes, alphabet, reserved, first.originals) returns second {
-      own_table_changes_nothing(
-        scopes,
-        first.originals.declared(),
-        first.new_names,
-        second.new_names,
-        alphabet,
-        reserved,
-      )
-      prove if second.changes.first() is some(change) { change.new_name == change.former_name }
-    }
-  }
-}
-
-// Every variable that's written differently from its original is in the slim copy.
-pub proof fn renamed_variables_are_in_the_slim_copy(
-  scopes: [Scope],
-  alphabet: Alphabet,
-  reserved: [Text],
-  earlier: read NameTable?,
-) {
-  claim if shorten(scopes, alphabet, reserved, earlier) returns renaming {
-    if renaming.originals.slim_copy() returns slim {
-      every at, scope in scopes {
-        every name in scope.declares {
-          if renaming.new_name(at, name) is some(written) and written != name {
-            slim.declared()[at].originals.get(written) == name
-          }
-        }
-      }
-    }
-  }
-
-  if shorten(scopes, alphabet, reserved, earlier) returns renaming {
-    prove every at, scope in scopes {
-      every name in scope.declares {
-        renaming.new_names[at].get(name) is some(written)
-          and renaming.originals.declared()[at].originals.get(written) == name
-      }
-    }
-  }
-}
-
-// No table is like one with no scopes.
-spec fn entries_of(earlier: read NameTable?) -> [Declared] {
-  if earlier is some(table) { table.declared() } else { [] }
 }
 
 fn declared_in(scope: Scope, new_names: Map<Text, Text>) -> Declared {

@@ -145,25 +145,3 @@ fn totals_within(scopes: [Declared], counts: [Count]) -> List<Count> {
 
   totals
 }
-
-// It has the same scopes with no labels, and just the entries that are needed, in the same order.
-pub spec fn is_slim_copy(copies: [Declared], scopes: [Declared]) -> Bool {
-  copies.size == scopes.size
-    and every at in 0..scopes.size { is_slim_scope(copies[at], scopes, at) }
-}
-
-spec fn is_slim_scope(thin: Declared, scopes: [Declared], at: Int) -> Bool {
-  require 0 <= at < scopes.size
-
-  thin.parent == scopes[at].parent
-    and thin.label == ""
-    and identical(thin.originals.entry_list(), needed_entries(scopes[at].originals, scopes, at))
-}
-
-spec fn needed_entries(
-  originals: Map<Text, Text>,
-  scopes: [Declared],
-  at: Int,
-) -> [MapEntry<Text, Text>] {
-  originals.entry_list().filter(entry => is_needed(scopes, at, entry.key, entry.value))
-}

@@ -1,7 +1,29 @@
-// Proves that dropping long own names first changes nothing, and what follows from being a slim
-// copy.
+// Says what a slim copy is. Proves what follows from that, and that dropping long own names first
+// changes nothing.
 
 part of slimming
+
+// It has the same scopes with no labels, and just the entries that are needed, in the same order.
+pub spec fn is_slim_copy(copies: [Declared], scopes: [Declared]) -> Bool {
+  copies.size == scopes.size
+    and every at in 0..scopes.size { is_slim_scope(copies[at], scopes, at) }
+}
+
+spec fn is_slim_scope(thin: Declared, scopes: [Declared], at: Int) -> Bool {
+  require 0 <= at < scopes.size
+
+  thin.parent == scopes[at].parent
+    and thin.label == ""
+    and identical(thin.originals.entry_list(), needed_entries(scopes[at].originals, scopes, at))
+}
+
+spec fn needed_entries(
+  originals: Map<Text, Text>,
+  scopes: [Declared],
+  at: Int,
+) -> [MapEntry<Text, Text>] {
+  originals.entry_list().filter(entry => is_needed(scopes, at, entry.key, entry.value))
+}
 
 spec fn has_no_longer(scope: Declared, longest: Int) -> Bool {
   every name, original in scope.originals { name == original or name.size <= longest }
