@@ -4,12 +4,13 @@ part proofs/naming
 
 import ./alphabet { Alphabet, names_are_ordered }
 import ./board { Board }
+import ./exchanging {
+  are_shortest_first, can_move, is_ranked, is_stuck, lower_is_lighter, promote_busier, weight,
+}
+import ./grouping { are_below, total_at }
 import ./layout { Extent, Layout, are_extents_of, are_nested, are_numbered, most_variables }
 import ./placement { is_packed, is_safe, overlap, place }
-import ./ranking {
-  are_below, are_shortest_first, can_move, is_ranked, is_stuck, lower_is_lighter, promote_busier,
-  rank_slots, separates, total_at, weight,
-}
+import ./proposing { rank_slots, separates }
 
 // Returns the new name of each variable, by its id.
 //

@@ -1,28 +1,64 @@
-// Says what groups stand for, and proves that exchanging two ranks is safe and makes progress.
+// Says when there's nothing left to exchange, and proves that an exchange is safe and makes
+// progress.
 
-part of ranking
+part of exchanging
 
-// It has just the variables with its rank, and knows their total.
-spec fn Group.is_of(self, ranks: [Size], extents: [Extent]) -> Bool {
+// Adds up the rank of every name that's written. Each round lowers this, so the rounds end.
+pub spec fn weight(ranks: [Size], extents: [Extent]) -> Int {
   require ranks.size <= extents.size
 
-  @total == total_at(ranks, extents, @rank)
-    and every id: Size { @ids.has(id) == (ranks.get(id) == @rank) }
+  claim result >= 0
+
+  last = ranks.last() else return 0
+  weight(ranks[..ranks.size - 1], extents) + last * extents[ranks.size - 1].count
 }
 
-spec fn are_groups_of(groups: [Group], ranks: [Size], extents: [Extent]) -> Bool {
-  ranks.size == extents.size
-    and are_below(ranks, groups.size)
-    and groups.all_distinct(group => group.rank)
-    and every group in groups { group.rank < groups.size and group.is_of(ranks, extents) }
+// No group could exchange its name for the shorter one of a less busy group.
+pub spec fn is_ranked(ranks: [Size], extents: [Extent], names: [Text], kept: Board) -> Bool {
+  require ranks.size == extents.size, are_below(ranks, names.size)
+
+  every long in ranks { is_stuck(ranks, extents, names, kept, long) }
 }
 
-spec fn are_busiest_first(groups: [Group]) -> Bool {
-  every j in 0..groups.size {
-    every i in 0..j {
-      groups[i].total > groups[j].total
-        or (groups[i].total == groups[j].total and groups[i].rank < groups[j].rank)
+pub spec fn is_stuck(
+  ranks: [Size],
+  extents: [Extent],
+  names: [Text],
+  kept: Board,
+  long: Size,
+) -> Bool {
+  require ranks.size == extents.size, long < names.size
+
+  every short in 0..long {
+    if names[short].char_count() < names[long].char_count()
+        and total_at(ranks, extents, short) < total_at(ranks, extents, long) {
+      not (can_move(ranks, extents, kept, short, long)
+        and can_move(ranks, extents, kept, long, short))
     }
+  }
+}
+
+// No kept name stops the variables of one rank from taking another.
+pub spec fn can_move(ranks: [Size], extents: [Extent], kept: Board, from: Size, to: Size) -> Bool {
+  require ranks.size == extents.size
+
+  every id, rank in ranks {
+    if rank == from { not kept.blocks(extents[id].scopes, to) }
+  }
+}
+
+// The board has each name in every scope that's listed as keeping it.
+pub spec fn are_marked(keepers: Map<Text, List<Size>>, names: [Text], kept: Board) -> Bool {
+  every rank, name in names {
+    if keepers.get(name) is some(scopes) {
+      every scope in scopes { kept.holds(scope, rank) }
+    }
+  }
+}
+
+pub spec fn are_shortest_first(names: [Text]) -> Bool {
+  every j in 0..names.size {
+    every i in 0..j { names[i].char_count() <= names[j].char_count() }
   }
 }
 
@@ -32,22 +68,22 @@ spec fn are_holders(holders: [Size], groups: [Group]) -> Bool {
     and every at, group in groups { holders.get(group.rank) == at }
 }
 
-spec fn Group.fits(self, rank: Size, extents: [Extent], kept: Board) -> Bool {
-  every id in @ids {
+spec fn fits(group: Group, rank: Size, extents: [Extent], kept: Board) -> Bool {
+  every id in group.ids {
     id < extents.size and not kept.blocks(extents[id].scopes, rank)
   }
 }
 
-spec fn Group.may_exchange(
-  self,
+spec fn may_exchange(
+  group: Group,
   other: Group,
   extents: [Extent],
   skipped: [Size],
   kept: Board,
 ) -> Bool {
   not kept.blocks(skipped, other.rank)
-    and @fits(other.rank, extents, kept)
-    and other.fits(@rank, extents, kept)
+    and fits(group, other.rank, extents, kept)
+    and fits(other, group.rank, extents, kept)
 }
 
 spec fn blocks_alike(extents: [Extent], one: Board, other: Board) -> Bool {
@@ -71,8 +107,8 @@ spec fn is_same_below(one: Board, other: Board, limit: Int) -> Bool {
 }
 
 // Whether a scope needs one of the group's variables.
-spec fn Group.is_in(self, scope: Int, extents: [Extent]) -> Bool {
-  any id in @ids {
+spec fn is_in(group: Group, scope: Int, extents: [Extent]) -> Bool {
+  any id in group.ids {
     id < extents.size and any each in extents[id].scopes { each == scope }
   }
 }
@@ -83,7 +119,7 @@ spec fn are_shadows(kept: Board, first_shadow: Size, groups: [Group], extents: [
     every rank: Size {
       if shadow >= first_shadow and kept.holds(shadow, rank) {
         any group in groups {
-          group.rank == rank and group.is_in(shadow - first_shadow, extents)
+          group.rank == rank and is_in(group, shadow - first_shadow, extents)
         }
       }
     }
@@ -91,8 +127,8 @@ spec fn are_shadows(kept: Board, first_shadow: Size, groups: [Group], extents: [
 }
 
 // All that's new on the board is the group's rank, in the shadows of scopes that it's in.
-spec fn Group.has_cast(
-  self,
+spec fn has_cast(
+  group: Group,
   kept: Board,
   before: Board,
   first_shadow: Size,
@@ -103,7 +139,7 @@ spec fn Group.has_cast(
     and every shadow: Size {
       every rank: Size {
         if kept.holds(shadow, rank) and not before.holds(shadow, rank) {
-          rank == @rank and @is_in(shadow - first_shadow, extents)
+          rank == group.rank and is_in(group, shadow - first_shadow, extents)
         }
       }
     }
@@ -159,9 +195,9 @@ proof fn exchange_is_not_hidden(
   require settled < Size.largest(), are_shadows(board, settled + 1, groups, extents)
   require blocks_alike(extents, board, kept), are_skipped(skipped, settled, groups[busy].rank, kept)
   claim if not board.holds(settled, groups[idle].rank)
-      and groups[busy].fits(groups[idle].rank, extents, kept)
-      and groups[idle].fits(groups[busy].rank, extents, kept) {
-    groups[busy].may_exchange(groups[idle], extents, skipped, board)
+      and fits(groups[busy], groups[idle].rank, extents, kept)
+      and fits(groups[idle], groups[busy].rank, extents, kept) {
+    may_exchange(groups[busy], groups[idle], extents, skipped, board)
   }
 }
 
@@ -190,7 +226,7 @@ proof fn group_is_stuck(
   require every short in 0..long { board.holds(settled, short) == (holders[short] < busy) }
   require every short in 0..long {
     names[short].char_count() == names[long].char_count()
-      or not groups[busy].may_exchange(groups[holders[short]], extents, skipped, board)
+      or not may_exchange(groups[busy], groups[holders[short]], extents, skipped, board)
   }
 
   claim is_stuck(ranks, extents, names, kept, long)
@@ -198,8 +234,8 @@ proof fn group_is_stuck(
   prove every short in 0..long {
     names[short].char_count() == names[long].char_count()
       or holders[short] < busy
-      or not (groups[busy].fits(short, extents, kept)
-        and groups[holders[short]].fits(long, extents, kept))
+      or not (fits(groups[busy], short, extents, kept)
+        and fits(groups[holders[short]], long, extents, kept))
   } by {
     exchange_is_not_hidden(groups, extents, skipped, settled, board, kept, busy, holders[short])
   }
