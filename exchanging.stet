@@ -6,6 +6,7 @@ part proofs/exchanging
 import ./board { Board }
 import ./grouping { Group, are_below, are_groups_of, busiest_groups, ranks_by_id, total_at }
 import ./layout { Extent }
+import ./obstacles { Obstacles, fits }
 import ./placement { is_safe, lies_on }
 
 // Lets each group, busiest first, exchange its name for the first shorter one of a less busy group,
@@ -32,18 +33,13 @@ pub fn promote_busier(
   var groups = busiest_groups(ranks, extents), holders = find_holders(groups)
   spec at_first = groups
   spec var current = ranks
-
-  // An extra scope has the ranks of the groups that have had their turn, so searches skip those.
-  settled = kept.add_scope()
-  first_shadow = settled + 1
-  add_shadows(edit kept, groups, extents, first_shadow)
-  var has_changed = false
+  var obstacles = Obstacles.new(kept, groups, extents), has_changed = false
   for busy in 0..groups.size {
     invariant are_groups_of(groups, current, extents) and are_holders(holders, groups)
     invariant is_safe(current, extents, old kept)
-    invariant kept.scope_count() == 2 * first_shadow and blocks_alike(extents, kept, old kept)
+    invariant identical(obstacles.kept, old kept)
     invariant every rank: Size {
-      kept.holds(settled, rank) == (rank < holders.size and holders[rank] < busy)
+      obstacles.is_settled(rank) == (rank < holders.size and holders[rank] < busy)
     }
 
     invariant if has_changed {
@@ -52,15 +48,15 @@ pub fn promote_busier(
       current == ranks and identical(groups, at_first)
     }
 
-    invariant has_changed or are_shadows(kept, first_shadow, at_first, extents)
+    invariant has_changed or obstacles.has_shadows_of(at_first, extents)
     invariant has_changed or every done in 0..busy {
       is_stuck(ranks, extents, names, old kept, at_first[done].rank)
     }
 
     long = groups[busy].rank
-    skipped = [settled] + shadows_of_keepers(keepers, names[long], first_shadow)
-    spec board = kept
-    found = find_exchange(groups[busy], groups, holders, extents, lengths, skipped, edit kept)
+    kept_in: [Size] = keepers.get(names[long]) else []
+    spec before = obstacles
+    found = find_exchange(groups[busy], groups, holders, extents, lengths, kept_in, edit obstacles)
     if found is some(short) {
       idle = holders[short]
       prove can_move(current, extents, old kept, short, long)
@@ -70,24 +66,13 @@ pub fn promote_busier(
       groups[busy].rank = short
       groups[idle].rank = long
       holders.swap(short, long)
-      cast_shadow(groups[idle], extents, first_shadow, edit kept)
+      obstacles.cast_shadow(groups[idle], extents)
       has_changed = true
     } else if not has_changed {
-      proof group_is_stuck(
-        groups,
-        holders,
-        current,
-        extents,
-        names,
-        skipped,
-        settled,
-        board,
-        old kept,
-        busy,
-      )
+      proof group_is_stuck(groups, holders, current, extents, names, kept_in, before, busy)
     }
 
-    kept.add(settled, groups[busy].rank)
+    obstacles.settle(groups[busy].rank)
   }
 
   if not has_changed { return none }
@@ -96,66 +81,19 @@ pub fn promote_busier(
   promoted
 }
 
-// Gives each scope a shadow, which has the ranks of its variables. None of those can be exchanged
-// for a name that the scope keeps, so a search skips them all at once.
-//
-// A group that moves leaves its old rank in the shadows, which can hide an exchange. The next round
-// finds that, since a round in which anything moved is never the last.
-fn add_shadows(edit kept: Board, groups: [Group], extents: [Extent], first_shadow: Size) {
-  proved require kept.scope_count() == first_shadow and lies_below(extents, first_shadow)
-  proved require every group in groups { are_below(group.ids, extents.size) }
-  claim kept.scope_count() == 2 * first_shadow and is_same_below(kept, old kept, first_shadow)
-  claim are_shadows(kept, first_shadow, groups, extents)
-
-  for added in 0..first_shadow {
-    invariant kept.scope_count() == first_shadow + added and kept.holds_same_as(old kept)
-
-    _ = kept.add_scope()
-  }
-
-  for group in groups { cast_shadow(group, extents, first_shadow, edit kept) }
-}
-
-fn cast_shadow(group: Group, extents: [Extent], first_shadow: Size, edit kept: Board) {
-  proved require kept.scope_count() == 2 * first_shadow and lies_below(extents, first_shadow)
-  proved require are_below(group.ids, extents.size)
-  claim has_cast(group, kept, old kept, first_shadow, extents)
-
-  for id in group.ids {
-    invariant has_cast(group, kept, old kept, first_shadow, extents)
-
-    for scope in extents[id].scopes {
-      // No search asks about a scope that keeps nothing.
-      if not kept.is_unused(scope) { kept.add(first_shadow + scope, group.rank) }
-    }
-  }
-}
-
-fn shadows_of_keepers(keepers: Map<Text, List<Size>>, name: Str, first_shadow: Size) -> List<Size> {
-  proved require first_shadow <= Size.largest() / 2
-  proved require if keepers.get(name) is some(scopes) { are_below(scopes, first_shadow) }
-  claim every shadow in result {
-    first_shadow <= shadow < 2 * first_shadow
-      and keepers.get(name) is some(scopes)
-      and scopes.has(shadow - first_shadow)
-  }
-
-  scopes = keepers.get(name) else return []
-  scopes.map(scope => Size(first_shadow + scope))
-}
-
-// Returns the first rank with a shorter name that none of the skipped scopes has, and whose group
-// can change places with this one.
+// Returns the first rank with a shorter name that isn't skipped, and whose group can change places
+// with this one. `kept_in` has the scopes that keep this one's name.
 fn find_exchange(
   group: Group,
   groups: [Group],
   holders: [Size],
   extents: [Extent],
   lengths: [Int],
-  skipped: [Size],
-  edit kept: Board,
+  kept_in: [Size],
+  edit obstacles: Obstacles,
 ) -> Size? {
-  proved require lies_on(extents, kept) and are_below(skipped, kept.scope_count())
+  proved require lies_on(extents, obstacles.kept)
+    and are_below(kept_in, obstacles.kept.scope_count())
   proved require are_holders(holders, groups) and group.rank < holders.size <= lengths.size
   proved require are_below(group.ids, extents.size)
   proved require every other in groups { are_below(other.ids, extents.size) }
@@ -163,46 +101,32 @@ fn find_exchange(
     every i in 0..j { lengths[i] <= lengths[j] }
   }
 
-  claim kept.holds_same_as(old kept) and kept.scope_count() == (old kept).scope_count()
+  claim obstacles.is_same_as(old obstacles)
   claim if result is some(short) {
-    short < group.rank and may_exchange(group, groups[holders[short]], extents, skipped, old kept)
+    short < group.rank
+      and may_exchange(group, groups[holders[short]], extents, kept_in, old obstacles)
   } else {
     every short in 0..group.rank {
       lengths[short] == lengths[group.rank]
-        or not may_exchange(group, groups[holders[short]], extents, skipped, old kept)
+        or not may_exchange(group, groups[holders[short]], extents, kept_in, old obstacles)
     }
   }
 
-  var scopes = copy skipped
-  for id in group.ids { scopes.extend(extents[id].scopes) }
-
-  prove every rank: Size {
-    kept.blocks(scopes, rank)
-      == (kept.blocks(skipped, rank) or not fits(group, rank, extents, kept))
-  }
-
-  var short = kept.first_free(scopes)
+  search = obstacles.search_for(group, extents, kept_in)
+  var short = obstacles.first_open(search)
   while short < group.rank and lengths[short] < lengths[group.rank] {
-    invariant kept.holds_same_as(old kept) and kept.scope_count() == (old kept).scope_count()
-    invariant not (old kept).blocks(scopes, short)
+    invariant obstacles.is_same_as(old obstacles) and not (old obstacles).stops(search, short)
     invariant every passed in 0..min(short, group.rank) {
-      not may_exchange(group, groups[holders[passed]], extents, skipped, old kept)
+      not may_exchange(group, groups[holders[passed]], extents, kept_in, old obstacles)
     }
 
     decreases max(group.rank - short, 0)
 
-    if can_take(groups[holders[short]], group.rank, extents, kept) { return short }
-    short = kept.first_free(scopes, from: short + 1)
+    if obstacles.has_room(groups[holders[short]], group.rank, extents) { return short }
+    short = obstacles.first_open(search, from: short + 1)
   }
 
   none
-}
-
-fn can_take(group: Group, rank: Size, extents: [Extent], kept: Board) -> Bool {
-  proved require lies_on(extents, kept) and are_below(group.ids, extents.size)
-  claim result == fits(group, rank, extents, kept)
-
-  group.ids.all(id => extents[id].scopes.all(scope => not kept.has(scope, rank)))
 }
 
 // Returns the position of the group that has each rank.

@@ -68,81 +68,16 @@ spec fn are_holders(holders: [Size], groups: [Group]) -> Bool {
     and every at, group in groups { holders.get(group.rank) == at }
 }
 
-spec fn fits(group: Group, rank: Size, extents: [Extent], kept: Board) -> Bool {
-  every id in group.ids {
-    id < extents.size and not kept.blocks(extents[id].scopes, rank)
-  }
-}
-
 spec fn may_exchange(
   group: Group,
   other: Group,
   extents: [Extent],
-  skipped: [Size],
-  kept: Board,
+  kept_in: [Size],
+  obstacles: Obstacles,
 ) -> Bool {
-  not kept.blocks(skipped, other.rank)
-    and fits(group, other.rank, extents, kept)
-    and fits(other, group.rank, extents, kept)
-}
-
-spec fn blocks_alike(extents: [Extent], one: Board, other: Board) -> Bool {
-  every extent in extents {
-    every rank: Size {
-      one.blocks(extent.scopes, rank) == other.blocks(extent.scopes, rank)
-    }
-  }
-}
-
-spec fn lies_below(extents: [Extent], limit: Int) -> Bool {
-  every extent in extents { are_below(extent.scopes, limit) }
-}
-
-spec fn is_same_below(one: Board, other: Board, limit: Int) -> Bool {
-  every scope: Size {
-    every rank: Size {
-      if scope < limit { one.holds(scope, rank) == other.holds(scope, rank) }
-    }
-  }
-}
-
-// Whether a scope needs one of the group's variables.
-spec fn is_in(group: Group, scope: Int, extents: [Extent]) -> Bool {
-  any id in group.ids {
-    id < extents.size and any each in extents[id].scopes { each == scope }
-  }
-}
-
-// A scope's shadow has only the ranks of groups that are in that scope.
-spec fn are_shadows(kept: Board, first_shadow: Size, groups: [Group], extents: [Extent]) -> Bool {
-  every shadow: Size {
-    every rank: Size {
-      if shadow >= first_shadow and kept.holds(shadow, rank) {
-        any group in groups {
-          group.rank == rank and is_in(group, shadow - first_shadow, extents)
-        }
-      }
-    }
-  }
-}
-
-// All that's new on the board is the group's rank, in the shadows of scopes that it's in.
-spec fn has_cast(
-  group: Group,
-  kept: Board,
-  before: Board,
-  first_shadow: Size,
-  extents: [Extent],
-) -> Bool {
-  kept.scope_count() == before.scope_count()
-    and is_same_below(kept, before, first_shadow)
-    and every shadow: Size {
-      every rank: Size {
-        if kept.holds(shadow, rank) and not before.holds(shadow, rank) {
-          rank == group.rank and is_in(group, shadow - first_shadow, extents)
-        }
-      }
-    }
+  not obstacles.skips(kept_in, other.rank)
+    and fits(group, other.rank, extents, obstacles.kept)
+    and fits(other, group.rank, extents, obstacles.kept)
 }
 
 spec fn swapped(rank: Size, one: Size, other: Size) -> Size {
@@ -173,31 +108,22 @@ proof fn exchange_is_lighter(ranks: [Size], extents: [Extent], short: Size, long
   }
 }
 
-// A search skips the settled ranks, and the shadows of scopes that keep this one.
-spec fn are_skipped(skipped: [Size], settled: Size, rank: Size, kept: Board) -> Bool {
-  every scope in skipped {
-    scope == settled or (scope > settled and kept.holds(scope - settled - 1, rank))
-  }
-}
-
 // The shadows hide no exchange that the kept names allow.
 proof fn exchange_is_not_hidden(
   groups: [Group],
   extents: [Extent],
-  skipped: [Size],
-  settled: Size,
-  board: Board,
-  kept: Board,
+  kept_in: [Size],
+  obstacles: Obstacles,
   busy: Size,
   idle: Size,
 ) {
   require busy < groups.size, idle < groups.size, groups.all_distinct(group => group.rank)
-  require settled < Size.largest(), are_shadows(board, settled + 1, groups, extents)
-  require blocks_alike(extents, board, kept), are_skipped(skipped, settled, groups[busy].rank, kept)
-  claim if not board.holds(settled, groups[idle].rank)
-      and fits(groups[busy], groups[idle].rank, extents, kept)
-      and fits(groups[idle], groups[busy].rank, extents, kept) {
-    may_exchange(groups[busy], groups[idle], extents, skipped, board)
+  require obstacles.has_shadows_of(groups, extents)
+  require every scope in kept_in { obstacles.kept.holds(scope, groups[busy].rank) }
+  claim if not obstacles.is_settled(groups[idle].rank)
+      and fits(groups[busy], groups[idle].rank, extents, obstacles.kept)
+      and fits(groups[idle], groups[busy].rank, extents, obstacles.kept) {
+    may_exchange(groups[busy], groups[idle], extents, kept_in, obstacles)
   }
 }
 
@@ -208,10 +134,8 @@ proof fn group_is_stuck(
   ranks: [Size],
   extents: [Extent],
   names: [Text],
-  skipped: [Size],
-  settled: Size,
-  board: Board,
-  kept: Board,
+  kept_in: [Size],
+  obstacles: Obstacles,
   busy: Size,
 ) {
   require are_groups_of(groups, ranks, extents),
@@ -221,23 +145,23 @@ proof fn group_is_stuck(
 
   spec long = groups[busy].rank
 
-  require settled < Size.largest(), are_shadows(board, settled + 1, groups, extents)
-  require blocks_alike(extents, board, kept), are_skipped(skipped, settled, long, kept)
-  require every short in 0..long { board.holds(settled, short) == (holders[short] < busy) }
+  require obstacles.has_shadows_of(groups, extents)
+  require every scope in kept_in { obstacles.kept.holds(scope, long) }
+  require every short in 0..long { obstacles.is_settled(short) == (holders[short] < busy) }
   require every short in 0..long {
     names[short].char_count() == names[long].char_count()
-      or not may_exchange(groups[busy], groups[holders[short]], extents, skipped, board)
+      or not may_exchange(groups[busy], groups[holders[short]], extents, kept_in, obstacles)
   }
 
-  claim is_stuck(ranks, extents, names, kept, long)
+  claim is_stuck(ranks, extents, names, obstacles.kept, long)
 
   prove every short in 0..long {
     names[short].char_count() == names[long].char_count()
       or holders[short] < busy
-      or not (fits(groups[busy], short, extents, kept)
-        and fits(groups[holders[short]], long, extents, kept))
+      or not (fits(groups[busy], short, extents, obstacles.kept)
+        and fits(groups[holders[short]], long, extents, obstacles.kept))
   } by {
-    exchange_is_not_hidden(groups, extents, skipped, settled, board, kept, busy, holders[short])
+    exchange_is_not_hidden(groups, extents, kept_in, obstacles, busy, holders[short])
   }
 }
 

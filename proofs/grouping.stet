@@ -23,6 +23,11 @@ pub spec fn Group.is_of(self, ranks: [Size], extents: [Extent]) -> Bool {
     and every id: Size { @ids.has(id) == (ranks.get(id) == @rank) }
 }
 
+// Whether a scope needs one of the group's variables.
+pub spec fn Group.is_in(self, scope: Size, extents: [Extent]) -> Bool {
+  any id in @ids { id < extents.size and extents[id].scopes.has(scope) }
+}
+
 pub spec fn are_groups_of(groups: [Group], ranks: [Size], extents: [Extent]) -> Bool {
   ranks.size == extents.size
     and are_below(ranks, groups.size)
