@@ -3,12 +3,12 @@
 
 part proofs/depth_first
 
-import ./name_table { Declared, are_in_order, parent_of }
+import ./name_table { Declared, parent_of, parents_come_first }
 
 // Returns the position of each wanted scope, followed at once by those of the wanted ones inside
 // it. A wanted scope's parent has to be wanted too.
 pub fn depth_first(scopes: [Declared], is_wanted: [Bool]) -> List<Size> {
-  proved require are_in_order(scopes) and is_wanted.size == scopes.size
+  proved require parents_come_first(scopes) and is_wanted.size == scopes.size
   proved require every at, scope in scopes {
     if is_wanted[at] and scope.parent is some(parent) { is_wanted[parent] }
   }

@@ -15,14 +15,20 @@ pub data Declared { parent: Size?, label: Text = "", originals: Map<Text, Text> 
 Declared is Json { omits_defaults = true }
 
 // With its parents out of order, a damaged table could send a lookup round in circles.
+pub fn parents_come_first(scopes: [Declared]) -> Bool {
+  every at, scope in scopes { scope.parent is not some(parent) or parent < at }
+}
+
+// A program that saves a table in a type of its own has a record of this declaration and of
+// `Declared`, and can't release until it accepts any change to their words. So this is the one
+// place that doesn't call `parents_come_first`. The compiler proves that the two agree.
 pub type NameTable { scopes: List<Declared> }
   where every at, scope in scopes { scope.parent is not some(parent) or parent < at }
 
 pub NameTable is Json
 
 // A table as it's read. Fields beside the scopes change no answer, so they're let through.
-data Saved { scopes: List<Declared>, others: json.Unknown }
-  where every at, scope in scopes { scope.parent is not some(parent) or parent < at }
+data Saved { scopes: List<Declared>, others: json.Unknown } where parents_come_first(scopes)
 
 Saved is Json
 
@@ -35,7 +41,7 @@ pub fn NameTable.open(text: [u8]) -> NameTable fails json.Error {
 }
 
 pub fn make_table(take scopes: List<Declared>) -> NameTable {
-  proved require every at, scope in scopes { scope.parent is not some(parent) or parent < at }
+  proved require parents_come_first(scopes)
   claim identical(result.declared(), old scopes)
 
   // allow(slow-guard): it's one pass, and reading a saved table needs the same check.

@@ -7,7 +7,7 @@
 part proofs/slimming
 
 import ./depth_first { depth_first, reached }
-import ./name_table { Declared, are_in_order, is_needed, original_in, parent_of }
+import ./name_table { Declared, is_needed, original_in, parent_of, parents_come_first }
 import ./needs { Count, add_count }
 import ./surroundings { Surroundings }
 
@@ -18,7 +18,7 @@ const indexing_cost = 2
 const bytes_per_lookup = 128
 
 pub fn slim(scopes: [Declared]) -> List<Declared> {
-  proved require are_in_order(scopes)
+  proved require parents_come_first(scopes)
   claim is_slim_copy(result, scopes)
 
   // New names are short, so most own names are too long to hide one. Dropping those first leaves
@@ -128,7 +128,7 @@ fn is_worth_indexing(scope: Declared, searching_cost: Count) -> Bool {
 
 // Adds to each scope's count those of all the scopes inside it.
 fn totals_within(scopes: [Declared], counts: [Count]) -> List<Count> {
-  proved require are_in_order(scopes) and counts.size == scopes.size
+  proved require parents_come_first(scopes) and counts.size == scopes.size
   claim result.size == scopes.size and every at, scope in scopes {
     result[at] >= counts[at] and (scope.parent is not some(parent) or result[parent] >= result[at])
   }

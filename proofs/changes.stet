@@ -10,7 +10,7 @@ pub spec fn are_changes(
   new_names: [Map<Text, Text>],
 ) -> Bool {
   new_names.size == scopes.size
-    and are_in_order(changes, scopes)
+    and are_in_declaration_order(changes, scopes)
     and (every change in changes {
       change.scope < scopes.size
         and scopes[change.scope].declares.has(change.original)
@@ -32,7 +32,7 @@ pub spec fn has_change(changes: [Change], at: Int, name: Text) -> Bool {
 }
 
 // In order of scope and then of first declaration, with no variable twice.
-pub spec fn are_in_order(changes: [Change], scopes: [Scope]) -> Bool {
+pub spec fn are_in_declaration_order(changes: [Change], scopes: [Scope]) -> Bool {
   every j in 0..changes.size {
     every i in 0..j {
       changes[i].comes_before(
@@ -64,7 +64,7 @@ pub spec fn are_listed(
 ) -> Bool {
   require former_names.size == scopes.size, new_names.size == scopes.size
 
-  are_in_order(changes, scopes)
+  are_in_declaration_order(changes, scopes)
     and (every change in changes {
       change.scope < scopes.size
         and change.comes_before(scopes, end, position)

@@ -43,7 +43,3 @@ pub spec fn parent_of(scopes: [Declared], at: Int) -> Int {
     -1
   }
 }
-
-pub spec fn are_in_order(scopes: [Declared]) -> Bool {
-  every at, scope in scopes { scope.parent is not some(parent) or parent < at }
-}
