@@ -33,19 +33,23 @@ pub fn find_former_names(scopes: [Scope], earlier: NameTable) -> List<Map<Text, 
   proved require is_tree(scopes)
   claim are_former_names(result, scopes, earlier.declared())
 
-  entries = earlier.declared()
-  matches = match_scopes(scopes, entries)
+  declared_earlier = earlier.declared()
+  matches = match_scopes(scopes, declared_earlier)
   prove every at, found in matches {
     every original: Text {
-      former_name(scopes, entries, at, original)
-        == if found is some(was) { only_name(entries[was].originals, original) } else { none }
+      former_name(scopes, declared_earlier, at, original)
+        == if found is some(was) {
+          only_name(declared_earlier[was].originals, original)
+        } else {
+          none
+        }
     }
   } by {
-    former_name_is_in_match(matches, scopes, entries, at, original)
+    former_name_is_in_match(matches, scopes, declared_earlier, at, original)
   }
 
   matches.map(found => if found is some(was) {
-    names_by_original(entries[was].originals)
+    names_by_original(declared_earlier[was].originals)
   } else {
     Map()
   })
@@ -82,7 +86,7 @@ fn positions_by_place(earlier: [Declared]) -> Map<Place, Size> {
   claim are_positions(result, earlier, earlier.size)
 
   var siblings = Siblings {}, positions = Map<Place, Size>()
-  for was, entry in earlier {
+  for was, scope in earlier {
     invariant are_positions(positions, earlier, was)
     invariant every parent: Size? {
       every label: Text {
@@ -95,7 +99,7 @@ fn positions_by_place(earlier: [Declared]) -> Map<Place, Size> {
       if positions.has(place) { place.turn < siblings.count(place.parent, place.label) }
     }
 
-    positions[siblings.next_place(entry.parent, entry.label)] = was
+    positions[siblings.next_place(scope.parent, scope.label)] = was
   }
 
   positions

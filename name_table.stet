@@ -1,5 +1,9 @@
 // Recovers original names, as a debugger or a crash report has to. It needs neither the scopes nor
 // the renaming, so it can be saved by itself as JSON.
+//
+// A table is a list of `Declared`, one for each scope. Everywhere but in the saved form, such a
+// list is called `declared`, or `earlier` or `declared_earlier` if it's an earlier release's.
+// An *entry* is always one name and its original.
 
 part proofs/name_table
 
@@ -15,8 +19,8 @@ pub data Declared { parent: Size?, label: Text = "", originals: Map<Text, Text> 
 Declared is Json { omits_defaults = true }
 
 // With its parents out of order, a damaged table could send a lookup round in circles.
-pub fn parents_come_first(scopes: [Declared]) -> Bool {
-  every at, scope in scopes { scope.parent is not some(parent) or parent < at }
+pub fn parents_come_first(declared: [Declared]) -> Bool {
+  every at, scope in declared { scope.parent is not some(parent) or parent < at }
 }
 
 // A program that saves a table in a type of its own has a record of this declaration and of
@@ -40,12 +44,12 @@ pub fn NameTable.open(text: [u8]) -> NameTable fails json.Error {
   make_table(take saved.scopes)
 }
 
-pub fn make_table(take scopes: List<Declared>) -> NameTable {
-  proved require parents_come_first(scopes)
-  claim identical(result.declared(), old scopes)
+pub fn make_table(take declared: List<Declared>) -> NameTable {
+  proved require parents_come_first(declared)
+  claim identical(result.declared(), old declared)
 
   // allow(slow-guard): it's one pass, and reading a saved table needs the same check.
-  NameTable { scopes }
+  NameTable { scopes: declared }
 }
 
 // Returns the original name of whatever a name refers to in a scope of the renamed program, whether

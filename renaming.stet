@@ -46,11 +46,11 @@ pub fn rename_again(
 ) -> (List<Map<Text, Text>>, List<Change>) {
   proved require is_tree(scopes)
 
-  spec entries = earlier.declared()
+  spec declared_earlier = earlier.declared()
   claim is_faithful(result.0, scopes, alphabet, reserved)
-  claim is_brief(result.0, scopes, entries, alphabet, reserved)
-  claim is_stable(result.0, scopes, entries, alphabet, reserved)
-  claim are_changes(result.1, scopes, entries, result.0)
+  claim is_brief(result.0, scopes, declared_earlier, alphabet, reserved)
+  claim is_stable(result.0, scopes, declared_earlier, alphabet, reserved)
+  claim are_changes(result.1, scopes, declared_earlier, result.0)
 
   (layouts, extents) = find_variables(scopes)
   former_names = find_former_names(scopes, earlier)
@@ -66,14 +66,14 @@ pub fn rename_again(
   new_names = spell_out(layouts, chosen)
   proof renaming_is_faithful(scopes, layouts, extents, chosen, new_names, alphabet, reserved)
   proof renaming_is_stable(
-    scopes, entries, layouts, extents, former_names, former, staying, chosen, new_names, alphabet,
-    reserved,
+    scopes, declared_earlier, layouts, extents, former_names, former, staying, chosen, new_names,
+    alphabet, reserved,
   )
   proof rest_is_renaming(
-    scopes, entries, layouts, extents, staying, rest, rest_names, chosen, new_names,
+    scopes, declared_earlier, layouts, extents, staying, rest, rest_names, chosen, new_names,
   )
   proof renaming_is_brief(
-    scopes, entries, rest.layouts, rest.extents, rest_names, new_names, alphabet, reserved,
+    scopes, declared_earlier, rest.layouts, rest.extents, rest_names, new_names, alphabet, reserved,
   )
   (new_names, list_changes(scopes, former_names, new_names))
 }

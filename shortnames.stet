@@ -46,7 +46,7 @@ pub fn shorten(
   reserved: [Text],
   earlier: read NameTable? = none,
 ) -> Renaming fails ScopeError uses nothing {
-  spec entries = entries_of(earlier)
+  spec declared_earlier = declared_by(earlier)
 
   claim succeeds == tree.is_tree(scopes)
 
@@ -123,11 +123,11 @@ pub fn shorten(
     every at, scope in scopes {
       every name in scope.declares {
         if is_renamable(scopes, at, name)
-            and former_name(scopes, entries, at, name) is some(former)
+            and former_name(scopes, declared_earlier, at, name) is some(former)
             and alphabet.can_spell(former)
             and not reserved.has(former) {
           result.new_name(at, name) == former
-            or is_taken_first(scopes, entries, result.new_names, at, name, former)
+            or is_taken_first(scopes, declared_earlier, result.new_names, at, name, former)
         }
       }
     }
@@ -135,7 +135,7 @@ pub fn shorten(
 
   // The list of changes is exact.
   claim if succeeds {
-    are_changes(result.changes, scopes, entries, result.new_names)
+    are_changes(result.changes, scopes, declared_earlier, result.new_names)
   }
 
   // The next three are about fresh names, and treat a former name that stayed as a kept one.
@@ -146,7 +146,7 @@ pub fn shorten(
     every at, scope in scopes {
       every name in scope.declares {
         every shorter: Text {
-          if is_fresh(scopes, entries, result.new_names, at, name)
+          if is_fresh(scopes, declared_earlier, result.new_names, at, name)
               and result.new_name(at, name) is some(written)
               and alphabet.has_shorter(shorter, written, reserved) {
             is_in_use_beside(scopes, result.new_names, at, name, shorter)
@@ -162,10 +162,10 @@ pub fn shorten(
     every long: Text {
       every short: Text {
         if alphabet.has_shorter(short, long, reserved)
-            and total_use(scopes, entries, result.new_names, short)
-              < total_use(scopes, entries, result.new_names, long) {
-          is_in_the_way(scopes, entries, result.new_names, short, long)
-            or is_in_the_way(scopes, entries, result.new_names, long, short)
+            and total_use(scopes, declared_earlier, result.new_names, short)
+              < total_use(scopes, declared_earlier, result.new_names, long) {
+          is_in_the_way(scopes, declared_earlier, result.new_names, short, long)
+            or is_in_the_way(scopes, declared_earlier, result.new_names, long, short)
         }
       }
     }
@@ -175,9 +175,10 @@ pub fn shorten(
   // crowded scope needs.
   claim if succeeds {
     every some_names: List<Text> {
-      if some_names.size > 0 and are_brand_new(scopes, entries, result.new_names, some_names) {
+      if some_names.size > 0
+          and are_brand_new(scopes, declared_earlier, result.new_names, some_names) {
         any at in 0..scopes.size {
-          some_names.size <= crowding(scopes, entries, result.new_names, at)
+          some_names.size <= crowding(scopes, declared_earlier, result.new_names, at)
         }
       }
     }
@@ -203,7 +204,8 @@ pub fn shorten(
   // This sums up some of the above, for the proof about two releases.
   claim if succeeds {
     is_faithful(result.new_names, scopes, alphabet, reserved)
-      and (earlier is none or is_stable(result.new_names, scopes, entries, alphabet, reserved))
+      and (earlier is none
+        or is_stable(result.new_names, scopes, declared_earlier, alphabet, reserved))
   }
 
   tree.check_tree(scopes)

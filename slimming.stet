@@ -17,45 +17,45 @@ const indexing_cost = 2
 // A lookup reads the whole name, so this many bytes of it cost about as much as another lookup.
 const bytes_per_lookup = 128
 
-pub fn slim(scopes: [Declared]) -> List<Declared> {
-  proved require parents_come_first(scopes)
-  claim is_slim_copy(result, scopes)
+pub fn slim(declared: [Declared]) -> List<Declared> {
+  proved require parents_come_first(declared)
+  claim is_slim_copy(result, declared)
 
   // New names are short, so most own names are too long to hide one. Dropping those first leaves
   // little for the walk, which is slow if the scopes are scattered.
-  longest = longest_new_name(scopes)
-  var copies = scopes.map(scope => without_long_own_names(scope, longest))
+  longest = longest_new_name(declared)
+  var copies = declared.map(scope => without_long_own_names(scope, longest))
   own = copies.map(cost_of_own_names)
-  within = totals_within(scopes, own)
+  within = totals_within(declared, own)
 
-  var around = Surroundings.new(scopes)
-  order = depth_first(scopes, within.map(cost => cost > 0))
+  var around = Surroundings.new(declared)
+  order = depth_first(declared, within.map(cost => cost > 0))
   spec trimmed = copies
-  prove every at in 0..scopes.size {
-    if own[at] == 0 { is_slim_scope(copies[at], scopes, at) }
+  prove every at in 0..declared.size {
+    if own[at] == 0 { is_slim_scope(copies[at], declared, at) }
   } by {
-    trimmed_is_slim(copies[at], scopes, at, longest)
+    trimmed_is_slim(copies[at], declared, at, longest)
   }
 
   for turn, at in order {
-    invariant around.at == reached(order, turn) and copies.size == scopes.size
-    invariant every other in 0..scopes.size {
+    invariant around.at == reached(order, turn) and copies.size == declared.size
+    invariant every other in 0..declared.size {
       if own[other] == 0 or order[..turn].has(other) {
-        is_slim_scope(copies[other], scopes, other)
+        is_slim_scope(copies[other], declared, other)
       } else {
         identical(copies[other], trimmed[other])
       }
     }
 
-    around.return_to(scopes[at].parent)
+    around.return_to(declared[at].parent)
     if own[at] > 0 { keep_needed(edit copies[at].originals, around) }
-    prove is_slim_scope(copies[at], scopes, at) by {
-      trimmed_is_slim(trimmed[at], scopes, at, longest)
+    prove is_slim_scope(copies[at], declared, at) by {
+      trimmed_is_slim(trimmed[at], declared, at, longest)
     }
 
     // Each own name further in asks one question. Taking the cheaper way to answer them means that
     // no scope costs more than looking up its own entries a few times.
-    if is_worth_indexing(scopes[at], within[at] - own[at]) {
+    if is_worth_indexing(declared[at], within[at] - own[at]) {
       around.enter_and_index(at, copies[at])
     } else {
       around.enter(at)
@@ -68,8 +68,8 @@ pub fn slim(scopes: [Declared]) -> List<Declared> {
 // The walk has to be just outside the scope that has these entries.
 fn keep_needed(edit originals: Map<Text, Text>, around: Surroundings) {
   claim every at: Int {
-    if around.at == parent_of(around.scopes, at) {
-      identical(originals.entry_list(), needed_entries(old originals, around.scopes, at))
+    if around.at == parent_of(around.declared, at) {
+      identical(originals.entry_list(), needed_entries(old originals, around.declared, at))
     }
   }
 
@@ -77,11 +77,11 @@ fn keep_needed(edit originals: Map<Text, Text>, around: Surroundings) {
 }
 
 // The size in bytes of the longest name that stands for some other one.
-fn longest_new_name(scopes: [Declared]) -> Size {
-  claim every scope in scopes { has_no_longer(scope, result) }
+fn longest_new_name(declared: [Declared]) -> Size {
+  claim every scope in declared { has_no_longer(scope, result) }
 
   var longest: Size = 0
-  for scope in scopes {
+  for scope in declared {
     for name, original in scope.originals {
       if name != original { longest = max(longest, name.size) }
     }
@@ -127,17 +127,17 @@ fn is_worth_indexing(scope: Declared, searching_cost: Count) -> Bool {
 }
 
 // Adds to each scope's count those of all the scopes inside it.
-fn totals_within(scopes: [Declared], counts: [Count]) -> List<Count> {
-  proved require parents_come_first(scopes) and counts.size == scopes.size
-  claim result.size == scopes.size and every at, scope in scopes {
+fn totals_within(declared: [Declared], counts: [Count]) -> List<Count> {
+  proved require parents_come_first(declared) and counts.size == declared.size
+  claim result.size == declared.size and every at, scope in declared {
     result[at] >= counts[at] and (scope.parent is not some(parent) or result[parent] >= result[at])
   }
 
   var totals = copy counts
-  for at, scope in reverse scopes {
+  for at, scope in reverse declared {
     // Children come after their parents, so each total is complete by the time that it's passed on.
-    invariant every i in at..scopes.size {
-      scopes[i].parent is not some(parent) or totals[parent] >= totals[i]
+    invariant every i in at..declared.size {
+      declared[i].parent is not some(parent) or totals[parent] >= totals[i]
     }
 
     if scope.parent is some(parent) { add_count(edit totals[parent], totals[at]) }

@@ -13,7 +13,7 @@ import ./name_table { Declared, is_needed, original_in, parent_of }
 data Entry { scope: Size, name: Str, is_renamed: Bool, hidden: Size? }
 
 pub type Surroundings {
-  pub readonly scopes: [Declared],
+  pub readonly declared: [Declared],
   // The scope that the walk has reached, or -1 if it's outside them all.
   pub readonly at: ProofOnly<Int>,
   // The entries of the indexed scopes that the walk is inside, from the outermost in.
@@ -25,16 +25,16 @@ pub type Surroundings {
 }
   claim @is_sound()
 
-pub fn Surroundings.new(scopes: [Declared]) -> Surroundings {
-  claim identical(result.scopes, scopes) and result.at == -1
+pub fn Surroundings.new(declared: [Declared]) -> Surroundings {
+  claim identical(result.declared, declared) and result.at == -1
 
-  Surroundings { scopes, at: proof_only(-1), stack: [], index: Map(), unindexed: [] }
+  Surroundings { declared, at: proof_only(-1), stack: [], index: Map(), unindexed: [] }
 }
 
 // Takes no time itself, but adds a lookup to each question that's asked inside the scope.
 pub fn Surroundings.enter(edit self, at: Size) {
-  proved require at < @scopes.size and @at == parent_of(@scopes, at)
-  claim identical(@scopes, old @scopes) and @at == at
+  proved require at < @declared.size and @at == parent_of(@declared, at)
+  claim identical(@declared, old @declared) and @at == at
 
   @unindexed.push(at)
   @at = proof_only(at)
@@ -42,20 +42,20 @@ pub fn Surroundings.enter(edit self, at: Size) {
 
 // Indexes those of the scope's entries that are in its slim copy. The others change no answer.
 pub fn Surroundings.enter_and_index(edit self, at: Size, slim: Declared) {
-  proved require at < @scopes.size and @at == parent_of(@scopes, at)
+  proved require at < @declared.size and @at == parent_of(@declared, at)
   proved require every name: Text {
-    if needs_entry(@scopes, at, name) { slim.originals.has(name) }
+    if needs_entry(@declared, at, name) { slim.originals.has(name) }
   }
 
-  claim identical(@scopes, old @scopes) and @at == at
+  claim identical(@declared, old @declared) and @at == at
 
-  scopes = @scopes
-  originals = scopes[at].originals
+  declared = @declared
+  originals = declared[at].originals
   for name, original in originals {
-    invariant is_index(@index, @stack) and are_entries_around(@stack, scopes, at)
+    invariant is_index(@index, @stack) and are_entries_around(@stack, declared, at)
     invariant @stack.size >= old @stack.size and identical(@stack[..old @stack.size], old @stack)
     invariant every done: Text {
-      if needs_entry(scopes, at, done) and not _rest.has(done) { has_entry(@stack, at, done) }
+      if needs_entry(declared, at, done) and not _rest.has(done) { has_entry(@stack, at, done) }
     }
 
     is_renamed = name != original
@@ -70,8 +70,8 @@ pub fn Surroundings.enter_and_index(edit self, at: Size, slim: Declared) {
 
 // Leaves the scopes that are inside this one, or all of them if it's none.
 pub fn Surroundings.return_to(edit self, scope: Size?) {
-  proved require is_inside(@scopes, @at, scope else -1)
-  claim identical(@scopes, old @scopes) and @at == (scope else -1)
+  proved require is_inside(@declared, @at, scope else -1)
+  claim identical(@declared, old @declared) and @at == (scope else -1)
 
   last: Int = scope else -1
   while @unindexed.last() is some(inner) and inner > last {
@@ -94,26 +94,26 @@ pub fn Surroundings.return_to(edit self, scope: Size?) {
   }
 
   @at = proof_only(last)
-  prove every outer in 0..@scopes.size {
-    is_inside(@scopes, last, outer) == (is_inside(@scopes, old @at, outer) and outer <= last)
+  prove every outer in 0..@declared.size {
+    is_inside(@declared, last, outer) == (is_inside(@declared, old @at, outer) and outer <= last)
   } by {
-    outer_scopes_nest(@scopes, old @at, last, outer)
+    outer_scopes_nest(@declared, old @at, last, outer)
   }
 }
 
 pub fn Surroundings.is_renamed(self, name: Str) -> Bool {
-  claim result == (original_in(@scopes, @at, name) != name)
+  claim result == (original_in(@declared, @at, name) != name)
 
   indexed = @innermost(name)
   for at in reverse @unindexed {
     if indexed is some(entry) and entry.scope > at { break }
-    if @scopes[at].originals.get(name) is some(original) {
-      proof innermost_entry_decides(@scopes, @at, at, name)
+    if @declared[at].originals.get(name) is some(original) {
+      proof innermost_entry_decides(@declared, @at, at, name)
       return original != name
     }
   }
 
-  proof innermost_entry_decides(@scopes, @at, indexed?.scope else -1, name)
+  proof innermost_entry_decides(@declared, @at, indexed?.scope else -1, name)
   indexed is some(entry) and entry.is_renamed
 }
 

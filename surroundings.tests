@@ -1,14 +1,14 @@
 import json
 
-test "the innermost entry decides, whichever scopes are indexed" {
-  scopes = json.decode<List<Declared>>(
+test "the innermost entry decides, whichever declared are indexed" {
+  declared = json.decode<List<Declared>>(
     `[{"originals":{"a":"rate","b":"total"}},{"parent":0,"originals":{"a":"a","c":"item"}},`
       + `{"parent":1,"originals":{"a":"step","b":"b"}}]`
   )
 
   renamed: List<Text> = ["a b", "b c", "a c"]
-  var around = Surroundings.new(scopes)
-  for at, scope in scopes {
+  var around = Surroundings.new(declared)
+  for at, scope in declared {
     if each(true, false) { around.enter_and_index(at, scope) } else { around.enter(at) }
     expect around.renamed_names() == renamed[at]
   }

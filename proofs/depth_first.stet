@@ -3,9 +3,9 @@
 part of depth_first
 
 // No scope comes twice, and each is reached by leaving none or more scopes and then entering it.
-pub spec fn is_walk(order: [Size], scopes: [Declared]) -> Bool {
+pub spec fn is_walk(order: [Size], declared: [Declared]) -> Bool {
   are_distinct(order) and every turn, at in order {
-    at < scopes.size and is_inside(scopes, reached(order, turn), parent_of(scopes, at))
+    at < declared.size and is_inside(declared, reached(order, turn), parent_of(declared, at))
   }
 }
 
@@ -15,11 +15,11 @@ pub spec fn reached(order: [Size], turns: Int) -> Int {
 }
 
 // Whether one scope is another, or is somewhere inside it. All are inside -1.
-pub spec fn is_inside(scopes: [Declared], inner: Int, outer: Int) -> Bool {
+pub spec fn is_inside(declared: [Declared], inner: Int, outer: Int) -> Bool {
   claim if result { outer <= inner }
   decreases max(inner + 1, 0)
 
-  inner == outer or (inner >= 0 and is_inside(scopes, parent_of(scopes, inner), outer))
+  inner == outer or (inner >= 0 and is_inside(declared, parent_of(declared, inner), outer))
 }
 
 spec fn are_distinct(order: [Size]) -> Bool {
@@ -39,10 +39,10 @@ spec fn turn_after(walk: [Size], parent: Size?) -> Int {
   if parent is some(at) and walk.find(at) is some(turn) { turn + 1 } else { 0 }
 }
 
-proof fn child_joins_walk(walk: [Size], scopes: [Declared], at: Size, turn: Int) {
-  require is_walk(walk, scopes), at < scopes.size, not walk.has(at), 0 <= turn <= walk.size
-  require reached(walk, turn) == parent_of(scopes, at)
-  claim is_walk(walk[..turn] + [at] + walk[turn..], scopes)
+proof fn child_joins_walk(walk: [Size], declared: [Declared], at: Size, turn: Int) {
+  require is_walk(walk, declared), at < declared.size, not walk.has(at), 0 <= turn <= walk.size
+  require reached(walk, turn) == parent_of(declared, at)
+  claim is_walk(walk[..turn] + [at] + walk[turn..], declared)
 }
 
 proof fn child_joins_ring(before: [Size], after: [Size], walk: [Size], at: Size, turn: Int) {

@@ -62,6 +62,6 @@ pub proof fn renamed_variables_are_in_the_slim_copy(
 }
 
 // No table is like one with no scopes.
-spec fn entries_of(earlier: read NameTable?) -> [Declared] {
+spec fn declared_by(earlier: read NameTable?) -> [Declared] {
   if earlier is some(table) { table.declared() } else { [] }
 }

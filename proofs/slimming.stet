@@ -4,25 +4,25 @@
 part of slimming
 
 // It has the same scopes with no labels, and just the entries that are needed, in the same order.
-pub spec fn is_slim_copy(copies: [Declared], scopes: [Declared]) -> Bool {
-  copies.size == scopes.size
-    and every at in 0..scopes.size { is_slim_scope(copies[at], scopes, at) }
+pub spec fn is_slim_copy(copies: [Declared], declared: [Declared]) -> Bool {
+  copies.size == declared.size
+    and every at in 0..declared.size { is_slim_scope(copies[at], declared, at) }
 }
 
-spec fn is_slim_scope(thin: Declared, scopes: [Declared], at: Int) -> Bool {
-  require 0 <= at < scopes.size
+spec fn is_slim_scope(thin: Declared, declared: [Declared], at: Int) -> Bool {
+  require 0 <= at < declared.size
 
-  thin.parent == scopes[at].parent
+  thin.parent == declared[at].parent
     and thin.label == ""
-    and identical(thin.originals.entry_list(), needed_entries(scopes[at].originals, scopes, at))
+    and identical(thin.originals.entry_list(), needed_entries(declared[at].originals, declared, at))
 }
 
 spec fn needed_entries(
   originals: Map<Text, Text>,
-  scopes: [Declared],
+  declared: [Declared],
   at: Int,
 ) -> [MapEntry<Text, Text>] {
-  originals.entry_list().filter(entry => is_needed(scopes, at, entry.key, entry.value))
+  originals.entry_list().filter(entry => is_needed(declared, at, entry.key, entry.value))
 }
 
 spec fn has_no_longer(scope: Declared, longest: Int) -> Bool {
@@ -39,38 +39,38 @@ spec fn is_trimmed(thin: Declared, scope: Declared, longest: Int) -> Bool {
     )
 }
 
-proof fn long_names_are_own(scopes: [Declared], at: Int, name: Text, longest: Int) {
-  require name.size > longest, every scope in scopes { has_no_longer(scope, longest) }
-  claim original_in(scopes, at, name) == name
+proof fn long_names_are_own(declared: [Declared], at: Int, name: Text, longest: Int) {
+  require name.size > longest, every scope in declared { has_no_longer(scope, longest) }
+  claim original_in(declared, at, name) == name
   decreases max(at + 1, 0)
 
   if at >= 0 {
-    long_names_are_own(scopes, parent_of(scopes, at), name, longest)
+    long_names_are_own(declared, parent_of(declared, at), name, longest)
   }
 }
 
-proof fn trimmed_is_slim(thin: Declared, scopes: [Declared], at: Int, longest: Int) {
-  require 0 <= at < scopes.size, is_trimmed(thin, scopes[at], longest)
-  require every scope in scopes { has_no_longer(scope, longest) }
+proof fn trimmed_is_slim(thin: Declared, declared: [Declared], at: Int, longest: Int) {
+  require 0 <= at < declared.size, is_trimmed(thin, declared[at], longest)
+  require every scope in declared { has_no_longer(scope, longest) }
   claim identical(
-    needed_entries(thin.originals, scopes, at),
-    needed_entries(scopes[at].originals, scopes, at),
+    needed_entries(thin.originals, declared, at),
+    needed_entries(declared[at].originals, declared, at),
   )
 
   claim if (every name, original in thin.originals { name != original }) {
-    is_slim_scope(thin, scopes, at)
+    is_slim_scope(thin, declared, at)
   }
 
   prove every name: Text {
-    if name.size > longest { original_in(scopes, parent_of(scopes, at), name) == name }
+    if name.size > longest { original_in(declared, parent_of(declared, at), name) == name }
   } by {
-    long_names_are_own(scopes, parent_of(scopes, at), name, longest)
+    long_names_are_own(declared, parent_of(declared, at), name, longest)
   }
 
   stricter_filter_decides(
-    scopes[at].originals.entry_list(),
+    declared[at].originals.entry_list(),
     entry => entry.key != entry.value or entry.key.size <= longest,
-    entry => is_needed(scopes, at, entry.key, entry.value),
+    entry => is_needed(declared, at, entry.key, entry.value),
   )
 }
 
@@ -90,13 +90,18 @@ proof fn stricter_filter_decides<T: Exact>(
   }
 }
 
-pub proof fn slim_copy_gives_the_same(copies: [Declared], scopes: [Declared], at: Int, name: Text) {
-  require is_slim_copy(copies, scopes)
-  claim original_in(copies, at, name) == original_in(scopes, at, name)
+pub proof fn slim_copy_gives_the_same(
+  copies: [Declared],
+  declared: [Declared],
+  at: Int,
+  name: Text,
+) {
+  require is_slim_copy(copies, declared)
+  claim original_in(copies, at, name) == original_in(declared, at, name)
   decreases max(at + 1, 0)
 
-  if 0 <= at < scopes.size {
-    slim_copy_gives_the_same(copies, scopes, parent_of(scopes, at), name)
+  if 0 <= at < declared.size {
+    slim_copy_gives_the_same(copies, declared, parent_of(declared, at), name)
   }
 }
 

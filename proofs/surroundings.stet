@@ -6,21 +6,21 @@ part of surroundings
 spec fn Surroundings.is_sound(self) -> Bool {
   @at >= -1
     and is_index(@index, @stack)
-    and are_entries_around(@stack, @scopes, @at)
-    and are_scopes_around(@unindexed, @scopes, @at)
-    and every outer in 0..@scopes.size {
-      if is_inside(@scopes, @at, outer) and not @unindexed.has(outer) {
+    and are_entries_around(@stack, @declared, @at)
+    and are_scopes_around(@unindexed, @declared, @at)
+    and every outer in 0..@declared.size {
+      if is_inside(@declared, @at, outer) and not @unindexed.has(outer) {
         every name: Text {
-          if needs_entry(@scopes, outer, name) { has_entry(@stack, outer, name) }
+          if needs_entry(@declared, outer, name) { has_entry(@stack, outer, name) }
         }
       }
     }
 }
 
-spec fn needs_entry(scopes: [Declared], at: Int, name: Text) -> Bool {
-  0 <= at < scopes.size
-    and scopes[at].originals.get(name) is some(original)
-    and is_needed(scopes, at, name, original)
+spec fn needs_entry(declared: [Declared], at: Int, name: Text) -> Bool {
+  0 <= at < declared.size
+    and declared[at].originals.get(name) is some(original)
+    and is_needed(declared, at, name, original)
 }
 
 spec fn has_entry(stack: [Entry], scope: Int, name: Text) -> Bool {
@@ -41,45 +41,46 @@ spec fn is_last(found: Size?, stack: [Entry], end: Int, name: Text) -> Bool {
     }
 }
 
-spec fn are_entries_around(stack: [Entry], scopes: [Declared], at: Int) -> Bool {
+spec fn are_entries_around(stack: [Entry], declared: [Declared], at: Int) -> Bool {
   every i, entry in stack {
-    entry.scope < scopes.size
-      and is_inside(scopes, at, entry.scope)
-      and scopes[entry.scope].originals.get(entry.name) is some(original)
+    entry.scope < declared.size
+      and is_inside(declared, at, entry.scope)
+      and declared[entry.scope].originals.get(entry.name) is some(original)
       and entry.is_renamed == (original != entry.name)
       and every before in 0..i { stack[before].scope <= entry.scope }
   }
 }
 
-spec fn are_scopes_around(path: [Size], scopes: [Declared], at: Int) -> Bool {
+spec fn are_scopes_around(path: [Size], declared: [Declared], at: Int) -> Bool {
   every i, outer in path {
-    outer < scopes.size
-      and is_inside(scopes, at, outer)
+    outer < declared.size
+      and is_inside(declared, at, outer)
       and every before in 0..i { path[before] < outer }
   }
 }
 
-proof fn outer_scopes_nest(scopes: [Declared], inner: Int, middle: Int, outer: Int) {
-  require is_inside(scopes, inner, middle)
-  claim is_inside(scopes, middle, outer) == (is_inside(scopes, inner, outer) and outer <= middle)
+proof fn outer_scopes_nest(declared: [Declared], inner: Int, middle: Int, outer: Int) {
+  require is_inside(declared, inner, middle)
+  claim is_inside(declared, middle, outer)
+    == (is_inside(declared, inner, outer) and outer <= middle)
   decreases max(inner + 1, 0)
 
   if inner != middle {
-    outer_scopes_nest(scopes, parent_of(scopes, inner), middle, outer)
+    outer_scopes_nest(declared, parent_of(declared, inner), middle, outer)
   }
 }
 
 // A name's original is the same as in an outer scope, if none in between needs an entry for it.
-proof fn innermost_entry_decides(scopes: [Declared], at: Int, outer: Int, name: Text) {
-  require -1 <= at and (outer == -1 or is_inside(scopes, at, outer))
-  require every between in outer + 1..scopes.size {
-    if is_inside(scopes, at, between) { not needs_entry(scopes, between, name) }
+proof fn innermost_entry_decides(declared: [Declared], at: Int, outer: Int, name: Text) {
+  require -1 <= at and (outer == -1 or is_inside(declared, at, outer))
+  require every between in outer + 1..declared.size {
+    if is_inside(declared, at, between) { not needs_entry(declared, between, name) }
   }
 
-  claim original_in(scopes, at, name) == original_in(scopes, outer, name)
+  claim original_in(declared, at, name) == original_in(declared, outer, name)
   decreases at + 1
 
   if at != outer {
-    innermost_entry_decides(scopes, parent_of(scopes, at), outer, name)
+    innermost_entry_decides(declared, parent_of(declared, at), outer, name)
   }
 }

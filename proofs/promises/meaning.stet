@@ -180,15 +180,15 @@ proof fn lookups_are_kept(scopes: [Scope], new_names: [Map<Text, Text>], at: Int
   }
 }
 
-// A table's entry has the new name of each of the scope's declarations, and nothing else.
-pub spec fn inverts(entry: Declared, scope: Scope, new_names: Map<Text, Text>) -> Bool {
-  entry.parent == scope.parent
-    and entry.label == scope.label
+// A table's scope has the new name of each of the script's declarations there, and nothing else.
+pub spec fn inverts(in_table: Declared, scope: Scope, new_names: Map<Text, Text>) -> Bool {
+  in_table.parent == scope.parent
+    and in_table.label == scope.label
     and (every name in scope.declares {
-      new_names.get(name) is some(written) and entry.originals.has(written)
+      new_names.get(name) is some(written) and in_table.originals.has(written)
     })
     and every written: Text {
-      if entry.originals.get(written) is some(name) {
+      if in_table.originals.get(written) is some(name) {
         scope.declares.has(name) and new_names.get(name) == written
       }
     }
@@ -197,21 +197,21 @@ pub spec fn inverts(entry: Declared, scope: Scope, new_names: Map<Text, Text>) -
 proof fn originals_are_found(
   scopes: [Scope],
   new_names: [Map<Text, Text>],
-  entries: [Declared],
+  declared: [Declared],
   at: Int,
   written: Text,
 ) {
-  require 0 <= at < scopes.size and new_names.size == scopes.size and entries.size == scopes.size
+  require 0 <= at < scopes.size and new_names.size == scopes.size and declared.size == scopes.size
   require every i in 0..scopes.size {
-    is_one_to_one(new_names[i]) and inverts(entries[i], scopes[i], new_names[i])
+    is_one_to_one(new_names[i]) and inverts(declared[i], scopes[i], new_names[i])
   }
 
-  claim original_in(entries, at, written)
+  claim original_in(declared, at, written)
     == (meaning_after(scopes, new_names, at, written)?.name else written)
   decreases at
 
   if scopes[at].parent is some(parent) and parent < at {
-    originals_are_found(scopes, new_names, entries, parent, written)
+    originals_are_found(scopes, new_names, declared, parent, written)
   }
 }
 
@@ -290,12 +290,12 @@ pub proof fn renaming_is_faithful(
 pub proof fn renaming_is_safe(
   scopes: [Scope],
   new_names: [Map<Text, Text>],
-  entries: [Declared],
+  declared: [Declared],
   alphabet: Alphabet,
   reserved: [Text],
 ) {
-  require is_faithful(new_names, scopes, alphabet, reserved), entries.size == scopes.size
-  require every at in 0..scopes.size { inverts(entries[at], scopes[at], new_names[at]) }
+  require is_faithful(new_names, scopes, alphabet, reserved), declared.size == scopes.size
+  require every at in 0..scopes.size { inverts(declared[at], scopes[at], new_names[at]) }
 
   claim every at in 0..scopes.size {
     every name: Text {
@@ -320,10 +320,10 @@ pub proof fn renaming_is_safe(
 
   claim every at in 0..scopes.size {
     every written: Text {
-      original_in(entries, at, written)
+      original_in(declared, at, written)
         == (meaning_after(scopes, new_names, at, written)?.name else written)
     }
   } by {
-    originals_are_found(scopes, new_names, entries, at, written)
+    originals_are_found(scopes, new_names, declared, at, written)
   }
 }

@@ -7,16 +7,16 @@ import ../../scope { Scope, is_tree }
 import ./former_names_stay { has_stayed, is_stable, is_taken_first }
 import ./meaning { inverts, is_faithful, is_renamable, meaning }
 
-// The entries were made from these scopes and names.
-pub spec fn is_table_of(entries: [Declared], scopes: [Scope], names: [Map<Text, Text>]) -> Bool {
-  entries.size == scopes.size
+// The table was made from these scopes and names.
+pub spec fn is_table_of(declared: [Declared], scopes: [Scope], names: [Map<Text, Text>]) -> Bool {
+  declared.size == scopes.size
     and names.size == scopes.size
-    and every at, scope in scopes { inverts(entries[at], scope, names[at]) }
+    and every at, scope in scopes { inverts(declared[at], scope, names[at]) }
 }
 
-spec fn has_same_shape(entries: [Declared], scopes: [Scope]) -> Bool {
-  entries.size == scopes.size and every at, scope in scopes {
-    entries[at].parent == scope.parent and entries[at].label == scope.label
+spec fn has_same_shape(declared: [Declared], scopes: [Scope]) -> Bool {
+  declared.size == scopes.size and every at, scope in scopes {
+    declared[at].parent == scope.parent and declared[at].label == scope.label
   }
 }
 
@@ -34,23 +34,23 @@ proof fn siblings_add_up(scopes: [Scope], at: Int, end: Int) {
   if at < end - 1 { siblings_add_up(scopes, at, end - 1) }
 }
 
-proof fn scope_matches_itself(scopes: [Scope], entries: [Declared], at: Int, was: Int) {
+proof fn scope_matches_itself(scopes: [Scope], declared: [Declared], at: Int, was: Int) {
   require is_tree(scopes),
-    has_same_shape(entries, scopes),
+    has_same_shape(declared, scopes),
     0 <= at < scopes.size,
     0 <= was < scopes.size
-  claim is_match(scopes, entries, at, was) == (at == was)
+  claim is_match(scopes, declared, at, was) == (at == was)
   decreases at
 
   if at != was { siblings_add_up(scopes, min(at, was), max(at, was)) }
-  if scopes[at].parent is some(parent) and entries[was].parent is some(before) {
-    scope_matches_itself(scopes, entries, parent, before)
+  if scopes[at].parent is some(parent) and declared[was].parent is some(before) {
+    scope_matches_itself(scopes, declared, parent, before)
   }
 }
 
 proof fn former_name_is_own(
   scopes: [Scope],
-  entries: [Declared],
+  declared: [Declared],
   names: [Map<Text, Text>],
   alphabet: Alphabet,
   reserved: [Text],
@@ -58,17 +58,17 @@ proof fn former_name_is_own(
   name: Text,
 ) {
   require is_tree(scopes),
-    is_table_of(entries, scopes, names),
+    is_table_of(declared, scopes, names),
     is_faithful(names, scopes, alphabet, reserved)
   require 0 <= at < scopes.size, scopes[at].declares.has(name)
-  claim former_name(scopes, entries, at, name) == names[at].get(name)
+  claim former_name(scopes, declared, at, name) == names[at].get(name)
 
-  prove every was in 0..scopes.size { is_match(scopes, entries, at, was) == (at == was) } by {
-    scope_matches_itself(scopes, entries, at, was)
+  prove every was in 0..scopes.size { is_match(scopes, declared, at, was) == (at == was) } by {
+    scope_matches_itself(scopes, declared, at, was)
   }
 
-  spec positions = range_list(0, entries.size)
-  prove is_match(scopes, entries, at, positions[at])
+  spec positions = range_list(0, declared.size)
+  prove is_match(scopes, declared, at, positions[at])
 }
 
 // A variable is written everywhere as it is in the scope that declares it.
@@ -98,24 +98,24 @@ proof fn name_is_from_home(
 // Whatever could stop a variable from claiming its name would have clashed with it the first time.
 pub proof fn own_table_changes_nothing(
   scopes: [Scope],
-  entries: [Declared],
+  declared: [Declared],
   first: [Map<Text, Text>],
   second: [Map<Text, Text>],
   alphabet: Alphabet,
   reserved: [Text],
 ) {
-  require is_tree(scopes), is_table_of(entries, scopes, first)
+  require is_tree(scopes), is_table_of(declared, scopes, first)
   require is_faithful(first, scopes, alphabet, reserved),
     is_faithful(second, scopes, alphabet, reserved)
-  require is_stable(second, scopes, entries, alphabet, reserved)
+  require is_stable(second, scopes, declared, alphabet, reserved)
   claim every at, scope in scopes {
     every name: Text {
       if scope.declares.has(name) {
-        former_name(scopes, entries, at, name) == first[at].get(name)
+        former_name(scopes, declared, at, name) == first[at].get(name)
       }
     }
   } by {
-    former_name_is_own(scopes, entries, first, alphabet, reserved, at, name)
+    former_name_is_own(scopes, declared, first, alphabet, reserved, at, name)
   }
 
   claim every at in 0..scopes.size {
@@ -125,7 +125,7 @@ pub proof fn own_table_changes_nothing(
     name_is_from_home(scopes, second, alphabet, reserved, at, name)
     if meaning(scopes, at, name) is some(variable) and first[at].has(name) {
       variable_keeps_its_name(
-        scopes, entries, first, second, alphabet, reserved, variable.scope, name,
+        scopes, declared, first, second, alphabet, reserved, variable.scope, name,
       )
     }
   }
@@ -133,7 +133,7 @@ pub proof fn own_table_changes_nothing(
 
 proof fn variable_keeps_its_name(
   scopes: [Scope],
-  entries: [Declared],
+  declared: [Declared],
   first: [Map<Text, Text>],
   second: [Map<Text, Text>],
   alphabet: Alphabet,
@@ -141,19 +141,19 @@ proof fn variable_keeps_its_name(
   home: Int,
   name: Text,
 ) {
-  require is_tree(scopes), is_table_of(entries, scopes, first)
+  require is_tree(scopes), is_table_of(declared, scopes, first)
   require is_faithful(first, scopes, alphabet, reserved),
     is_faithful(second, scopes, alphabet, reserved)
-  require is_stable(second, scopes, entries, alphabet, reserved)
+  require is_stable(second, scopes, declared, alphabet, reserved)
   require 0 <= home < scopes.size, scopes[home].declares.has(name)
   claim second[home].get(name) == first[home].get(name)
 
-  former_name_is_own(scopes, entries, first, alphabet, reserved, home, name)
+  former_name_is_own(scopes, declared, first, alphabet, reserved, home, name)
   prove every at in 0..scopes.size {
     every other: Text {
       (if second[at].has(other)
           and (not is_renamable(scopes, at, other)
-            or has_stayed(scopes, entries, second, at, other)) {
+            or has_stayed(scopes, declared, second, at, other)) {
         second[at].get(other) == first[at].get(other)
       })
         and if first[at].has(other) and meaning(scopes, at, other) is some(variable) {
@@ -166,11 +166,11 @@ proof fn variable_keeps_its_name(
     name_is_from_home(scopes, first, alphabet, reserved, at, other)
     name_is_from_home(scopes, second, alphabet, reserved, at, other)
     if meaning(scopes, at, other) is some(variable) and first[at].has(other) {
-      former_name_is_own(scopes, entries, first, alphabet, reserved, variable.scope, other)
+      former_name_is_own(scopes, declared, first, alphabet, reserved, variable.scope, other)
     }
   }
 
-  prove if is_taken_first(scopes, entries, second, home, name, first[home][name]) {
+  prove if is_taken_first(scopes, declared, second, home, name, first[home][name]) {
     second[home].get(name) == first[home].get(name)
   }
 }
