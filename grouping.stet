@@ -4,7 +4,8 @@
 part proofs/grouping
 
 import ./layout { Extent }
-import ./needs { Count, add_count }
+import ./needs { Count }
+import ./totals { add_to }
 
 // The variables that share a rank, and how often they're written in all.
 pub data Group { rank: Size, ids: List<Size> = [], total: Count = 0 }
@@ -32,7 +33,7 @@ pub fn busiest_groups(ranks: [Size], extents: [Extent]) -> List<Group> {
     }
 
     groups[rank].ids.push(id)
-    add_count(edit groups[rank].total, extents[id].count)
+    add_to(edit groups[rank].total, extents[id].count)
   }
 
   groups.sort_by_int(group => -group.total)

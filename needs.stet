@@ -3,15 +3,10 @@
 part proofs/needs
 
 import ./scope { Scope, is_tree, times_in, times_inside, times_written }
+import ./totals { Total, add_to }
 
 // How often something is written.
-pub type Count = Int where it >= 0
-
-pub fn add_count(edit total: Count, count: Count) {
-  claim total == old total + count
-
-  total = total.checked_add(count) else panic("a tree has fewer than 2^63 names in it")
-}
+pub type Count = Total
 
 // Each count covers the scope and the scopes inside it.
 pub data Needs {
@@ -59,7 +54,7 @@ fn direct_needs(scope: Scope) -> Needs {
     invariant needs.has_no_zeros() and needs.outer.is_empty()
     invariant every other: Text { needs.count(other) == scope.declares[..at].count_of(other) }
 
-    add_count(edit needs.own.get_or_insert(name, 0), 1)
+    add_to(edit needs.own.get_or_insert(name, 0), 1)
   }
 
   for at, name in scope.uses {
@@ -99,8 +94,8 @@ fn Needs.add_uses(edit self, name: Str, count: Count) {
   }
 
   if edit @own.get(name) is some(total) {
-    add_count(edit total, count)
+    add_to(edit total, count)
   } else {
-    add_count(edit @outer.get_or_insert(name, 0), count)
+    add_to(edit @outer.get_or_insert(name, 0), count)
   }
 }

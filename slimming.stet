@@ -8,8 +8,11 @@ part proofs/slimming
 
 import ./depth_first { depth_first, reached }
 import ./name_table { Declared, is_needed, original_in, parent_of, parents_come_first }
-import ./needs { Count, add_count }
 import ./surroundings { Surroundings }
+import ./totals { Total, add_to }
+
+// How much work something is, in lookups of a short name.
+type Cost = Total
 
 // Indexing an entry costs about as much as this many lookups.
 const indexing_cost = 2
@@ -26,7 +29,7 @@ pub fn slim(declared: [Declared]) -> List<Declared> {
   longest = longest_new_name(declared)
   var copies = declared.map(scope => without_long_own_names(scope, longest))
   own = copies.map(cost_of_own_names)
-  within = totals_within(declared, own)
+  within = costs_within(declared, own)
 
   var around = Surroundings.new(declared)
   order = depth_first(declared, within.map(cost => cost > 0))
@@ -100,47 +103,46 @@ fn without_long_own_names(scope: Declared, longest: Size) -> Declared {
   Declared { parent: scope.parent, originals }
 }
 
-// Costs are counted in lookups of a short name.
-fn lookup_cost(name: Str) -> Count { 1 + name.size / bytes_per_lookup }
+fn lookup_cost(name: Str) -> Cost { 1 + name.size / bytes_per_lookup }
 
-fn cost_of_own_names(scope: Declared) -> Count {
+fn cost_of_own_names(scope: Declared) -> Cost {
   claim if result == 0 {
     every name, original in scope.originals { name != original }
   }
 
-  var cost: Count = 0
+  var cost: Cost = 0
   for name, original in scope.originals {
-    if name == original { add_count(edit cost, lookup_cost(name)) }
+    if name == original { add_to(edit cost, lookup_cost(name)) }
   }
 
   cost
 }
 
 // Whether indexing a scope costs less than searching it for each name that will be asked about.
-fn is_worth_indexing(scope: Declared, searching_cost: Count) -> Bool {
+fn is_worth_indexing(scope: Declared, searching_cost: Cost) -> Bool {
   // Most scopes can be ruled out without reading their names.
   if searching_cost <= indexing_cost * scope.originals.size { return false }
 
-  var cost: Count = 0
-  for name, _ in scope.originals { add_count(edit cost, indexing_cost * lookup_cost(name)) }
+  var cost: Cost = 0
+  for name, _ in scope.originals { add_to(edit cost, indexing_cost * lookup_cost(name)) }
   cost < searching_cost
 }
 
-// Adds to each scope's count those of all the scopes inside it.
-fn totals_within(declared: [Declared], counts: [Count]) -> List<Count> {
-  proved require parents_come_first(declared) and counts.size == declared.size
+// Adds to each scope's cost those of all the scopes inside it.
+fn costs_within(declared: [Declared], costs: [Cost]) -> List<Cost> {
+  proved require parents_come_first(declared) and costs.size == declared.size
   claim result.size == declared.size and every at, scope in declared {
-    result[at] >= counts[at] and (scope.parent is not some(parent) or result[parent] >= result[at])
+    result[at] >= costs[at] and (scope.parent is not some(parent) or result[parent] >= result[at])
   }
 
-  var totals = copy counts
+  var totals = copy costs
   for at, scope in reverse declared {
     // Children come after their parents, so each total is complete by the time that it's passed on.
     invariant every i in at..declared.size {
       declared[i].parent is not some(parent) or totals[parent] >= totals[i]
     }
 
-    if scope.parent is some(parent) { add_count(edit totals[parent], totals[at]) }
+    if scope.parent is some(parent) { add_to(edit totals[parent], totals[at]) }
   }
 
   totals
