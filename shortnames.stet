@@ -40,6 +40,8 @@ pub type Renaming {
 // Chooses new names from the alphabet, leaving out the reserved words. Given an earlier release's
 // table, it lets variables keep the names that they had there, wherever that's safe. It can't read
 // a clock or a random number, so the same input always gives the same names.
+//
+// Its claims are in the order of README.md. Those that take a second call are in proofs/shortnames.
 pub fn shorten(
   scopes: [Scope],
   alphabet: Alphabet,
@@ -48,7 +50,21 @@ pub fn shorten(
 ) -> Renaming fails ScopeError uses nothing {
   spec declared_earlier = declared_by(earlier)
 
+  // 1. What it refuses.
+  //
+  // It fails just if a parent isn't earlier, or an export isn't declared in its scope.
   claim succeeds == tree.is_tree(scopes)
+
+  // 2. The new names are safe.
+  //
+  // There's a new name for just those names that a scope needs.
+  claim if succeeds {
+    every at in 0..scopes.size {
+      every name: Text {
+        (result.new_name(at, name) is not none) == (tree.times_written(scopes, at, name) > 0)
+      }
+    }
+  }
 
   // Every declaration and use has a new name, which refers to the variable that the old one did.
   claim if succeeds {
@@ -56,15 +72,6 @@ pub fn shorten(
       every name in scope.declares + scope.uses {
         result.new_name(at, name) is some(written)
           and meaning_after(scopes, result.new_names, at, written) == meaning(scopes, at, name)
-      }
-    }
-  }
-
-  // There's a new name for just those names that a scope needs.
-  claim if succeeds {
-    every at in 0..scopes.size {
-      every name: Text {
-        (result.new_name(at, name) is not none) == (tree.times_written(scopes, at, name) > 0)
       }
     }
   }
@@ -91,7 +98,7 @@ pub fn shorten(
   }
 
   // Each variable that may be renamed gets a name from the alphabet that isn't reserved, even if it
-  // had a reserved one. Nothing else is renamed.
+  // had a reserved one. Nothing else is renamed, so no name is changed to a reserved word.
   claim if succeeds {
     every at in 0..scopes.size {
       every name: Text {
@@ -106,17 +113,27 @@ pub fn shorten(
     }
   }
 
-  // No name is changed to a reserved word.
+  // 3. The table gives the originals back.
+  //
+  // The table has each scope's parent, label and variables, and nothing else.
+  claim if succeeds {
+    result.originals.declared().size == scopes.size and every at, scope in scopes {
+      inverts(result.originals.declared()[at], scope, result.new_names[at])
+    }
+  }
+
+  // In any scope, the table gives the original name of whatever a name now refers to.
   claim if succeeds {
     every at in 0..scopes.size {
-      every name: Text {
-        if result.new_name(at, name) is some(written) and written != name {
-          not reserved.has(written)
-        }
+      every written: Text {
+        result.originals.original_name(at, written)
+          == (meaning_after(scopes, result.new_names, at, written)?.name else written)
       }
     }
   }
 
+  // 4. Former names stay.
+  //
   // A variable that may be renamed keeps a former name that's allowed, unless some scope needs it
   // beside something else of that name, which is left alone or claimed the name first.
   claim if succeeds {
@@ -138,7 +155,7 @@ pub fn shorten(
     are_changes(result.changes, scopes, declared_earlier, result.new_names)
   }
 
-  // The next three are about fresh names, and treat a former name that stayed as a kept one.
+  // 5. Fresh names are short. These three treat a former name that stayed as a kept one.
   //
   // No variable with a fresh name could take a shorter one, since each that's allowed already
   // stands for something else in a scope that needs the variable.
@@ -184,24 +201,11 @@ pub fn shorten(
     }
   }
 
-  // In any scope, the table gives the original name of whatever a name now refers to.
-  claim if succeeds {
-    every at in 0..scopes.size {
-      every written: Text {
-        result.originals.original_name(at, written)
-          == (meaning_after(scopes, result.new_names, at, written)?.name else written)
-      }
-    }
-  }
-
-  // The table has each scope's parent, label and variables, and nothing else.
-  claim if succeeds {
-    result.originals.declared().size == scopes.size and every at, scope in scopes {
-      inverts(result.originals.declared()[at], scope, result.new_names[at])
-    }
-  }
-
-  // This sums up some of the above, for the proof about two releases.
+  // 6. What `unchanged_script_keeps_its_names` needs, in the terms of its proof.
+  //
+  // `is_faithful` repeats the first and last claims of 2. It adds the reason for the second: a
+  // scope's names stay distinct, and each that it doesn't declare is written as it is just outside.
+  // `is_stable` repeats the first claim of 4.
   claim if succeeds {
     is_faithful(result.new_names, scopes, alphabet, reserved)
       and (earlier is none
