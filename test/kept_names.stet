@@ -3,11 +3,11 @@
 
 import random
 import shortnames { Alphabet, Scope, shorten }
+import ./helpers/shapes { numbered }
+import ./helpers/timing { is_slow }
 
 // Going through the kept names again for each variable makes these trees far slower than this.
 const max_slowdown = 10
-
-fn numbered(prefix: Str, count: Size) -> List<Text> { List.filled_by(count, n => "{prefix}{n}") }
 
 fn repeated(names: [Text], times: Size) -> List<Text> {
   names.flat_map(name => List<Text>.filled(times, name))
@@ -140,22 +140,15 @@ fn twin_of(scopes: [Scope]) -> List<Scope> {
   })
 }
 
-fn time_to_shorten(scopes: [Scope], alphabet: Alphabet) -> Duration {
-  start = Clock.monotonic()
-  _ = shorten(scopes, alphabet, [])
-  Clock.monotonic() - start
-}
-
-// A busy machine can hold up any one run, so a tree is only slow if it is three times running.
-fn is_slow(shape: Str, scopes: [Scope], alphabet: Alphabet) -> Bool {
+fn is_slower_than_twin(shape: Str, scopes: [Scope], alphabet: Alphabet) -> Bool {
   twin = twin_of(scopes)
-  for _ in 0..3 {
-    (usual, time) = (time_to_shorten(twin, alphabet), time_to_shorten(scopes, alphabet))
-    Console.print("{shape}: {time}, and its twin {usual}")
-    if time <= usual * max_slowdown { return false }
-  }
-
-  true
+  is_slow(
+    shape,
+    max_slowdown,
+    runs: 3,
+    baseline: () => { _ = shorten(twin, alphabet, []) },
+    work: () => { _ = shorten(scopes, alphabet, []) },
+  )
 }
 
 data TooSlow { shapes: List<Text> }
@@ -176,10 +169,10 @@ fn main() {
     trees["random blocks {n}"] = random_blocks(edit rng, alphabet, 20_000)
   }
 
-  var shapes = List<Text>()
+  var slow = List<Text>()
   for shape, scopes in trees {
-    if is_slow(shape, scopes, alphabet) { shapes.push(shape) }
+    if is_slower_than_twin(shape, scopes, alphabet) { slow.push(shape) }
   }
 
-  if not shapes.is_empty() { fail TooSlow { shapes } }
+  if not slow.is_empty() { fail TooSlow { shapes: slow } }
 }

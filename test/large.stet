@@ -1,10 +1,9 @@
 // Renames very wide, very deep and very crowded trees, and checks how many names each one takes.
 
 import shortnames { Alphabet, Scope, shorten }
+import ./helpers/shapes { chain, funnel, numbered }
 
 const letters = "abcdefghijklmnopqrstuvwxyzABCDEFGHIJKLMNOPQRSTUVWXYZ_$"
-
-fn numbered(prefix: Str, count: Size) -> List<Text> { List.filled_by(count, n => "{prefix}{n}") }
 
 // Functions with five locals each, which use two of the top scope's variables and an undeclared
 // one.
@@ -17,23 +16,6 @@ fn bundle(functions: Size) -> List<Scope> {
     scopes.push(Scope { parent: 0, declares: locals, uses })
   }
 
-  scopes
-}
-
-// Each scope is inside the one before, and uses its variable.
-fn chain(depth: Size) -> List<Scope> {
-  var scopes: List<Scope> = [Scope { declares: ["step_0"] }]
-  for n in 1..depth {
-    scopes.push(Scope { parent: n - 1, declares: ["step_{n}"], uses: ["step_{n - 1}", "print"] })
-  }
-
-  scopes
-}
-
-// The same, but the innermost scope uses all of the variables.
-fn funnel(depth: Size) -> List<Scope> {
-  var scopes = chain(depth)
-  scopes[depth - 1].uses.extend(numbered("step_", depth))
   scopes
 }
 
@@ -104,8 +86,8 @@ fn check(shape: Str, scopes: [Scope], alphabet: Alphabet, expected_names: Size) 
 fn main() {
   alphabet = Alphabet(letters, digits: "0123456789")
   check("bundle", bundle(200_000), alphabet, 200_000 + 1)
-  check("chain", chain(200_000), alphabet, 2 + 1)
-  check("funnel", funnel(2_000), alphabet, 2_000 + 1)
+  check("chain", chain(200_000, ["print"]), alphabet, 2 + 1)
+  check("funnel", funnel(2_000, ["print"]), alphabet, 2_000 + 1)
   check("crowd", crowd(alphabet, 200_000), alphabet, 2 * 200_000)
   check("turns", turns(alphabet, 200_000, 2), alphabet, 2 * 200_000)
   check("fan", fan(alphabet, 200_000), alphabet, 200_000 + 1)

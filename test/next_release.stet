@@ -4,11 +4,11 @@
 import json
 import random
 import shortnames { Alphabet, NameTable, Scope, shorten }
+import ./helpers/shapes { chain, funnel, numbered }
+import ./helpers/timing { is_slow }
 
 // Trying the names that stayed one at a time makes some of these trees far slower than this.
 const max_slowdown = 6
-
-fn numbered(prefix: Str, count: Size) -> List<Text> { List.filled_by(count, n => "{prefix}{n}") }
 
 // Each function is labelled with its name, and calls the next.
 fn bundle(functions: [Text]) -> List<Scope> {
@@ -19,23 +19,6 @@ fn bundle(functions: [Text]) -> List<Scope> {
     scopes.push(Scope { parent: 0, declares: locals, uses, label })
   }
 
-  scopes
-}
-
-// Each scope is inside the one before, and uses its variable.
-fn chain(depth: Size) -> List<Scope> {
-  var scopes: List<Scope> = [Scope { declares: ["step_0"] }]
-  for n in 1..depth {
-    scopes.push(Scope { parent: n - 1, declares: ["step_{n}"], uses: ["step_{n - 1}"] })
-  }
-
-  scopes
-}
-
-// The same, but the innermost scope uses all of the variables.
-fn funnel(depth: Size) -> List<Scope> {
-  var scopes = chain(depth)
-  scopes[depth - 1].uses.extend(numbered("step_", depth))
   scopes
 }
 
@@ -70,23 +53,21 @@ fn with_new_names(scopes: [Scope], one_in: Size) -> List<Scope> {
 
 type Problem = names_changed(shape: Text) | too_slow(shape: Text)
 
-// A busy machine can hold up any one run, so a tree is only slow if it is three times running. No
-// variables that shared a name are brought together in these trees, so none has to change.
+// No variables that shared a name are brought together in these trees, so none has to change.
 fn check(shape: Str, scopes: [Scope], alphabet: Alphabet, earlier: NameTable) {
-  for _ in 0..3 {
-    start = Clock.monotonic()
-    _ = shorten(scopes, alphabet, [])
-    middle = Clock.monotonic()
-    if not shorten(scopes, alphabet, [], earlier).changes.is_empty() {
-      fail Problem.names_changed(shape)
-    }
+  is_too_slow = is_slow(
+    shape,
+    max_slowdown,
+    runs: 3,
+    baseline: () => { _ = shorten(scopes, alphabet, []) },
+    work: () => {
+      if not shorten(scopes, alphabet, [], earlier).changes.is_empty() {
+        fail Problem.names_changed(shape)
+      }
+    },
+  )
 
-    (afresh, time) = (middle - start, Clock.monotonic() - middle)
-    Console.print("{shape}: {time}, and afresh {afresh}")
-    if time <= afresh * max_slowdown { return }
-  }
-
-  fail Problem.too_slow(shape)
+  if is_too_slow { fail Problem.too_slow(shape) }
 }
 
 fn check_new_names(shape: Str, scopes: [Scope], alphabet: Alphabet) {

@@ -4,6 +4,7 @@
 import json { Json }
 import random
 import shortnames { Alphabet, NameTable, Scope, shorten }
+import ./helpers/timing { is_slow }
 
 // Copying waits for memory far more than saving does, so each limit is about twice what a quiet
 // machine needs. Looking names up through the parents would be thousands of times slower.
@@ -19,20 +20,18 @@ data Saved is Json { scopes: List<Entry> }
 
 type Problem = wrong_entries(shape: Text) | too_slow(shape: Text)
 
-// A busy machine can hold up any one run, so a table is only slow if it is five times running.
 fn check_time(shape: Str, full: NameTable, max_slowdown: Int) {
-  for _ in 0..5 {
-    start = Clock.monotonic()
-    saved = json.encode(full)
-    middle = Clock.monotonic()
-    slim = full.slim_copy()
-    (saving, time) = (middle - start, Clock.monotonic() - middle)
-    sizes = "{json.encode(slim).size} of {saved.size} bytes"
-    Console.print("{shape}: {time}, and saving {saving}, for {sizes}")
-    if time <= saving * max_slowdown { return }
+  if is_slow(
+    shape,
+    max_slowdown,
+    runs: 5,
+    baseline: () => json.encode(full),
+    work: () => full.slim_copy(),
+  ) {
+    fail Problem.too_slow(shape)
   }
 
-  fail Problem.too_slow(shape)
+  Console.print("{shape}: {json.encode(full.slim_copy()).size} of {json.encode(full).size} bytes")
 }
 
 fn entries_of(table: NameTable) -> List<Entry> { json.decode<Saved>(json.encode(table)).scopes }
