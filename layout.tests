@@ -1,6 +1,6 @@
 import ./needs { find_needs }
 
-fn layouts_of(scopes: [Scope]) -> List<Layout> { lay_out(scopes, find_needs(scopes)) }
+pub fn layouts_of(scopes: [Scope]) -> List<Layout> { lay_out(scopes, find_needs(scopes)) }
 
 test "an undeclared name is kept in every scope that it passes through" {
   layouts = layouts_of([Scope {}, Scope { parent: 0, uses: ["print"] }])

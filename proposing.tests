@@ -1,8 +1,6 @@
-import ./layout { find_extents, lay_out }
+import ./layout { find_extents, layouts_of }
 import ./needs { find_needs }
 import ./scope { Scope }
-
-fn layouts_of(scopes: [Scope]) -> List<Layout> { lay_out(scopes, find_needs(scopes)) }
 
 // The slot of each variable that one scope needs.
 fn slots_in(scopes: [Scope], at: Size) -> Map<Text, Size> {

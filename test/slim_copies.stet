@@ -1,9 +1,10 @@
 // Makes slim copies of very wide and very deep tables. Each is timed against saving the table, so
 // the machine's speed doesn't matter.
 
-import json { Json }
+import json
 import random
 import shortnames { Alphabet, NameTable, Scope, shorten }
+import ./helpers/saved_form { Saved, SavedScope }
 import ./helpers/timing { is_slow }
 
 // Copying waits for memory far more than saving does, so each limit is about twice what a quiet
@@ -13,10 +14,6 @@ const hiding_limit = 15
 const worst_limit = 25
 
 const count = 200_000
-
-// A table as it's saved.
-data Entry { parent: Size?, originals: Map<Text, Text> }
-data Saved is Json { scopes: List<Entry> }
 
 type Problem = wrong_entries(shape: Text) | too_slow(shape: Text)
 
@@ -34,11 +31,14 @@ fn check_time(shape: Str, full: NameTable, max_slowdown: Int) {
   Console.print("{shape}: {json.encode(full.slim_copy()).size} of {json.encode(full).size} bytes")
 }
 
-fn entries_of(table: NameTable) -> List<Entry> { json.decode<Saved>(json.encode(table)).scopes }
-
-fn check(shape: Str, take scopes: List<Entry>, entries_left: Int, max_slowdown: Int = usual_limit) {
-  full = json.decode<NameTable>(json.encode(Saved { scopes }))
-  if entries_of(full.slim_copy()).sum(scope => scope.originals.size) != entries_left {
+fn check(
+  shape: Str,
+  take scopes: List<SavedScope>,
+  entries_left: Int,
+  max_slowdown: Int = usual_limit,
+) {
+  full = Saved { scopes }.open()
+  if Saved.of(full.slim_copy()).scopes.sum(scope => scope.originals.size) != entries_left {
     fail Problem.wrong_entries(shape)
   }
 
@@ -56,7 +56,7 @@ fn check_hooks() {
   full = shorten(scopes, Alphabet("abc"), []).originals
   slim = full.slim_copy()
   originals = Map<Text, Text>.of_pairs([("a", "item")])
-  if entries_of(slim) != scopes.map(scope => Entry { parent: scope.parent, originals })
+  if Saved.of(slim).scopes != scopes.map(scope => SavedScope { parent: scope.parent, originals })
       or slim.original_name(count - 1, "hook0") != "hook0" {
     fail Problem.wrong_entries("hooks")
   }
@@ -81,8 +81,8 @@ fn own(from: Size, size: Size) -> Map<Text, Text> {
 fn check_huge_names(depth: Size, length: Size) {
   originals = Map<Text, Text>.of_pairs(List.filled_by(20, n => ("n{n}", "v{n}")))
   (new_name, own_name) = ("p".repeat(length), "q".repeat(length))
-  var scopes = List.filled_by(depth, at => Entry { parent: Size.of(at - 1), originals })
-  scopes.push(Entry {
+  var scopes = List.filled_by(depth, at => SavedScope { parent: Size.of(at - 1), originals })
+  scopes.push(SavedScope {
     parent: depth - 1,
     originals: Map.of_pairs([(new_name, "rate"), (own_name, own_name)]),
   })
@@ -99,7 +99,7 @@ fn check_drawn(edit rng: random.Rng) {
 
   // Either each scope hides the last one's names, or all are different.
   step = width * rng.below(2)
-  var scopes = List.filled_by(depth, at => Entry {
+  var scopes = List.filled_by(depth, at => SavedScope {
     parent: Size.of(at - 1),
     originals: Map.of_pairs(
       List.filled_by(width, n => (short_name(at * step + n).pad_start(length, '_'), "V"))
@@ -109,7 +109,7 @@ fn check_drawn(edit rng: random.Rng) {
   // The first own name hides a variable of the outermost scope, and the rest aren't needed.
   own_names = List.filled_by(own_count, n => "{n}".pad_start(own_length, '#'))
   scopes[0].originals[own_names[0]] = "rate"
-  scopes.push(Entry { parent: depth - 1, originals: Map.of(own_names, name => (name, name)) })
+  scopes.push(SavedScope { parent: depth - 1, originals: Map.of(own_names, name => (name, name)) })
 
   shape = "{depth} by {width} names of {length}, and {own_count} of {own_length}"
   check(shape, scopes, depth * width + 2, hiding_limit)
@@ -120,30 +120,30 @@ fn main() {
   check_huge_names(20_000, 1_000_000)
   check_huge_names(40_000, 2_000_000)
 
-  globals: List<Entry> = [Entry { parent: none, originals: renamed(0, count) }]
-  functions = List.filled_by(count, n => Entry {
+  globals: List<SavedScope> = [SavedScope { parent: none, originals: renamed(0, count) }]
+  functions = List.filled_by(count, n => SavedScope {
     parent: 0,
     originals: if n % 2 == 0 { renamed(0, 5) } else { own(count + n, 5) },
   })
 
   check("bundle", globals + functions, count + count / 2 * 5)
-  check("crowd", globals + [Entry { parent: 0, originals: own(count - 1, 2) }], count + 1)
+  check("crowd", globals + [SavedScope { parent: 0, originals: own(count - 1, 2) }], count + 1)
 
   // Each scope hides a different global, from ever further away.
-  chain = List.filled_by(count, n => Entry { parent: n, originals: own(n, 1) })
+  chain = List.filled_by(count, n => SavedScope { parent: n, originals: own(n, 1) })
   check("hiding chain", globals + chain, 2 * count, hiding_limit)
 
   // Two chains take turns in the list, and only one of them is inside the globals.
-  beside = Entry { parent: none, originals: Map() }
+  beside = SavedScope { parent: none, originals: Map() }
   check("two chains", globals + [beside] + chain, count * 3 / 2, hiding_limit)
 
   // Every global is hidden at once, and only the first of two scopes has to say so.
-  hiding = List.filled_by(2, n => Entry { parent: n, originals: own(0, count) })
+  hiding = List.filled_by(2, n => SavedScope { parent: n, originals: own(0, count) })
   check("all hidden", globals + hiding, 2 * count, hiding_limit)
 
   // Each scope's parent is anywhere before it, and each exports something.
   var rng = random.new(1)
-  var scattered = List.filled_by(count, at => Entry {
+  var scattered = List.filled_by(count, at => SavedScope {
     parent: if at == 0 { none } else { rng.below(at) },
     originals: Map.of_pairs([("a", "item"), ("hook{at}", "hook{at}")]),
   })

@@ -1,21 +1,15 @@
 // Tries the rules about former names on generated runs of releases, against a slow model that's
 // written from the ticket's words and shares no code with the package.
 
-import json { Json }
 import random
-import shortnames { Alphabet, Change, NameTable, Renaming, Scope, shorten }
+import shortnames { Alphabet, Change, Renaming, Scope, shorten }
+import ../test/helpers/saved_form { Saved, SavedScope }
 import ./trees {
-  alphabets, is_within, may_rename, means_the_same, random_scope, resolve, rewritten,
+  Variable, alphabets, is_within, may_rename, means_the_same, random_scope, resolve, rewritten,
   short_spellings, some_words, words,
 }
 
 const labels: List<Text> = ["", "", "", "pay", "\"名"]
-
-// A table as it's saved, which anyone could edit.
-data Entry { parent: Size?, label: Text = "", originals: Map<Text, Text> }
-data Saved is Json { scopes: List<Entry> }
-
-data Variable { scope: Size, name: Text }
 
 data Release {
   scopes: List<Scope>,
@@ -54,13 +48,13 @@ fn edit_script(edit rng: random.Rng, edit scopes: List<Scope>) {
 // Gives some originals other names, or more than one, and may move a scope.
 fn edit_table(edit rng: random.Rng, edit saved: Saved) {
   for at in 0..saved.scopes.size {
-    edit entry = saved.scopes[at]
+    edit saved_scope = saved.scopes[at]
     for name in some_words(edit rng, words + short_spellings + ["", "1"], 4) {
-      entry.originals[name] = pick(edit rng, words)
+      saved_scope.originals[name] = pick(edit rng, words)
     }
 
     if rng.below(10) == 0 {
-      entry.parent = if at == 0 or rng.below(2) == 0 { none } else { rng.below(at) }
+      saved_scope.parent = if at == 0 or rng.below(2) == 0 { none } else { rng.below(at) }
     }
   }
 }
@@ -74,10 +68,9 @@ fn random_releases(seed: u64) -> List<Release> {
     if rng.below(6) == 0 { style = rng.below(alphabets.size) }
     (letters, digits) = alphabets[style]
     reserved = some_words(edit rng, words, 1)
-    table = json.decode<NameTable>(json.encode(earlier))
-    renaming = shorten(scopes, Alphabet(letters, digits), reserved, table)
+    renaming = shorten(scopes, Alphabet(letters, digits), reserved, earlier.open())
     releases.push(Release { scopes, letters, digits, reserved, earlier, renaming })
-    earlier = json.decode<Saved>(json.encode(renaming.originals))
+    earlier = Saved.of(renaming.originals)
   }
 
   releases
@@ -85,26 +78,26 @@ fn random_releases(seed: u64) -> List<Release> {
 
 fn Release.matches(self, at: Size, was: Size) -> Bool {
   scope = @scopes[at]
-  entry = @earlier.scopes[was]
-  parents_match = match (scope.parent, entry.parent) {
+  saved_scope = @earlier.scopes[was]
+  parents_match = match (scope.parent, saved_scope.parent) {
     (some(parent), some(earlier_parent)) => @matches(parent, earlier_parent)
     (none, none) => true
     else => false
   }
 
   parents_match
-    and scope.label == entry.label
+    and scope.label == saved_scope.label
     and @scopes[..at].count(other => other.parent == scope.parent and other.label == scope.label)
       == @earlier.scopes[..was].count(
-        other => other.parent == entry.parent and other.label == entry.label
+        other => other.parent == saved_scope.parent and other.label == saved_scope.label
       )
 }
 
 fn Release.former_name(self, variable: Variable) -> Text? {
   var names = List<Text>()
-  for was, entry in @earlier.scopes {
+  for was, saved_scope in @earlier.scopes {
     if not @matches(variable.scope, was) { continue }
-    for name, original in entry.originals {
+    for name, original in saved_scope.originals {
       if original == variable.name { names.push(name) }
     }
   }
@@ -256,12 +249,12 @@ test "whatever the table, meanings and kept names stay, and other names are allo
 test "the new table has this release's scopes and variables, and nothing else" (seed: u64) {
   for release in random_releases(seed) {
     after = renamed(release.scopes, release.renaming)
-    saved = json.decode<Saved>(json.encode(release.renaming.originals))
+    saved = Saved.of(release.renaming.originals)
     expect saved.scopes.size == after.size
     for at, scope in release.scopes {
       var originals = Map<Text, Text>()
       for i, name in scope.declares { originals[after[at].declares[i]] = name }
-      expect saved.scopes[at] == Entry { parent: scope.parent, label: scope.label, originals }
+      expect saved.scopes[at] == SavedScope { parent: scope.parent, label: scope.label, originals }
     }
   }
 }

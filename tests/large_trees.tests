@@ -3,8 +3,7 @@
 
 import random
 import shortnames { Alphabet, Scope, shorten }
-
-data Variable { scope: Size, name: Text }
+import ./trees { Variable }
 
 // A renamed variable, and the scopes from its declaration to each of its uses.
 data Renamed { new_name: Text, scopes: Set<Size> = Set(), count: Int = 0 }

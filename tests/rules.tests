@@ -5,14 +5,12 @@ import json
 import random
 import shortnames { Alphabet, NameTable, Renaming, Scope, shorten }
 import ./trees {
-  alphabets, is_within, may_rename, means_the_same, random_scope, resolve, rewritten,
+  Variable, alphabets, is_within, may_rename, means_the_same, random_scope, resolve, rewritten,
   short_spellings, some_words, words,
 }
 
 // Names that no alphabet here can spell, so that keeping one is never in anything's way.
 const distant_words: List<Text> = ["p", "q", "r", "s", "t", "x", "y", "total"]
-
-data Variable { scope: Size, name: Text }
 
 data Case {
   scopes: List<Scope>,

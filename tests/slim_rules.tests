@@ -1,23 +1,18 @@
 // Tries the rules about slim copies on generated tables, against a slow model that's written from
 // the ticket's words and shares no code with the package.
 
-import json { Json }
+import json
 import random
 import shortnames { Alphabet, NameTable, shorten }
+import ../test/helpers/saved_form { Saved, SavedScope }
 import ./trees { alphabets, random_scope, some_words, words }
-
-// A table as it's saved, which anyone could edit.
-data Entry { parent: Size?, label: Text = "", originals: Map<Text, Text> }
-data Saved is Json { scopes: List<Entry> }
-
-fn open(saved: Saved) -> NameTable { json.decode<NameTable>(json.encode(saved)) }
 
 // There are few names, so they often hide each other. The scopes are in no special order.
 fn random_tables(seed: u64) -> List<Saved> {
   var rng = random.new(seed)
   names: List<Text> = ["a", "b", "名", ""]
   List.filled_by(16, size => Saved {
-    scopes: List.filled_by(size, at => Entry {
+    scopes: List.filled_by(size, at => SavedScope {
       parent: if at == 0 or rng.below(8) == 0 { none } else { max(rng.below(at), rng.below(at)) },
       label: names[rng.below(names.size)],
       originals: Map.of(
@@ -46,20 +41,20 @@ fn Saved.can_spare(self, at: Size, name: Text) -> Bool {
 
 test "a slim copy lacks just the labels, and the own names that no report would miss" (seed: u64) {
   for saved in random_tables(seed) {
-    scopes = List.filled_by(saved.scopes.size, at => Entry {
+    scopes = List.filled_by(saved.scopes.size, at => SavedScope {
       parent: saved.scopes[at].parent,
       originals: saved.scopes[at].originals.filter(
         (name, original) => name != original or not saved.can_spare(at, name)
       ),
     })
 
-    expect json.encode(open(saved).slim_copy()) == json.encode(open(Saved { scopes }))
+    expect json.encode(saved.open().slim_copy()) == json.encode(Saved { scopes }.open())
   }
 }
 
 test "a slim copy of a slim copy is the same again" (seed: u64) {
   for saved in random_tables(seed) {
-    slim = open(saved).slim_copy()
+    slim = saved.open().slim_copy()
     expect json.encode(slim.slim_copy()) == json.encode(slim)
   }
 }

@@ -13,6 +13,9 @@ pub const alphabets: List<(Text, Text)> = [("ab", "1"), ("a", ""), ("a名", "")]
 // All that "ab" and "1" can spell in one or two characters.
 pub const short_spellings: List<Text> = ["a", "b", "aa", "ab", "a1", "ba", "bb", "b1"]
 
+// A variable is known by the scope that declares it, and its original name.
+pub data Variable { scope: Size, name: Text }
+
 pub fn some_words(edit rng: random.Rng, choices: [Text], limit: Size) -> List<Text> {
   List.filled_by(rng.below(limit + 1), _ => choices[rng.below(choices.size)])
 }
