@@ -81,7 +81,7 @@ fn check_one_more_function(alphabet: Alphabet) {
   functions = numbered("function_", 200_000)
   (before, after) = (bundle(functions), bundle(["added"] + functions))
   one = shorten(before, alphabet, [])
-  earlier = json.decode<NameTable>(json.encode(one.originals))
+  earlier = NameTable.open(json.encode(one.originals))
   two = shorten(after, alphabet, [], earlier)
   for was, scope in before {
     at = if was == 0 { 0 } else { was + 1 }

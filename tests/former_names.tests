@@ -1,5 +1,6 @@
-// Tries the rules about former names on generated runs of releases, against a slow model that's
-// written from the ticket's words and shares no code with the package.
+// Tries the rules about former names on generated runs of releases, against a slow model that
+// shares no code with the package. The model follows rules 8 to 10 of NOTES.md, and "Which names
+// stay" in README.md.
 
 import random
 import shortnames { Alphabet, Change, Renaming, Scope, shorten }

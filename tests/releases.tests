@@ -128,13 +128,13 @@ test "a variable that's gone is forgotten, and its name is free for a new one" {
   expect saved == `{"scopes":[{"originals":{"b":"total","aa":"count"}}]}`
 
   scopes = [Scope { ..scope, declares: scope.declares + ["fee"] }]
-  three = shorten(scopes, Alphabet("ab"), [], earlier: json.decode<NameTable>(saved))
+  three = shorten(scopes, Alphabet("ab"), [], earlier: NameTable.open(saved))
   expect names(three, 0, "total count fee") == "b aa a"
   expect two.changes.is_empty() and three.changes.is_empty()
 }
 
 test "an edited table serves as far as it can" {
-  earlier = json.decode<NameTable>(
+  earlier = NameTable.open(
     `{"scopes":[{"originals":{"c":"rate","b":"total","aa":"total"}},`
       + `{"parent":0,"originals":{"c":"item"}}]}`
   )
@@ -188,6 +188,6 @@ test "a bad list of scopes is refused, with a table too" {
 
 test "a caller may have a table or not" {
   scopes = [Scope { declares: ["rate"] }]
-  earlier = json.try_decode<NameTable>(each("", `{"scopes":[]}`))
+  earlier: NameTable? = if each(true, false) { NameTable.open(`{"scopes":[]}`) } else { none }
   expect names(shorten(scopes, Alphabet("ab"), [], earlier), 0, "rate") == "a"
 }

@@ -3,7 +3,7 @@
 
 import json
 import random
-import shortnames { Alphabet, NameTable, Renaming, Scope, shorten }
+import shortnames { Alphabet, Renaming, Scope, shorten }
 import ./trees {
   Variable, alphabets, is_within, may_rename, means_the_same, random_scope, resolve, rewritten,
   short_spellings, some_words, words,
@@ -207,25 +207,5 @@ test "the same input gives the same names and the same table, whatever was renam
     again = shorten(case.scopes, Alphabet(case.letters, case.digits), case.reserved)
     for at, scope in case.scopes { expect rewritten(scope, at, again) == case.after[at] }
     expect json.encode(again.originals) == json.encode(case.renaming.originals)
-  }
-}
-
-test "a table that's saved and read back recovers any names at all" (
-  outer: List<Text>,
-  inner: List<Text>,
-) {
-  awkward: List<Text> = ["", "\"", "\\", "\n", "名", "parent"]
-  scopes = [
-    Scope { declares: outer + awkward, exports: awkward },
-    Scope { parent: 0, declares: inner + awkward[..3], uses: outer + awkward + ["print"] },
-  ]
-
-  renaming = shorten(scopes, Alphabet("\"名", digits: "\\"), [])
-  originals = json.decode<NameTable>(json.encode(renaming.originals))
-  for at, scope in scopes {
-    for name in scope.declares + scope.uses {
-      written = renaming.new_name(at, name) else panic("no new name")
-      expect originals.original_name(at, written) == name
-    }
   }
 }

@@ -1,13 +1,66 @@
-// Opens tables that were saved, and perhaps edited since.
+// Saves tables and opens them again, perhaps after an edit.
 
 import json
 import random
 import shortnames { Alphabet, NameTable, Scope, shorten }
+import ../test/helpers/saved_form { Saved }
 import ./trees { random_scope, some_words, words }
 
 fn refusal(saved: Str) -> json.Error? {
   _ = NameTable.open(saved) catch e { return e }
   none
+}
+
+// README.md warns against `json.decode`, but programs that use it have to go on working.
+fn open_either_way(saved: Str) -> NameTable {
+  if each(true, false) { NameTable.open(saved) } else { json.decode<NameTable>(saved) }
+}
+
+const unlabelled =
+  `{"scopes":[{"originals":{"a":"rate","b":"total"}},{"parent":0,"originals":{"a":"item"}}]}`
+
+test "a table is written as it was read" {
+  expect json.encode(open_either_way(unlabelled)) == unlabelled
+}
+
+test "a table with no labels opens with every label empty" {
+  expect Saved.of(open_either_way(unlabelled)).scopes.all(scope => scope.label == "")
+}
+
+test "a label is saved, and so is a scope that declares nothing" {
+  labelled = `{"scopes":[{"originals":{}},{"parent":0,"label":"pay","originals":{"a":"tax"}}]}`
+  expect json.encode(open_either_way(labelled)) == labelled
+}
+
+test "a table that's saved and read back recovers any names at all" (
+  outer: List<Text>,
+  inner: List<Text>,
+) {
+  awkward: List<Text> = ["", "\"", "\\", "\n", "名", "parent"]
+  scopes = [
+    Scope { declares: outer + awkward, exports: awkward },
+    Scope { parent: 0, declares: inner + awkward[..3], uses: outer + awkward + ["print"] },
+  ]
+
+  renaming = shorten(scopes, Alphabet("\"名", digits: "\\"), [])
+  originals = open_either_way(json.encode(renaming.originals))
+  for at, scope in scopes {
+    for name in scope.declares + scope.uses {
+      written = renaming.new_name(at, name) else panic("no new name")
+      expect originals.original_name(at, written) == name
+    }
+  }
+}
+
+test "a table whose parents are out of order is refused" {
+  damaged = unlabelled.replace(`"parent":0`, each(`"parent":1`, `"parent":7`, `"parent":-1`))
+  expect open_either_way(damaged) fails json.Error { .. }
+}
+
+test "json.decode opens a saved table, and skips a scope's unknown field" {
+  names = json.decode<NameTable>(unlabelled.replace(`"parent":0`, `"parent":0,"lable":"pay"`))
+  expect names.original_name(1, "a") == "item" and names.original_name(1, "b") == "total"
+  expect json.encode(names) == unlabelled
 }
 
 test "a table that's cut short, doubled, missing a field or repeats a name is refused" {
@@ -64,8 +117,8 @@ test "a table opens as it was saved, even if it's been indented or sorted" (seed
   var rng = random.new(seed)
   saved = random_table(edit rng)
   sorted = try json.sort_keys(saved)
-  expect json.encode(NameTable.open(each(saved, json.pretty(saved, "\t")))) == saved
-  expect json.equals(json.encode(NameTable.open(each(sorted, json.pretty(sorted)))), saved)
+  expect json.encode(open_either_way(each(saved, json.pretty(saved, "\t")))) == saved
+  expect json.equals(json.encode(open_either_way(each(sorted, json.pretty(sorted)))), saved)
 }
 
 test "any other field in any scope is refused by name" (seed: u64, odd_name: Text) {

@@ -6,7 +6,7 @@ import shortnames { Alphabet, NameTable, Scope, shorten }
 fn table_of(scopes: [Scope]) -> NameTable { shorten(scopes, Alphabet("abc"), []).originals }
 
 // The slim copy of a saved table, as it's saved.
-fn slimmed(saved: Str) -> Text { json.encode(json.decode<NameTable>(saved).slim_copy()) }
+fn slimmed(saved: Str) -> Text { json.encode(NameTable.open(saved).slim_copy()) }
 
 test "a slim copy has no labels or exports, and still gives every original" {
   full = table_of([
@@ -23,7 +23,7 @@ test "a slim copy has no labels or exports, and still gives every original" {
   expect saved
     == `{"scopes":[{"originals":{"b":"tax_rate"}},{"parent":0,"originals":{"a":"price"}}]}`
 
-  slim = json.decode<NameTable>(saved)
+  slim = NameTable.open(saved)
   expect slim.original_name(1, "a") == "price" and slim.original_name(1, "b") == "tax_rate"
   expect slim.original_name(1, "invoice") == "invoice" and slim.original_name(1, "round") == "round"
   expect slim.original_name(2, "a") is none
@@ -62,7 +62,7 @@ test "a table that was read back keeps its order, and slimming it again changes 
 }
 
 test "a slim copy serves as an earlier table, with fewer former names" {
-  full = json.decode<NameTable>(
+  full = NameTable.open(
     `{"scopes":[{"originals":{"c":"rate","total":"total"}},`
       + `{"parent":0,"label":"pay","originals":{"b":"item"}}]}`
   )

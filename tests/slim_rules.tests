@@ -1,5 +1,6 @@
-// Tries the rules about slim copies on generated tables, against a slow model that's written from
-// the ticket's words and shares no code with the package.
+// Tries the rules about slim copies on generated tables, against a slow model that shares no
+// code with the package. The model follows rules 11 and 12 of NOTES.md, and "What a slim copy
+// leaves out" in README.md.
 
 import json
 import random
@@ -65,7 +66,7 @@ test "a script's slim copy lists each renamed variable, and gives every original
     scopes = List.filled_by(12, at => random_scope(edit rng, words, at))
     renaming = shorten(scopes, Alphabet(letters, digits), [])
     text = json.encode(renaming.originals.slim_copy())
-    (saved, slim) = (json.decode<Saved>(text), json.decode<NameTable>(text))
+    (saved, slim) = (json.decode<Saved>(text), NameTable.open(text))
     for at, scope in scopes {
       for name in scope.declares + scope.uses {
         written = try renaming.new_name(at, name)

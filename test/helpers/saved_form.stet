@@ -10,4 +10,4 @@ pub data Saved is Json { scopes: List<SavedScope> }
 
 pub fn Saved.of(table: NameTable) -> Saved { json.decode<Saved>(json.encode(table)) }
 
-pub fn Saved.open(self) -> NameTable { json.decode<NameTable>(json.encode(self)) }
+pub fn Saved.open(self) -> NameTable { NameTable.open(json.encode(self)) }
