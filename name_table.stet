@@ -65,6 +65,7 @@ pub fn NameTable.original_name(self, scope: Size, name: Str) -> Text? {
   if scope >= @scopes.size { return none }
   var at = scope
   loop {
+    // No scope that it has left had the name, so the answer from here is the same.
     invariant at < @scopes.size
       and original_in(@scopes, at, name) == original_in(@scopes, scope, name)
     decreases at

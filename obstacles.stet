@@ -51,12 +51,7 @@ pub fn Obstacles.new(take kept: Board, groups: [Group], extents: [Extent]) -> Ob
   }
 
   var obstacles = Obstacles { kept: proof_only(at_first), scope_count, board: kept }
-  for group in groups {
-    invariant identical(obstacles.kept, at_first) and obstacles.has_shadows_of(groups, extents)
-    invariant every rank: Size { not obstacles.is_settled(rank) }
-
-    obstacles.cast_shadow(group, extents)
-  }
+  for group in groups { obstacles.cast_shadow(group, extents) }
 
   obstacles
 }

@@ -20,7 +20,6 @@ pub fn place(proposed: [Size], extents: [Extent], take board: Board) -> List<Siz
 
   var ranks = List.filled(extents.size, Size(0))
   for at, id in order {
-    invariant ranks.size == extents.size and board.scope_count() == (old board).scope_count()
     invariant every scope: Size {
       every rank: Size {
         board.holds(scope, rank)

@@ -14,8 +14,6 @@ pub fn former_names_by_id(layouts: [Layout], former_names: [Map<Text, Text>]) ->
 
   var names = List<Text?>()
   for at, layout in layouts {
-    invariant every i in 0..at { lists_names(names, layouts[i], former_names[i]) }
-
     names.grow_to(layout.end_id, none)
     for original, id in layout.ids {
       invariant every i in 0..at { lists_names(names, layouts[i], former_names[i]) }

@@ -155,6 +155,7 @@ proof fn group_is_stuck(
 
   claim is_stuck(ranks, extents, names, obstacles.kept, long)
 
+  // So what the search skipped was either settled, or ruled out by a kept name.
   prove every short in 0..long {
     names[short].char_count() == names[long].char_count()
       or holders[short] < busy

@@ -110,8 +110,6 @@ proof fn scope_is_renumbered(rest: Layout, layout: Layout, staying: [Text?], new
   require layout.is_numbered(), layout.is_sound(), is_rest_of(rest, layout, staying, new_ids)
   claim has_new_ids(rest, layout, staying, new_ids) and rest.is_numbered()
 
-  prove has_new_ids(rest, layout, staying, new_ids)
-
   ids_are_counted(rest)
 }
 

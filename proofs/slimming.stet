@@ -86,7 +86,6 @@ proof fn stricter_filter_decides<T: Exact>(
   if items.last() is some(last) {
     earlier = items[..items.size - 1]
     stricter_filter_decides(earlier, loose, strict)
-    filter_join(earlier.filter(loose), [last].filter(loose), strict)
   }
 }
 

@@ -282,6 +282,7 @@ pub proof fn renaming_is_faithful(
       if layouts[at].has(name) { layouts[at].ids.has(name) == is_renamable(scopes, at, name) }
     }
   } by {
+    // This lemma makes that step, from the outermost scope in.
     ids_are_renamable(scopes, layouts, at, name)
   }
 }
