@@ -47,8 +47,8 @@ so those three speak only of the other variables.
   characters escaped or replaced.
 - Making a slim copy takes no more than a few times as long as saving the table, whatever its shape
   and however long its names. The two slower shapes that README.md gives are fine.
-- The search for a free name is never capped, and no tree is refused for its cost. Five times as
-  long as afresh is fine for dozens of large modules in which half the variables are new.
+- The search for a free name is never capped. Five times as long as afresh is fine for dozens of
+  large modules in which half the variables are new.
 - In the demo, a name begins with an underscore or a letter of any language, and a number with a
   digit of any. Names, keywords and numbers are words. Every other token is an operator, apart from
   a single bracket, comma or semicolon, so `-1` and `.5` are operators. One space is written between

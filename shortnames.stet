@@ -41,7 +41,8 @@ pub type Renaming {
 // table, it lets variables keep the names that they had there, wherever that's safe. It can't read
 // a clock or a random number, so the same input always gives the same names.
 //
-// Its claims are in the order of README.md. Those that take a second call are in proofs/shortnames.
+// Its claims are numbered as in "What's proved" in README.md. The two that take a second call are
+// in proofs/shortnames.stet.
 pub fn shorten(
   scopes: [Scope],
   alphabet: Alphabet,
